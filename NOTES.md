@@ -1,0 +1,32 @@
+# Notes
+
+## Open questions
+The brief is silent on these. Each has the answer that the app gives today.
+
+- **May anyone join?** Yes, as a trainee, once they've confirmed their email address. They can then read every revealed night, with its trainees' names and lists. To make it by invitation only, change share/joining.stet.
+- **Does a night belong to one instructor?** No. Instructors work as a team, so a night isn't stuck when its author is away. Any of them can see its sealed sky.
+- **May a trainee leave a job off their list?** No. A list ranks every job.
+- **What is a lost chance?** A job that wasn't done. It was *outranked* if some hour suited it and went to a job above it, and *weathered out* if no hour in its window had the sky for it.
+
+## Rules that always hold
+Who may see and do what:
+
+| | Visitor | Trainee | Instructor or admin |
+|-|-|-|-|
+| See a draft | no | no | yes |
+| Write, open and reveal a night | no | no | yes |
+| See an open night's jobs and forecast | no | yes | yes |
+| See the actual sky | no | after the reveal | yes |
+| Hand in a list, or replace it | no | their own, until the reveal | no |
+| See who has handed in | no | after the reveal | yes |
+| See someone else's list | no | after the reveal | after the reveal |
+
+1. Each hour goes to the highest-ranked unfinished job whose window and sky needs are met, and otherwise stays idle.
+2. No job is done twice, outside its window or under a worse sky than it needs.
+3. No trainee can learn anything about the actual sky, or about anyone else's list, until the reveal.
+4. After the reveal no list is added, changed or removed, and the reveal can't be undone.
+5. Only a trainee hands in a list, and nobody else can change it.
+6. A list has each of its night's jobs exactly once.
+7. Only an instructor writes, opens or reveals a night.
+8. A night opens only when it has a job, and a forecast and an actual sky for every hour.
+9. The jobs, the forecast and the actual sky can only change in a draft, and a night that has a list is never a draft again. So nobody can rewrite the weather to suit the lists.
