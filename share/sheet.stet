@@ -1,0 +1,12 @@
+// A night's sheet is all that trainees are told before they rank its jobs. A form shows the message
+// that follows each `where`.
+import ./hours { Span }
+
+pub type Title = Text
+  where not it.is_blank() and it.char_count() <= 80, "Enter a title of up to 80 characters."
+
+pub type Briefing = Text where it.char_count() <= 2_000, "Keep the briefing to 2,000 characters."
+
+pub data Outline { title: Title, briefing: Briefing, hours: Span }
+
+pub data Sheet { outline: Outline }
