@@ -1,0 +1,13 @@
+// An observing job takes one hour. A form shows the message that follows each `where`.
+import ./hours { Span }
+import ./sky { Sky }
+
+pub type JobName = Text
+  where not it.is_blank() and it.char_count() <= 60, "Enter a name of up to 60 characters."
+
+pub type Points = Int where 1 <= it <= 999, "Enter a value from 1 to 999."
+
+pub type Need = Sky where it != :overcast, "The dome stays shut while it's overcast."
+
+// `needs` is the worst sky that will do.
+pub data Job { key id: Text, name: JobName, value: Points, window: Span, needs: Need }

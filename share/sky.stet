@@ -1,0 +1,10 @@
+// The qualities that the sky can have, from worst to best.
+pub table Sky | label: Str | grade: Int {
+  overcast    | "Overcast" | 0
+  hazy        | "Hazy"     | 1
+  clear       | "Clear"    | 2
+  pristine    | "Pristine" | 3
+}
+
+// The sky in each hour. An hour is missing until someone has written it.
+pub type Weather = Map<Int, Sky>
