@@ -7,6 +7,8 @@
 
 main { overflow-wrap: anywhere }
 .brand, .wordmark { font-family: var(--font-heading) }
+.briefing { max-width: 48rem; white-space: pre-line }
+.pair { display: grid; grid-template-columns: 1fr 1fr; gap: 1rem }
 
 .starry {
   color: #eef0ff;

@@ -1,6 +1,7 @@
 // Who may see and do what. Queries and mutations get their rows from these functions, and don't
 // test the user themselves.
-import server/backend { User }
+import calls
+import server/backend { Staff, User }
 import ./roles { Role }
 import ./state { Night, State }
 
@@ -11,4 +12,20 @@ fn may_see(user: User, saved: Night) -> Bool { saved.stage != :draft or is_instr
 // The nights that the user may see, each with its id.
 pub fn nights(db: State, user: User) -> List<(Text, Night)> {
   db.nights.all().to_list().filter(((_, saved)) => may_see(user, saved))
+}
+
+// A trainee can't tell a draft from a night that doesn't exist.
+pub fn night(db: State, user: User, id: Str) -> Night {
+  if db.nights.get(id) is some(saved) and may_see(user, saved) { return saved }
+  fail calls.not_found("That night isn't here. An instructor may have taken it back.")
+}
+
+// A night that may still be edited.
+pub fn draft(db: State, staff: Staff, id: Str) -> Night {
+  saved = night(db, User.of_staff(staff), id)
+  if saved.stage != :draft {
+    fail calls.invalid("This night has been opened, so it can't change.")
+  }
+
+  saved
 }

@@ -1,6 +1,7 @@
 // What the screens read about nights.
 import server/backend { User }
 import ../share/hours { Span }
+import ../share/sheet { Sheet }
 import ./access
 import ./state { State }
 
@@ -20,3 +21,16 @@ export query list(user: User, db: State) -> List<ListedNight> {
 
   listed.sorted_by(night => night.since).reversed()
 }
+
+// A night as its instructors have written it.
+pub data Script { id: Text, stage: Stage, sheet: Sheet }
+
+pub fn script(db: State, user: User, id: Str) -> Script {
+  night = access.night(db, user, id)
+  Script { id, stage: night.stage, sheet: night.sheet }
+}
+
+// What a night's screen shows, which depends on its stage and on who is asking.
+pub type NightView = writing(Script)
+
+export query get(user: User, db: State, id: Text) -> NightView { :writing(script(db, user, id)) }

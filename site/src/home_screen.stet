@@ -1,11 +1,15 @@
 // The first screen lists the nights, by stage.
 import icons { Icon }
 import widgets/relative_time { RelativeTime }
+import ../../src/account
 import ../../src/nights { ListedNight, Stage }
 import ./layout { Shell }
+import ./outline_forms { NewNightDialog }
 
 view HomeScreen() at "/" in Shell {
   live listed = await Server.nights.list()
+  live is_instructor = await Server.account.is_instructor()
+  var is_creating = false
 
   <main class="flow">
     <header>
@@ -13,7 +17,13 @@ view HomeScreen() at "/" in Shell {
         <h1>"Nights"</h1>
         <p>"Rank the jobs before you know the weather. Then watch the night play out."</p>
       </hgroup>
+      if @is_instructor {
+        <button class="primary" on.click={@is_creating = true}>
+          <Icon name={icons.plus}/>"New night"
+        </button>
+      }
     </header>
+    if @is_creating { <NewNightDialog on.close={@is_creating = false}/> }
     if @listed.is_empty() {
       <div class="empty">
         <Icon name={icons.moon_star}/>

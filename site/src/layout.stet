@@ -2,6 +2,7 @@
 import avatar { Avatar }
 import icons { Icon }
 import router
+import widgets/dialog
 import ../../src/account
 import ./sign_in { SignInAgain }
 
@@ -61,6 +62,7 @@ pub view Shell(children: view()) in Layout {
     </header>
     children()
   </div>
+  <dialog.ConfirmDialog/>
 }
 
 pub view NarrowShell(children: view()) in Shell { <main class="flow narrow">children()</main> }

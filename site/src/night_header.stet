@@ -1,0 +1,22 @@
+import ../../share/sheet { Outline }
+import ../../src/nights { Stage }
+
+// The top of each of a night's screens. The children are its buttons.
+pub view NightHeader(outline: Outline, stage: Stage, children: view()) {
+  <title>{outline.title}</title>
+  <header>
+    <hgroup>
+      <h1>{outline.title}</h1>
+      <p class="row">
+        match stage {
+          :draft => <span class="badge">"Draft"</span>
+          :open => <span class="badge primary">"Open for lists"</span>
+          :revealed => <span class="badge success">"Revealed"</span>
+        }
+        <span>{outline.hours.label()}</span>
+      </p>
+    </hgroup>
+    <div class="row">children()</div>
+  </header>
+  if not outline.briefing.is_blank() { <p class="briefing">{outline.briefing}</p> }
+}

@@ -1,0 +1,14 @@
+// A night has one address, and what's there follows it from stage to stage.
+import ../../src/nights
+import ./layout { Shell }
+import ./writing { Writing }
+
+view NightScreen(id: Text) at "/nights/{id}" in Shell {
+  live night = await Server.nights.get(id)
+
+  <main class="flow">
+    match @night {
+      :writing(script) => <Writing script={script}/>
+    }
+  </main>
+}

@@ -1,0 +1,34 @@
+// Writing a night, which only an instructor may do.
+import calls { Edit, Seen }
+import server/backend { Staff, Tx, User }
+import ../share/sheet { Outline, Sheet }
+import ./access
+import ./nights { Script }
+import ./state { Night, State }
+
+// Returns the new draft's id.
+export mutation create(_staff: Staff, edit db: State, edit tx: Tx, outline: Outline) -> Text {
+  id = tx.new_id()
+  db.nights.insert(id, Night { sheet: Sheet { outline }, stage: :draft, since: tx.now })
+  id
+}
+
+export mutation set_outline(
+  staff: Staff,
+  edit db: State,
+  id: Text,
+  change: Edit<Outline>,
+) -> Outline {
+  var night = access.draft(db, staff, id)
+  outline = change.over(night.sheet.outline)
+  night.sheet.outline = outline
+  db.nights.put(id, night)
+  outline
+}
+
+export mutation delete(staff: Staff, edit db: State, seen: Seen<Script>) {
+  id = seen.value.id
+  _ = access.draft(db, staff, id)
+  seen.check_unchanged(nights.script(db, User.of_staff(staff), id))
+  db.nights.remove(id)
+}

@@ -1,0 +1,70 @@
+import test_tabs { css }
+import server/scenarios { TestClient }
+import ../share/hours { Span }
+import ./account { joined, signed_in }
+import ./main { play }
+
+with scenarios
+
+// From 22:00 to 04:00.
+pub const first_light = Outline {
+  title: "First light",
+  briefing: "",
+  hours: Span { from: 10, to: 16 },
+}
+
+pub fn script_of(instructor: TestClient, id: Str) -> Script {
+  match instructor.send(Server.nights.get(id)) {
+    :writing(script) => script
+  }
+}
+
+test "an instructor starts a draft, changes its details and deletes it" with test_tabs {
+  play(() => {
+    tab = signed_in("admin").open_tab("/")
+    tab.click("New night")
+    tab.type("Title", "First light")
+    tab.click("Start the draft")
+    expect tab.title() == "First light" and tab.is_visible("20:00–05:00")
+
+    tab.click("Edit details")
+    tab.type("Dusk", "06:00")
+    tab.click("Save")
+    expect tab.has_text(css("dialog"), "Choose an end that's after the start.")
+    tab.type("Dusk", "23:00")
+    tab.type("Briefing", "The moon sets early.")
+    tab.click("Save")
+    expect tab.is_visible("23:00–05:00") and tab.is_visible("The moon sets early.")
+
+    tab.click("Delete")
+    tab.click("Delete it")
+    expect tab.address() == "/" and tab.is_visible("No nights yet")
+  })
+}
+
+test "a trainee can't see a draft, or write one" with test_tabs {
+  play(() => {
+    (ines, ann) = (signed_in("admin"), joined("ann"))
+    id = ines.send(Server.drafts.create(first_light))
+    expect ann.send(Server.nights.list()).is_empty()
+    expect ann.send(Server.nights.get(id)) fails e and e.kind is :not_found
+    expect not ann.open_tab("/").is_visible("New night")
+    expect ann.send(Server.drafts.create(first_light)) fails e and e.kind is :forbidden
+  })
+}
+
+test "a screen that's out of date can't undo or delete another instructor's edit" {
+  play(() => {
+    ines = signed_in("admin")
+    id = ines.send(Server.drafts.create(first_light))
+    stale = script_of(ines, id)
+    _ = ines.send(Server.drafts.set_outline(id, Edit.of(first_light, Outline {
+      ..first_light,
+      title: "A",
+    })))
+
+    late = Edit.of(first_light, Outline { ..first_light, title: "B" })
+    expect ines.send(Server.drafts.set_outline(id, late)) fails e and e.code == "changed_elsewhere"
+    expect ines.send(Server.drafts.delete(Seen.of(stale))) fails e and e.code == "changed_elsewhere"
+  })
+}
