@@ -6,6 +6,8 @@ pub data Span { from: Hour, to: Hour } where from < to, "Choose an end that's af
 
 pub fn Span.has(self, hour: Int) -> Bool { @from <= hour < @to }
 
+pub fn Span.covers(self, inner: Span) -> Bool { @from <= inner.from and inner.to <= @to }
+
 pub fn Span.label(self) -> Text { "{clock(@from)}–{clock(@to)}" }
 
 pub fn clock(hour: Hour) -> Text { "{((hour + 12) % 24).zero_pad(2)}:00" }

@@ -1,4 +1,5 @@
 // An observing job takes one hour. A form shows the message that follows each `where`.
+import fields
 import ./hours { Span }
 import ./sky { Sky }
 
@@ -11,3 +12,17 @@ pub type Need = Sky where it != :overcast, "The dome stays shut while it's overc
 
 // `needs` is the worst sky that will do.
 pub data Job { key id: Text, name: JobName, value: Points, window: Span, needs: Need }
+
+pub Job is fields.Fields
+
+// The parts of a job that an instructor types.
+pub data JobDetails { name: JobName, value: Points, window: Span, needs: Need }
+
+pub fn Job.new(id: Str, details: JobDetails) -> Job {
+  JobDetails { name, value, window, needs } = details
+  Job { id, name, value, window, needs }
+}
+
+pub fn Job.details(self) -> JobDetails {
+  JobDetails { name: @name, value: @value, window: @window, needs: @needs }
+}

@@ -19,6 +19,12 @@ main { overflow-wrap: anywhere }
     linear-gradient(#0c1029, #232a63);
 }
 
+/* Each quality of sky has one color everywhere. The better the sky, the deeper the blue. */
+.sky-overcast { --sky: #8d8f98; --on-sky: #101118 }
+.sky-hazy { --sky: #c5dcea; --on-sky: #14303f }
+.sky-clear { --sky: #66b0f2; --on-sky: #06223d }
+.sky-pristine { --sky: #5646dd; --on-sky: #fff }
+
 /* Signing in */
 .doorway { display: grid; grid-template-columns: 1fr 1fr; min-height: 100dvh }
 .doorway > header { display: grid; gap: 1rem; align-content: center; padding: 8vw; font-size: 1.15rem }

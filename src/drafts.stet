@@ -21,6 +21,10 @@ export mutation set_outline(
 ) -> Outline {
   var night = access.draft(db, staff, id)
   outline = change.over(night.sheet.outline)
+  if night.sheet.jobs.first_where(job => not outline.hours.covers(job.window)) is some(job) {
+    fail calls.invalid("Those hours cut off the window of “{job.name}”. Change that job first.")
+  }
+
   night.sheet.outline = outline
   db.nights.put(id, night)
   outline

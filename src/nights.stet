@@ -7,7 +7,14 @@ import ./state { State }
 
 pub type Stage = state.Stage
 
-pub data ListedNight { key id: Text, title: Text, hours: Span, stage: Stage, since: Moment }
+pub data ListedNight {
+  key id: Text,
+  title: Text,
+  hours: Span,
+  job_count: Int,
+  stage: Stage,
+  since: Moment,
+}
 
 // The night that reached its stage last comes first.
 export query list(user: User, db: State) -> List<ListedNight> {
@@ -15,6 +22,7 @@ export query list(user: User, db: State) -> List<ListedNight> {
     id,
     title: night.sheet.outline.title,
     hours: night.sheet.outline.hours,
+    job_count: night.sheet.jobs.size,
     stage: night.stage,
     since: night.since,
   })

@@ -51,7 +51,7 @@ view NightCard(night: ListedNight) {
   <li class="card stack">
     <hgroup>
       <h3><a href="/nights/{night.id}">{night.title}</a></h3>
-      <p>{night.hours.label()}</p>
+      <p>"{night.hours.label()} · {night.job_count.with_noun("job", "jobs")}"</p>
     </hgroup>
     <div class="row">
       <small class="muted end">

@@ -5,6 +5,8 @@ import router
 import widgets/dialog
 import ../../src/drafts
 import ../../src/nights { Script }
+import ./job_forms { JobButtons, JobDialog, NewJobDialog }
+import ./jobs_table { JobsTable }
 import ./night_header { NightHeader }
 import ./outline_forms { OutlineDialog }
 
@@ -31,4 +33,32 @@ pub view Writing(script: Script) {
   if @is_editing {
     <OutlineDialog night_id={script.id} outline={@outline} on.close={@is_editing = false}/>
   }
+  <JobsSection script={script}/>
+}
+
+view JobsSection(script: Script) {
+  live hours = script.sheet.outline.hours
+  var is_adding = false
+  var edited_id: Text? = none
+
+  <section>
+    <header>
+      <hgroup>
+        <h2>"Jobs"</h2>
+        <p>"Each takes one hour. With more jobs than hours, trainees have to choose."</p>
+      </hgroup>
+      <button on.click={@is_adding = true}><Icon name={icons.plus}/>"Add a job"</button>
+    </header>
+    <JobsTable sheet={script.sheet}>
+      view buttons(job) {
+        <JobButtons night_id={script.id} job={job} on.edit={@edited_id = job.id}/>
+      }
+    </JobsTable>
+    if @is_adding {
+      <NewJobDialog night_id={script.id} hours={@hours} on.close={@is_adding = false}/>
+    }
+    if script.sheet.jobs.first_where(job => job.id == @edited_id) is some(job) {
+      <JobDialog night_id={script.id} hours={@hours} job={job} on.close={@edited_id = none}/>
+    }
+  </section>
 }

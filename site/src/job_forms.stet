@@ -1,0 +1,94 @@
+// Adding, editing and removing a draft's jobs.
+import calls
+import editing { Draft }
+import icons { Icon }
+import widgets/dialog
+import ../../share/hours { Span }
+import ../../share/job { Job, JobDetails }
+import ../../share/sky { Sky }
+import ../../src/jobs
+import ./layout { Field }
+import ./outline_forms { SpanFields }
+
+pub view JobButtons(night_id: Str, job: Job, on.edit) {
+  live decision = calls.deciding_on(job)
+
+  <button class="ghost icon small" aria-label="Edit {job.name}" on.click={on.edit()}>
+    <Icon name={icons.pencil}/>
+  </button>
+  <button
+    class="ghost icon small"
+    aria-label="Remove {job.name}"
+    on.click={
+      if await dialog.confirm("Remove “{job.name}”?", accept: "Remove it", is_destructive: true) {
+        await Server.jobs.remove(night_id, @decision.seen)
+      }
+    }
+  >
+    <Icon name={icons.trash_2}/>
+  </button>
+}
+
+pub view NewJobDialog(night_id: Str, hours: Span, on.close) {
+  var draft = Draft<JobDetails>.blank().preset((edit new) => {
+    new.window.set(hours)
+    new.needs.set(:clear)
+  })
+
+  <dialog.AlertDialog aria-label="A new job" on.close={on.close()}>
+    <h2>"A new job"</h2>
+    <form
+      edits={edit @draft}
+      key={night_id}
+      on.submit={
+        await Server.jobs.add(night_id, form)
+        on.close()
+      }
+    >
+      <JobFields job={edit @draft} hours={hours} on.cancel={on.close()}/>
+    </form>
+  </dialog.AlertDialog>
+}
+
+pub view JobDialog(night_id: Str, hours: Span, job: Job, on.close) {
+  var draft = Draft.of(job.details())
+
+  <dialog.AlertDialog aria-label="Edit a job" on.close={on.close()}>
+    <h2>"Edit a job"</h2>
+    <form
+      edits={edit @draft}
+      key={job.id}
+      on.submit={
+        await Server.jobs.change(night_id, job.id, form)
+        on.close()
+      }
+    >
+      <JobFields job={edit @draft} hours={hours} on.cancel={on.close()}/>
+    </form>
+  </dialog.AlertDialog>
+}
+
+view JobFields(edit job: Draft<JobDetails>, hours: Span, on.cancel) {
+  <Field label="Name" value={edit @job.name} required autofocus autocomplete="off"/>
+  <div class="pair">
+    <Field label="Value in points" inputmode="numeric" value={edit @job.value} required/>
+    <div>
+      <label>
+        "Worst sky that will do"
+        <select value={edit @job.needs}>
+          for sky in Sky.all if sky != :overcast { <option value={sky.name}>{sky.label}</option> }
+        </select>
+      </label>
+    </div>
+  </div>
+  <SpanFields
+    span={edit @job.window}
+    within={hours}
+    from_label="Window opens"
+    to_label="Window closes"
+  />
+  <footer>
+    <button type="button" on.click={on.cancel()}>"Cancel"</button>
+    <button class="primary">"Save the job"</button>
+  </footer>
+}

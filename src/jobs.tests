@@ -1,0 +1,91 @@
+import test_tabs { BrowserTab, css }
+import server/scenarios
+import ../share/hours { Span }
+import ../share/scheduling { job_of }
+import ../share/sheet { Outline }
+import ./account { signed_in }
+import ./drafts { first_light, script_of }
+import ./main { play }
+
+with scenarios
+
+fn add_by_form(tab: BrowserTab, name: Str, value: Str) {
+  tab.click("Add a job")
+  tab.type("Name", name)
+  tab.type("Value in points", value)
+  tab.click("Save the job")
+}
+
+test "an instructor adds, edits and removes jobs" with test_tabs {
+  play(() => {
+    ines = signed_in("admin")
+    tab = ines.open_tab("/nights/{ines.send(Server.drafts.create(first_light))}")
+    add_by_form(tab, "Comet", "30")
+    add_by_form(tab, "Nova", "50")
+    tab.click("Edit Nova")
+    tab.type("Window opens", "01:00")
+    tab.type("Worst sky that will do", "Pristine")
+    tab.click("Save the job")
+    expect tab.texts(css("tbody td")).join("|")
+      == "Comet|30|22:00–04:00|Clear or better||Nova|50|01:00–04:00|Pristine|"
+
+    tab.click("Remove Comet")
+    tab.click("Remove it")
+    expect tab.texts(css("tbody td:first-child")) == ["Nova"]
+    tab.click("Nights")
+    expect tab.is_visible("22:00–04:00 · 1 job")
+  })
+}
+
+test "a mistake in a job is explained" with test_tabs {
+  play(() => {
+    ines = signed_in("admin")
+    tab = ines.open_tab("/nights/{ines.send(Server.drafts.create(first_light))}")
+    add_by_form(tab, "Comet", "30")
+    add_by_form(tab, " comet", "0")
+    expect tab.is_visible("Enter a value from 1 to 999.")
+    tab.type("Value in points", "5")
+    tab.click("Save the job")
+    expect tab.is_visible("Another job has that name.")
+  })
+}
+
+test "a window stays within the night, whichever of the two changes" {
+  play(() => {
+    ines = signed_in("admin")
+    id = ines.send(Server.drafts.create(first_light))
+    expect ines.send(Server.jobs.add(id, job_of("Comet", 1, 9, 12).details())) fails e
+      and e.message == "Keep the window within the night, which is 22:00–04:00."
+
+    ines.send(Server.jobs.add(id, job_of("Comet", 1, 10, 16).details()))
+    shorter = Outline { ..first_light, hours: Span { from: 10, to: 15 } }
+    expect ines.send(Server.drafts.set_outline(id, Edit.of(first_light, shorter))) fails e
+      and e.message.contains("cut off the window of “Comet”")
+  })
+}
+
+test "an edit to a job that another instructor has removed doesn't bring it back" {
+  play(() => {
+    ines = signed_in("admin")
+    id = ines.send(Server.drafts.create(first_light))
+    ines.send(Server.jobs.add(id, job_of("Comet", 1, 10, 16).details()))
+    comet = copy script_of(ines, id).sheet.jobs[0]
+    ines.send(Server.jobs.remove(id, Seen.of(comet)))
+    expect ines.send(
+      Server.jobs.change(id, comet.id, Edit.of(comet.details(), comet.details()))
+    ) fails e and e.message == "That job has been removed."
+  })
+}
+
+test "a night has at most 50 jobs" {
+  play(() => {
+    ines = signed_in("admin")
+    id = ines.send(Server.drafts.create(first_light))
+    for number in 1..=50 {
+      ines.send(Server.jobs.add(id, job_of("{number}", 1, 10, 16).details()))
+    }
+
+    expect ines.send(Server.jobs.add(id, job_of("51", 1, 10, 16).details())) fails e
+      and e.message == "A night can have at most 50 jobs."
+  })
+}
