@@ -2,6 +2,7 @@
 // that follows each `where`.
 import ./hours { Span }
 import ./job { Job }
+import ./sky { Weather }
 
 // This is far more than a night has hours for, and about as many as anyone could rank.
 pub const max_jobs = 50
@@ -13,4 +14,4 @@ pub type Briefing = Text where it.char_count() <= 2_000, "Keep the briefing to 2
 
 pub data Outline { title: Title, briefing: Briefing, hours: Span }
 
-pub data Sheet { outline: Outline, jobs: List<Job> = [] }
+pub data Sheet { outline: Outline, jobs: List<Job> = [], forecast: Weather = Map() }

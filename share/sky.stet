@@ -1,3 +1,5 @@
+import ./hours { Span }
+
 // The qualities that the sky can have, from worst to best.
 pub table Sky | label: Str | grade: Int {
   overcast    | "Overcast" | 0
@@ -8,3 +10,13 @@ pub table Sky | label: Str | grade: Int {
 
 // The sky in each hour. An hour is missing until someone has written it.
 pub type Weather = Map<Int, Sky>
+
+pub fn is_written(weather: Weather, hours: Span) -> Bool {
+  claim result == every hour in hours.from..hours.to { weather.has(hour) }
+
+  for hour in hours.from..hours.to {
+    if not weather.has(hour) { return false }
+  }
+
+  true
+}

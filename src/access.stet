@@ -2,6 +2,8 @@
 // test the user themselves.
 import calls
 import server/backend { Staff, User }
+import server/private_rows
+import ../share/sky { Weather }
 import ./roles { Role }
 import ./state { Night, State }
 
@@ -28,4 +30,17 @@ pub fn draft(db: State, staff: Staff, id: Str) -> Night {
   }
 
   saved
+}
+
+pub fn actual_sky(db: State, user: User, night_id: Str) -> Weather {
+  claim if succeeds {
+    user.role > Role.trainee.rank() or db.nights.row(night_id)?.stage == :revealed
+  }
+
+  if not is_instructor(user) and night(db, user, night_id).stage != :revealed {
+    fail calls.forbidden("The actual sky is sealed until the reveal.")
+  }
+
+  stored = db.skies.get(night_id) else return Map()
+  stored.read(private_rows.read_as(stored.owner))?.weather else never
 }

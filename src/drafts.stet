@@ -35,4 +35,5 @@ export mutation delete(staff: Staff, edit db: State, seen: Seen<Script>) {
   _ = access.draft(db, staff, id)
   seen.check_unchanged(nights.script(db, User.of_staff(staff), id))
   db.nights.remove(id)
+  db.skies.remove(id)
 }

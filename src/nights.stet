@@ -2,6 +2,7 @@
 import server/backend { User }
 import ../share/hours { Span }
 import ../share/sheet { Sheet }
+import ../share/sky { Weather }
 import ./access
 import ./state { State }
 
@@ -31,11 +32,11 @@ export query list(user: User, db: State) -> List<ListedNight> {
 }
 
 // A night as its instructors have written it.
-pub data Script { id: Text, stage: Stage, sheet: Sheet }
+pub data Script { id: Text, stage: Stage, sheet: Sheet, actual: Weather }
 
 pub fn script(db: State, user: User, id: Str) -> Script {
   night = access.night(db, user, id)
-  Script { id, stage: night.stage, sheet: night.sheet }
+  Script { id, stage: night.stage, sheet: night.sheet, actual: access.actual_sky(db, user, id) }
 }
 
 // What a night's screen shows, which depends on its stage and on who is asking.

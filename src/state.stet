@@ -1,9 +1,11 @@
 // What the server saves, and the rules that it follows. Rows are held in memory, and each change is
 // synced to a log on disk before the reply is sent.
 import server/members
+import server/private_rows { Private }
 import server/saved_state
 import server/store
 import ../share/sheet { Sheet }
+import ../share/sky { Weather }
 import ./roles { Role }
 
 // A form shows the message that follows each `where`.
@@ -15,10 +17,19 @@ pub type Stage = draft | open | revealed
 // `since` is when the night reached its stage.
 pub data Night { sheet: Sheet, stage: Stage, since: Moment }
 
+pub data SkyRecord { weather: Weather }
+
+pub fn sealed(weather: Weather) -> Private<SkyRecord> {
+  Private("instructors", SkyRecord { weather })
+}
+
 pub type State {
   // By user id. Show these to others, and not email addresses.
   pub names: store.Table<Text, UserName> = store.Table(),
   pub nights: store.Table<Text, Night> = store.Table(),  // by id
+
+  // Each night's actual sky, by the night's id.
+  pub skies: store.Table<Text, Private<SkyRecord>> = store.Table(),
 }
 
 pub State is store.Tables
@@ -45,13 +56,14 @@ pub State is saved_state.Stored {
   // nothing is saved. Each `keeps_rule` is also proved of every mutation.
   fn rules(before: State, after: State, edit tx: saved_state.Tx) {
     // A new table won't compile until it's listed here.
-    State { names, nights } = after
+    State { names, nights, skies } = after
     is_instructor = tx.role >= Role.instructor.rank()
 
     only_own_name = names.all_changes(before.names, (member_id, _, _) => member_id == tx.user_id)
     tx.guard_rule("only an instructor can set someone else's name", only_own_name or is_instructor)
 
     leaves_nights_alone = nights.all_changes(before.nights, (_, _, _) => false)
+      and skies.all_changes(before.skies, (_, _, _) => false)
     kept_authors =
       tx.keeps_rule("only an instructor changes a night", is_instructor or leaves_nights_alone)
     proved require kept_authors

@@ -13,7 +13,8 @@ pub view JobsTable(sheet: Sheet, buttons: view(Job)) {
     data_table.actions_column("Actions", width: 96),
   ]
   var query = data_table.Query { page_size: max_jobs }
-  live table = data_table.table(sheet.jobs, job => job.id, @columns, @query, on.query: @query = value)
+  live table =
+    data_table.table(sheet.jobs, job => job.id, @columns, @query, on.query: @query = value)
 
   <data_table.Table table={@table} label="Jobs" empty="There are no jobs yet.">
     view cell(job, field) {

@@ -1,6 +1,6 @@
 // The small pictures that stand for a sky or a window on every screen.
 import icons { Icon }
-import ../../share/hours { Span }
+import ../../share/hours { Hour, Span, clock }
 import ../../share/job { Need }
 import ../../share/sky { Sky }
 
@@ -29,3 +29,6 @@ pub view WindowBar(window: Span, hours: Span) {
     </span>
   </span>
 }
+
+// A chart's columns can be narrow, so this leaves off the minutes.
+pub view HourLabel(hour: Hour) { "{clock(hour).first_bytes(2)}h" }

@@ -9,6 +9,7 @@ import ./job_forms { JobButtons, JobDialog, NewJobDialog }
 import ./jobs_table { JobsTable }
 import ./night_header { NightHeader }
 import ./outline_forms { OutlineDialog }
+import ./sky_editor { SkyEditors }
 
 pub view Writing(script: Script) {
   live decision = calls.deciding_on(script)
@@ -34,6 +35,7 @@ pub view Writing(script: Script) {
     <OutlineDialog night_id={script.id} outline={@outline} on.close={@is_editing = false}/>
   }
   <JobsSection script={script}/>
+  <SkyEditors script={script}/>
 }
 
 view JobsSection(script: Script) {

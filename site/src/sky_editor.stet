@@ -1,0 +1,76 @@
+// An instructor draws the weather as a bar chart, with a click for each hour.
+import icons { Icon }
+import ../../share/hours { Hour, clock }
+import ../../share/sky { Sky, Weather }
+import ../../src/nights { Script }
+import ../../src/skies { Record }
+import ./marks { HourLabel, SkyIcon }
+
+pub view SkyEditors(script: Script) {
+  live has_blanks = script.sheet.forecast.any((hour, _) => not script.actual.has(hour))
+
+  <section>
+    <hgroup>
+      <h2>"Forecast"</h2>
+      <p>"Trainees see this while they rank. Click a sky for each hour."</p>
+    </hgroup>
+    <SkyEditor script={script} record={:forecast} saved={script.sheet.forecast}/>
+  </section>
+  <section>
+    <header>
+      <hgroup>
+        <h2>"Actual sky"</h2>
+        <p>"This stays sealed until you reveal the night."</p>
+      </hgroup>
+      <button
+        disabled={not @has_blanks}
+        on.click={await Server.skies.fill_from_forecast(script.id)}
+      >
+        <Icon name={icons.arrow_down_to_line}/>"Fill the blanks from the forecast"
+      </button>
+    </header>
+    <SkyEditor script={script} record={:actual} saved={script.actual}/>
+  </section>
+}
+
+view SkyEditor(script: Script, record: Record, saved: Weather) {
+  live hours = script.sheet.outline.hours
+
+  <div class="editor dark starry">
+    <div class="column names" aria-hidden="true">
+      for sky in Sky.all.reversed() { <span>{sky.label}</span> }
+    </div>
+    for hour in @hours.from..@hours.to {
+      <HourColumn night_id={script.id} record={record} hour={hour} saved={saved.get(hour)}/>
+    }
+  </div>
+}
+
+view HourColumn(night_id: Str, record: Record, hour: Hour, saved: Sky?) {
+  // A click shows at once, and goes back if the server refuses it.
+  live saving = Server.skies.set_hour.pending.last_where(call => {
+    call.args.night_id == night_id and call.args.record == record and call.args.hour == hour
+  })
+
+  live chosen = if @saving is some(call) { some(call.args.sky) } else { saved }
+
+  <div
+    class="column sky-{(@chosen else :overcast).name}"
+    role="radiogroup"
+    aria-label={clock(hour)}
+  >
+    for sky in Sky.all.reversed() {
+      <label class.filled={@chosen is some(top) and sky.grade <= top.grade}>
+        <input
+          type="radio"
+          name="sky-{Int(record)}-{hour}"
+          aria-label="{clock(hour)} {record.name}: {sky.label}"
+          checked={@chosen == sky}
+          on.change={Server.skies.set_hour(night_id, record, hour, sky)}
+        />
+        if @chosen == sky { <SkyIcon sky={sky}/> }
+      </label>
+    }
+    <span aria-hidden="true"><HourLabel hour={hour}/></span>
+  </div>
+}
