@@ -2,14 +2,31 @@
 import calls { Edit, Seen }
 import server/backend { Staff, Tx, User }
 import ../share/sheet { Outline, Sheet }
+import ../share/sky { Weather }
 import ./access
 import ./nights { Script }
-import ./state { Night, State }
+import ./sample
+import ./state { Night, State, sealed }
 
-// Returns the new draft's id.
+// Each of these three returns the new draft's id.
 export mutation create(_staff: Staff, edit db: State, edit tx: Tx, outline: Outline) -> Text {
+  add_draft(edit db, edit tx, Sheet { outline }, Map())
+}
+
+export mutation load_sample(_staff: Staff, edit db: State, edit tx: Tx) -> Text {
+  add_draft(edit db, edit tx, sample.night, sample.actual)
+}
+
+// The actual sky starts blank, since trainees may have seen the original's.
+export mutation reuse(staff: Staff, edit db: State, edit tx: Tx, id: Text) -> Text {
+  original = access.night(db, User.of_staff(staff), id)
+  add_draft(edit db, edit tx, original.sheet, Map())
+}
+
+fn add_draft(edit db: State, edit tx: Tx, sheet: Sheet, actual: Weather) -> Text {
   id = tx.new_id()
-  db.nights.insert(id, Night { sheet: Sheet { outline }, stage: :draft, since: tx.now })
+  db.nights.insert(id, Night { sheet, stage: :draft, since: tx.now })
+  db.skies.put(id, sealed(actual))
   id
 }
 

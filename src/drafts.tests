@@ -68,3 +68,15 @@ test "a screen that's out of date can't undo or delete another instructor's edit
     expect ines.send(Server.drafts.delete(Seen.of(stale))) fails e and e.code == "changed_elsewhere"
   })
 }
+
+test "a copy of the sample has its jobs and its forecast, but not its actual sky" with test_tabs {
+  play(() => {
+    ines = signed_in("admin")
+    tab = ines.open_tab("/")
+    tab.click("Load a sample night")
+    expect tab.count(css("tbody tr")) == 12 and tab.count(css("input:checked")) == 18
+    tab.click("Make a copy")
+    expect tab.count(css("tbody tr")) == 12 and tab.count(css("input:checked")) == 9
+    expect tab.is_checked("20:00 forecast: Hazy") and ines.send(Server.nights.list()).size == 2
+  })
+}

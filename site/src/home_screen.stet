@@ -1,7 +1,9 @@
 // The first screen lists the nights, by stage.
 import icons { Icon }
+import router
 import widgets/relative_time { RelativeTime }
 import ../../src/account
+import ../../src/drafts
 import ../../src/nights { ListedNight, Stage }
 import ./layout { Shell }
 import ./outline_forms { NewNightDialog }
@@ -18,9 +20,20 @@ view HomeScreen() at "/" in Shell {
         <p>"Rank the jobs before you know the weather. Then watch the night play out."</p>
       </hgroup>
       if @is_instructor {
-        <button class="primary" on.click={@is_creating = true}>
-          <Icon name={icons.plus}/>"New night"
-        </button>
+        <div class="row">
+          <button
+            class="ghost"
+            on.click={
+              id = await Server.drafts.load_sample()
+              router.push("/nights/{id}")
+            }
+          >
+            "Load a sample night"
+          </button>
+          <button class="primary" on.click={@is_creating = true}>
+            <Icon name={icons.plus}/>"New night"
+          </button>
+        </div>
       }
     </header>
     if @is_creating { <NewNightDialog on.close={@is_creating = false}/> }

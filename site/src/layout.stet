@@ -3,6 +3,7 @@ import avatar { Avatar }
 import icons { Icon }
 import router
 import widgets/dialog
+import widgets/toasts
 import ../../src/account
 import ./sign_in { SignInAgain }
 
@@ -63,6 +64,7 @@ pub view Shell(children: view()) in Layout {
     children()
   </div>
   <dialog.ConfirmDialog/>
+  <toasts.ToastList/>
 }
 
 pub view NarrowShell(children: view()) in Shell { <main class="flow narrow">children()</main> }

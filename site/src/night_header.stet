@@ -1,4 +1,8 @@
+import icons { Icon }
+import router
+import widgets/toasts
 import ../../share/sheet { Outline }
+import ../../src/drafts
 import ../../src/nights { Stage }
 
 // The top of each of a night's screens. The children are its buttons.
@@ -19,4 +23,17 @@ pub view NightHeader(outline: Outline, stage: Stage, children: view()) {
     <div class="row">children()</div>
   </header>
   if not outline.briefing.is_blank() { <p class="briefing">{outline.briefing}</p> }
+}
+
+pub view ReuseButton(night_id: Str) {
+  <button
+    class="ghost"
+    on.click={
+      id = await Server.drafts.reuse(night_id)
+      toasts.show("This is a new draft. Its actual sky is blank.")
+      router.push("/nights/{id}")
+    }
+  >
+    <Icon name={icons.copy_plus}/>"Make a copy"
+  </button>
 }

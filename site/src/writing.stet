@@ -7,7 +7,7 @@ import ../../src/drafts
 import ../../src/nights { Script }
 import ./job_forms { JobButtons, JobDialog, NewJobDialog }
 import ./jobs_table { JobsTable }
-import ./night_header { NightHeader }
+import ./night_header { NightHeader, ReuseButton }
 import ./outline_forms { OutlineDialog }
 import ./sky_editor { SkyEditors }
 
@@ -27,6 +27,7 @@ pub view Writing(script: Script) {
 
   <NightHeader outline={@outline} stage={:draft}>
     <button class="ghost" on.click={delete()}><Icon name={icons.trash_2}/>"Delete"</button>
+    <ReuseButton night_id={script.id}/>
     <button class="ghost" on.click={@is_editing = true}>
       <Icon name={icons.pencil}/>"Edit details"
     </button>
