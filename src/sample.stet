@@ -27,7 +27,9 @@ pub const night: Sheet = Sheet {
     request("Pointing calibration", 10, 8, 9, :hazy),
     request("Jupiter before dawn", 30, 16, 17, :clear),
   ],
-  forecast: from_dusk([:hazy, :clear, :clear, :pristine, :pristine, :pristine, :clear, :clear, :clear]),
+  forecast: from_dusk([
+    :hazy, :clear, :clear, :pristine, :pristine, :pristine, :clear, :clear, :clear,
+  ]),
 }
 
 pub const actual: Weather =

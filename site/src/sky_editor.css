@@ -3,7 +3,7 @@
 .column > span { place-self: center; font-size: 0.75rem; white-space: nowrap }
 .names { flex: none; padding-inline-end: 0.25rem }
 .names > span { justify-self: start }
-label { position: relative; display: grid; grid-template-columns: 1fr; place-items: center; border-radius: 4px; background: #ffffff14 }
+label { position: relative; display: flex; align-items: center; justify-content: center; border-radius: 4px; background: #ffffff14 }
 label:hover { background: #ffffff38 }
 label.filled { background: color-mix(in srgb, var(--sky) 45%, transparent) }
 label:has(:checked) { background: var(--sky); color: var(--on-sky) }
