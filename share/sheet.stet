@@ -2,7 +2,7 @@
 // that follows each `where`.
 import ./hours { Span }
 import ./job { Job }
-import ./sky { Weather }
+import ./sky { Weather, is_written }
 
 // This is far more than a night has hours for, and about as many as anyone could rank.
 pub const max_jobs = 50
@@ -15,3 +15,22 @@ pub type Briefing = Text where it.char_count() <= 2_000, "Keep the briefing to 2
 pub data Outline { title: Title, briefing: Briefing, hours: Span }
 
 pub data Sheet { outline: Outline, jobs: List<Job> = [], forecast: Weather = Map() }
+
+// Says what an instructor still has to write before the night can open.
+pub fn Sheet.missing_part(self, actual: Weather) -> Literal? {
+  claim (result is none)
+    == (@jobs.size > 0 and every hour in @outline.hours.from..@outline.hours.to {
+      @forecast.has(hour) and actual.has(hour)
+    })
+
+  if @jobs.is_empty() { return "Add a job before you open the night." }
+  if not is_written(@forecast, @outline.hours) {
+    return "Give every hour a forecast before you open the night."
+  }
+
+  if not is_written(actual, @outline.hours) {
+    return "Give every hour an actual sky before you open the night."
+  }
+
+  none
+}

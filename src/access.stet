@@ -32,6 +32,15 @@ pub fn draft(db: State, staff: Staff, id: Str) -> Night {
   saved
 }
 
+pub fn open_night(db: State, user: User, id: Str) -> Night {
+  saved = night(db, user, id)
+  match saved.stage {
+    :draft => fail calls.invalid("This night isn't open.")
+    :open => saved
+    :revealed => fail calls.invalid("This night has been revealed, so nothing in it can change.")
+  }
+}
+
 pub fn actual_sky(db: State, user: User, night_id: Str) -> Weather {
   claim if succeeds {
     user.role > Role.trainee.rank() or db.nights.row(night_id)?.stage == :revealed

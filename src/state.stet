@@ -67,5 +67,37 @@ pub State is saved_state.Stored {
     kept_authors =
       tx.keeps_rule("only an instructor changes a night", is_instructor or leaves_nights_alone)
     proved require kept_authors
+
+    in_order = nights.all_changes(before.nights, (_, was, now) => may_move(was?.stage, now?.stage))
+    kept_order = tx.keeps_rule("a night goes from draft to open to revealed", in_order)
+    proved require kept_order
+
+    only_drafts_change = nights.all_changes(before.nights, (_, was, now) => {
+      now is none or now?.stage == :draft or now?.sheet == was?.sheet
+    }) and skies.all_changes(before.skies, (id, _, _) => after.stage_of(id) is none | some(:draft))
+
+    kept_fixed = tx.keeps_rule("only a draft's jobs and weather change", only_drafts_change)
+    proved require kept_fixed
+
+    opens_complete = nights.all_changes(before.nights, (id, was, now) => {
+      opened = now else return true
+      if was?.stage != :draft or opened.stage != :open { return true }
+      stored = skies.get(id) else return false
+      record = stored.read(private_rows.read_as(stored.owner)) else return false
+      opened.sheet.missing_part(record.weather) is none
+    })
+
+    kept_complete = tx.keeps_rule("a night opens only when it's complete", opens_complete)
+    proved require kept_complete
   }
 }
+
+// A night that doesn't exist has no stage. No row leads on from `:revealed`.
+table may_move(from: Stage?, to: Stage?) -> Bool {
+  none         | some(:draft)                        => true
+  some(:draft) | none or some(:draft) or some(:open) => true
+  some(:open)  | some(:draft) or some(:revealed)     => true
+  _            | _                                   => false
+}
+
+fn State.stage_of(self, night_id: Str) -> Stage? { @nights.get(night_id)?.stage }

@@ -1,17 +1,25 @@
 // These tests break each rule in `State.rules` on purpose. The mutations never do, so nothing else
 // would notice if a rule were weakened or removed.
 import ../share/hours { Span }
+import ../share/job { Job }
+import ../share/scheduling { job_of, weather_of }
 import ../share/sheet { Outline }
 
 fn night_at(stage: Stage) -> Night {
-  outline = Outline { title: "First light", briefing: "", hours: Span { from: 8, to: 9 } }
-  Night { sheet: Sheet { outline }, stage, since: Moment.epoch() }
+  outline = Outline { title: "First light", briefing: "", hours: Span { from: 0, to: 1 } }
+  jobs: List<Job> = [job_of("a", 1, 0, 1), job_of("b", 2, 0, 1)]
+  Night {
+    sheet: Sheet { outline, jobs, forecast: weather_of([:clear]) },
+    stage,
+    since: Moment.epoch(),
+  }
 }
 
 // A State with one night, whose id is "night".
 fn state_at(stage: Stage) -> State {
   var db = State {}
   db.nights.insert("night", night_at(stage))
+  db.skies.insert("night", sealed(weather_of([:hazy])))
   db
 }
 
@@ -33,4 +41,35 @@ test "only an instructor changes a night" {
   (draft, user) = (state_at(:draft), each("ines", "ann"))
   expect allows(draft, user, db => db.nights.put("another", night_at(:draft))) == (user == "ines")
   expect allows(draft, user, db => db.nights.remove("night")) == (user == "ines")
+  expect allows(draft, user, db => db.skies.remove("night")) == (user == "ines")
+}
+
+test "a night can't skip a stage, and a reveal can't be undone" {
+  (from, to) = (each(Stage.all), each(Stage.all))
+  is_refused = (from, to) is (:draft, :revealed) | (:revealed, :draft) | (:revealed, :open)
+  expect allows(state_at(from), "ines", db => db.nights.put("night", night_at(to))) != is_refused
+  expect allows(state_at(from), "ines", db => db.nights.remove("night")) == (from is :draft)
+  expect allows(State {}, "ines", db => db.nights.put("night", night_at(to))) == (to is :draft)
+}
+
+test "only a draft's jobs and weather change" {
+  stage = each(Stage.all)
+  var changed = night_at(stage)
+  changed.sheet.forecast[0] = :pristine
+  expect allows(state_at(stage), "ines", db => db.nights.put("night", changed)) == (stage is :draft)
+  expect allows(state_at(stage), "ines", db => db.skies.put("night", sealed(weather_of([:clear]))))
+    == (stage is :draft)
+}
+
+test "the sky can't be rewritten as part of the reveal" {
+  expect not allows(state_at(:open), "ines", db => {
+    db.nights.put("night", night_at(:revealed))
+    db.skies.put("night", sealed(weather_of([:clear])))
+  })
+}
+
+test "a night opens only when it's complete" {
+  var draft = state_at(:draft)
+  draft.skies.put("night", sealed(Map()))
+  expect not allows(draft, "ines", db => db.nights.put("night", night_at(:open)))
 }

@@ -1,0 +1,33 @@
+// Moving a night from stage to stage. Each mutation takes the night as its instructor saw it, and
+// refuses if someone else has changed it since.
+import calls { Seen }
+import server/backend { Staff, Tx, User }
+import ./access
+import ./nights { Script }
+import ./state { Night, State }
+
+export mutation open(staff: Staff, edit db: State, edit tx: Tx, seen: Seen<Script>) {
+  id = seen.value.id
+  night = access.draft(db, staff, id)
+  script = nights.script(db, User.of_staff(staff), id)
+  seen.check_unchanged(script)
+  if script.sheet.missing_part(script.actual) is some(advice) { fail calls.invalid(advice) }
+  db.nights.put(id, Night { ..night, stage: :open, since: tx.now })
+}
+
+export mutation take_back(staff: Staff, edit db: State, edit tx: Tx, seen: Seen<Script>) {
+  night = open_night_as_seen(db, staff, seen)
+  db.nights.put(seen.value.id, Night { ..night, stage: :draft, since: tx.now })
+}
+
+export mutation reveal_night(staff: Staff, edit db: State, edit tx: Tx, seen: Seen<Script>) {
+  night = open_night_as_seen(db, staff, seen)
+  db.nights.put(seen.value.id, Night { ..night, stage: :revealed, since: tx.now })
+}
+
+fn open_night_as_seen(db: State, staff: Staff, seen: Seen<Script>) -> Night {
+  user = User.of_staff(staff)
+  night = access.open_night(db, user, seen.value.id)
+  seen.check_unchanged(nights.script(db, user, seen.value.id))
+  night
+}

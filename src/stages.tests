@@ -1,0 +1,125 @@
+import calls { Edit }
+import server/scenarios { TestClient }
+import ../share/scheduling { job_of }
+import ../share/sky { Sky }
+import ./account { joined, signed_in }
+import ./drafts { first_light, script_of }
+import ./main { play }
+import ./jobs
+import ./skies
+
+with scenarios
+
+// Opens the night that most scenes use, and returns its id. An x marks each hour of a window.
+//
+//                      22     23     00        01        02     03
+//   Forecast           clear  clear  pristine  pristine  clear  hazy
+//   Actual             hazy   clear  overcast  clear     hazy   pristine
+//   Comet  30 clear    x      x
+//   Nova   50 clear    x      x      x         x
+//   Quasar 80 pristine               x         x
+//   Pulsar 40 clear                                      x
+//   Flats  10 hazy     x      x      x         x         x      x
+pub fn open_first_light(instructor: TestClient) -> Text {
+  id = draft_first_light(instructor)
+  instructor.send(Server.stages.open(Seen.of(script_of(instructor, id))))
+  id
+}
+
+pub fn draft_first_light(instructor: TestClient) -> Text {
+  id = instructor.send(Server.drafts.create(first_light))
+  listed = [
+    job_of("Comet", 30, 10, 12, :clear),
+    job_of("Nova", 50, 10, 14, :clear),
+    job_of("Quasar", 80, 12, 14, :pristine),
+    job_of("Pulsar", 40, 14, 15, :clear),
+    job_of("Flats", 10, 10, 16, :hazy),
+  ]
+  for job in listed { instructor.send(Server.jobs.add(id, job.details())) }
+
+  forecast: [Sky] = [:clear, :clear, :pristine, :pristine, :clear, :hazy]
+  actual: [Sky] = [:hazy, :clear, :overcast, :clear, :hazy, :pristine]
+  for i in 0..6 {
+    instructor.send(Server.skies.set_hour(id, :forecast, 10 + i, forecast[i]))
+    instructor.send(Server.skies.set_hour(id, :actual, 10 + i, actual[i]))
+  }
+
+  id
+}
+
+pub fn reveal_by(instructor: TestClient, id: Str) {
+  instructor.send(Server.stages.reveal_night(Seen.of(script_of(instructor, id))))
+}
+
+test "an instructor is told what's missing from a night that can't open yet" {
+  play(() => {
+    ines = signed_in("admin")
+    id = ines.send(Server.drafts.create(first_light))
+    expect refusal_to_open(ines, id) == "Add a job before you open the night."
+    ines.send(Server.jobs.add(id, job_of("Comet", 1, 10, 16).details()))
+    for hour in 10..15 {
+      ines.send(Server.skies.set_hour(id, :forecast, hour, :clear))
+    }
+
+    ines.send(Server.skies.fill_from_forecast(id))
+    expect refusal_to_open(ines, id) == "Give every hour a forecast before you open the night."
+    ines.send(Server.skies.set_hour(id, :forecast, 15, :clear))
+    expect refusal_to_open(ines, id) == "Give every hour an actual sky before you open the night."
+    ines.send(Server.skies.set_hour(id, :actual, 15, :clear))
+    expect refusal_to_open(ines, id) is none
+  })
+}
+
+fn refusal_to_open(instructor: TestClient, id: Str) -> Text? {
+  instructor.send(Server.stages.open(Seen.of(script_of(instructor, id)))) catch e {
+    return e.message
+  }
+
+  none
+}
+
+test "a night isn't opened with a sky that its instructor hasn't seen" {
+  play(() => {
+    ines = signed_in("admin")
+    id = draft_first_light(ines)
+    stale = script_of(ines, id)
+    ines.send(Server.skies.set_hour(id, :actual, 10, :overcast))
+    expect ines.send(Server.stages.open(Seen.of(stale))) fails e and e.code == "changed_elsewhere"
+  })
+}
+
+test "an open night can't be edited until it's taken back" {
+  play(() => {
+    ines = signed_in("admin")
+    id = open_first_light(ines)
+    script = script_of(ines, id)
+    comet = script.sheet.jobs[0]
+    replies = [
+      ines.post_call(Server.drafts.set_outline(id, Edit.of(first_light, first_light))),
+      ines.post_call(Server.drafts.delete(Seen.of(script))),
+      ines.post_call(Server.jobs.add(id, job_of("Moon", 1, 10, 16).details())),
+      ines.post_call(Server.jobs.change(id, comet.id, Edit.of(comet.details(), comet.details()))),
+      ines.post_call(Server.jobs.remove(id, Seen.of(comet))),
+      ines.post_call(Server.skies.set_hour(id, :actual, 10, :clear)),
+      ines.post_call(Server.skies.fill_from_forecast(id)),
+    ]
+    for reply in replies { expect reply.contains("This night has been opened") }
+
+    ines.send(Server.stages.take_back(Seen.of(script)))
+    ines.send(Server.skies.set_hour(id, :actual, 10, :clear))
+  })
+}
+
+test "only an instructor reveals a night, only once it's open, and for good" {
+  play(() => {
+    (ines, ann) = (signed_in("admin"), joined("ann"))
+    expect reveal_by(ines, draft_first_light(ines)) fails e
+      and e.message == "This night isn't open."
+
+    seen = Seen.of(script_of(ines, open_first_light(ines)))
+    expect ann.send(Server.stages.reveal_night(seen)) fails e and e.kind is :forbidden
+    ines.send(Server.stages.reveal_night(seen))
+    expect ines.send(Server.stages.take_back(seen)) fails e
+      and e.message.contains("has been revealed")
+  })
+}
