@@ -34,3 +34,16 @@ pub fn Sheet.missing_part(self, actual: Weather) -> Literal? {
 
   none
 }
+
+// Whether `order` has the id of each job exactly once, and nothing else.
+pub fn Sheet.is_ranked_by(self, order: [Text]) -> Bool {
+  order.all(id => @jobs.any(job => job.id == id))
+    and @jobs.all(job => order.count(id => id == job.id) == 1)
+}
+
+// The jobs in the order of these ids. Any that `order` leaves out come last.
+pub fn Sheet.ranked(self, order: [Text]) -> List<Job> {
+  claim is_permutation(result, @jobs)
+
+  @jobs.sorted_by(job => order.find(job.id) else order.size)
+}

@@ -41,15 +41,43 @@ pub fn open_night(db: State, user: User, id: Str) -> Night {
   }
 }
 
+pub fn night_to_rank(db: State, user: User, id: Str) -> Night {
+  if is_instructor(user) {
+    fail calls.forbidden("Instructors can see the actual sky, so they can't hand in a list.")
+  }
+
+  open_night(db, user, id)
+}
+
 pub fn actual_sky(db: State, user: User, night_id: Str) -> Weather {
   claim if succeeds {
     user.role > Role.trainee.rank() or db.nights.row(night_id)?.stage == :revealed
   }
 
-  if not is_instructor(user) and night(db, user, night_id).stage != :revealed {
-    fail calls.forbidden("The actual sky is sealed until the reveal.")
-  }
-
+  check_unsealed(db, user, night_id)
   stored = db.skies.get(night_id) else return Map()
   stored.read(private_rows.read_as(stored.owner))?.weather else never
+}
+
+// Returns none if that trainee has no list, or if the user may not see it yet.
+pub fn list(db: State, user: User, night_id: Str, trainee_id: Str) -> List<Text>? {
+  claim if result is not none {
+    trainee_id == user.id or db.nights.row(night_id)?.stage == :revealed
+  }
+
+  if trainee_id != user.id and db.nights.get(night_id)?.stage != :revealed { return none }
+  stored = try db.lists.get((night_id, trainee_id))
+  stored.read(private_rows.read_as(trainee_id))?.order
+}
+
+// The ids of the trainees who have handed in a list.
+pub fn entrants(db: State, user: User, night_id: Str) -> List<Text> {
+  check_unsealed(db, user, night_id)
+  db.lists.all().under(night_id).keys().map(key => key.1)
+}
+
+fn check_unsealed(db: State, user: User, night_id: Str) {
+  if not is_instructor(user) and night(db, user, night_id).stage != :revealed {
+    fail calls.forbidden("That's sealed until the reveal.")
+  }
 }

@@ -17,8 +17,8 @@ import ./people
 import ./routes
 import ./state { database }
 
-// Only access.stet and the rules can look inside a sealed sky.
-claim never uses private_rows.read_as except [access.actual_sky, state.State.rules]
+// Only access.stet and the rules can look inside a sealed sky or a list.
+claim never uses private_rows.read_as except [access.actual_sky, access.list, state.State.rules]
 
 fn main() {
   system.private_file_modes()  // so that this machine's other users can't read what it saves

@@ -39,7 +39,20 @@ pub fn script(db: State, user: User, id: Str) -> Script {
   Script { id, stage: night.stage, sheet: night.sheet, actual: access.actual_sky(db, user, id) }
 }
 
-// What a night's screen shows, which depends on its stage and on who is asking.
-pub type NightView = writing(Script)
+// An open night as a trainee sees it, with the list that they've handed in.
+pub data Desk { id: Text, sheet: Sheet, order: List<Text>? }
 
-export query get(user: User, db: State, id: Text) -> NightView { :writing(script(db, user, id)) }
+pub fn desk(db: State, user: User, id: Str) -> Desk {
+  Desk { id, sheet: access.night(db, user, id).sheet, order: access.list(db, user, id, user.id) }
+}
+
+// What a night's screen shows, which depends on its stage and on who is asking.
+pub type NightView = writing(Script) | ranking(Desk)
+
+export query get(user: User, db: State, id: Text) -> NightView {
+  if access.is_instructor(user) {
+    :writing(script(db, user, id))
+  } else {
+    :ranking(desk(db, user, id))
+  }
+}

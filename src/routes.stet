@@ -5,6 +5,7 @@ import ./account
 import ./account_mail
 import ./drafts
 import ./jobs
+import ./lists
 import ./nights
 import ./people
 import ./reset
@@ -24,6 +25,7 @@ pub fn add(edit router: backend.Router) {
   account.add_routes(edit router)
   drafts.add_routes(edit router)
   jobs.add_routes(edit router)
+  lists.add_routes(edit router)
   nights.add_routes(edit router)
   people.add_routes(edit router)
   reset.add_routes(edit router)

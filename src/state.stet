@@ -23,6 +23,9 @@ pub fn sealed(weather: Weather) -> Private<SkyRecord> {
   Private("instructors", SkyRecord { weather })
 }
 
+// A trainee's list has the jobs' ids, with the highest priority first.
+pub data Ranking { order: List<Text> }
+
 pub type State {
   // By user id. Show these to others, and not email addresses.
   pub names: store.Table<Text, UserName> = store.Table(),
@@ -30,6 +33,9 @@ pub type State {
 
   // Each night's actual sky, by the night's id.
   pub skies: store.Table<Text, Private<SkyRecord>> = store.Table(),
+
+  // By the night's id and then the trainee's, who owns the row.
+  pub lists: store.Table<(Text, Text), Private<Ranking>> = store.Table(),
 }
 
 pub State is store.Tables
@@ -56,7 +62,7 @@ pub State is saved_state.Stored {
   // nothing is saved. Each `keeps_rule` is also proved of every mutation.
   fn rules(before: State, after: State, edit tx: saved_state.Tx) {
     // A new table won't compile until it's listed here.
-    State { names, nights, skies } = after
+    State { names, nights, skies, lists } = after
     is_instructor = tx.role >= Role.instructor.rank()
 
     only_own_name = names.all_changes(before.names, (member_id, _, _) => member_id == tx.user_id)
@@ -89,6 +95,34 @@ pub State is saved_state.Stored {
 
     kept_complete = tx.keeps_rule("a night opens only when it's complete", opens_complete)
     proved require kept_complete
+
+    drafts_have_no_lists = nights.all_changes(before.nights, (id, was, now) => {
+      was?.stage != :open or now?.stage != :draft or lists.count_under(id) == 0
+    })
+
+    kept_no_lists = tx.keeps_rule("a night that has a list isn't taken back", drafts_have_no_lists)
+    proved require kept_no_lists
+
+    only_while_open = lists.all_changes(before.lists, (key, _, _) => after.stage_of(key.0) == :open)
+    kept_only_while_open =
+      tx.keeps_rule("a list changes only while its night is open", only_while_open)
+    proved require kept_only_while_open
+
+    only_own_list = lists.all_changes(before.lists, (key, _, now) => {
+      not is_instructor and key.1 == tx.user_id and now?.owner == tx.user_id
+    })
+
+    kept_own_list = tx.keeps_rule("only its trainee changes a list", only_own_list)
+    proved require kept_own_list
+
+    ranks_every_job = lists.all_changes(before.lists, (key, _, now) => {
+      stored = now else return true
+      ranking = stored.read(private_rows.read_as(stored.owner)) else return false
+      nights.get(key.0) is some(night) and night.sheet.is_ranked_by(ranking.order)
+    })
+
+    kept_every_job = tx.keeps_rule("a list has each job exactly once", ranks_every_job)
+    proved require kept_every_job
   }
 }
 

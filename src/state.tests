@@ -73,3 +73,35 @@ test "a night opens only when it's complete" {
   draft.skies.put("night", sealed(Map()))
   expect not allows(draft, "ines", db => db.nights.put("night", night_at(:open)))
 }
+
+fn put_list(edit db: State, trainee_id: Str, order: List<Text>) {
+  db.lists.put(("night", trainee_id), Private(trainee_id, Ranking { order }))
+}
+
+fn with_anns_list(stage: Stage) -> State {
+  var db = state_at(stage)
+  put_list(edit db, "ann", ["a", "b"])
+  db
+}
+
+test "a night that has a list isn't taken back" {
+  expect not allows(with_anns_list(:open), "ines", db => db.nights.put("night", night_at(:draft)))
+}
+
+test "a list changes only while its night is open" {
+  (stage, user) = (each(Stage.all), each("ann", "bo"))
+  expect allows(with_anns_list(stage), user, db => put_list(edit db, user, ["b", "a"]))
+    == (stage is :open)
+  expect not allows(with_anns_list(:revealed), "ann", db => db.lists.remove(("night", "ann")))
+}
+
+test "only its trainee changes a list" {
+  open = with_anns_list(:open)
+  expect not allows(open, each("bo", "ines"), db => put_list(edit db, "ann", ["b", "a"]))
+  expect not allows(open, "ines", db => put_list(edit db, "ines", ["b", "a"]))
+}
+
+test "a list has each job exactly once" {
+  order = each("", "a", "a a", "a b a", "a b c").words().list().map(id => Text(id))
+  expect not allows(state_at(:open), "ann", db => put_list(edit db, "ann", order))
+}

@@ -1,0 +1,20 @@
+// Handing in a list.
+import calls { Seen }
+import server/backend { User }
+import server/private_rows { Private }
+import ./access
+import ./nights { Desk }
+import ./state { Ranking, State }
+
+// `order` has the jobs' ids, with the highest priority first. It replaces any earlier list. `seen`
+// has that list too, so a request that arrives late can't undo a newer one.
+export mutation hand_in(user: User, edit db: State, seen: Seen<Desk>, order: List<Text>) {
+  id = seen.value.id
+  night = access.night_to_rank(db, user, id)
+  seen.check_unchanged(nights.desk(db, user, id))
+  if not night.sheet.is_ranked_by(order) {
+    fail calls.invalid("A list has to have each of the night's jobs exactly once.")
+  }
+
+  db.lists.put((id, user.id), Private(user.id, Ranking { order }))
+}

@@ -1,0 +1,109 @@
+import calls { ExportCall }
+import tasks
+import server/scenarios { TestClient, anonymous, kill, start }
+import ./account { joined, signed_in }
+import ./drafts { script_of }
+import ./main { play }
+import ./stages { open_first_light, reveal_by }
+
+with scenarios
+
+pub const by_value = "Quasar Nova Pulsar Comet Flats"
+pub const comet_first = "Comet Nova Quasar Pulsar Flats"
+
+pub fn desk_of(trainee: TestClient, id: Str) -> Desk {
+  :ranking(desk) = trainee.send(Server.nights.get(id)) else panic("that isn't a trainee's view")
+  desk
+}
+
+// The call that hands in the jobs that have these names, in this order.
+pub fn handing_in(desk: Desk, names: Str) -> ExportCall<()> {
+  ids = names.words()
+    .list()
+    .map(name => desk.sheet.jobs.first_where(job => job.name == name)?.id else Text(name))
+  Server.lists.hand_in(Seen.of(desk), ids)
+}
+
+pub fn hand_in_by(trainee: TestClient, id: Str, names: Str) {
+  trainee.send(handing_in(desk_of(trainee, id), names))
+}
+
+pub fn saved_list(trainee: TestClient, id: Str) -> Text? {
+  desk = desk_of(trainee, id)
+  desk.sheet.ranked(try desk.order).map(job => Text(job.name)).join(" ")
+}
+
+test "a trainee may replace their list until the reveal, and not after it" {
+  play(() => {
+    (ines, ann, bo) = (signed_in("admin"), joined("ann"), joined("bo"))
+    id = open_first_light(ines)
+    hand_in_by(ann, id, comet_first)
+    hand_in_by(ann, id, by_value)
+    expect saved_list(ann, id) == by_value and saved_list(bo, id) is none
+
+    (anns, bos) = (desk_of(ann, id), desk_of(bo, id))
+    reveal_by(ines, id)
+    expect ann.send(handing_in(anns, comet_first)) fails e
+      and e.message.contains("has been revealed")
+    expect bo.send(handing_in(bos, comet_first)) fails e and e.message.contains("has been revealed")
+  })
+}
+
+test "a list that leaves out, repeats or makes up a job is refused" {
+  play(() => {
+    ann = joined("ann")
+    desk = desk_of(ann, open_first_light(signed_in("admin")))
+    wrong: [Text] = ["", "Nova Nova Nova Nova Nova", "{by_value} Nova", "{by_value} Moon"]
+    for names in wrong {
+      expect ann.send(handing_in(desk, names)) fails e and e.message.contains("exactly once")
+    }
+  })
+}
+
+test "an instructor or a visitor can't hand in a list" {
+  play(() => {
+    ines = signed_in("admin")
+    call = handing_in(desk_of(joined("ann"), open_first_light(ines)), by_value)
+    expect ines.send(call) fails e and e.kind is :forbidden
+    expect anonymous().send(call) fails e and e.kind is :signed_out
+  })
+}
+
+test "a request that arrives late doesn't undo a newer list" {
+  play(() => {
+    (ann, id) = (joined("ann"), open_first_light(signed_in("admin")))
+    late = handing_in(desk_of(ann, id), comet_first)
+    hand_in_by(ann, id, by_value)
+    expect ann.send(late) fails e and e.code == "changed_elsewhere"
+    expect saved_list(ann, id) == by_value
+  })
+}
+
+test "when a list races with taking the night back, just one of them succeeds" {
+  play(() => {
+    simulate(only: [], () => {
+      (ines, ann) = (signed_in("admin"), joined("ann"))
+      id = open_first_light(ines)
+      racers = [
+        (copy ann, handing_in(desk_of(ann, id), by_value)),
+        (copy ines, Server.stages.take_back(Seen.of(script_of(ines, id)))),
+      ]
+      replies = tasks.map_index(2, i => racers[i].0.post_call(racers[i].1))
+      expect replies.count(reply => reply.status() == 200) == 1
+      expect replies[0].contains("taken it back") or replies[1].contains("can't be taken back")
+    })
+  })
+}
+
+test "a list survives a crash, a failing disk and a restart" {
+  play(() => {
+    (ann, id) = (joined("ann"), open_first_light(signed_in("admin")))
+    (retrying, call) =
+      (ann.with_header("idempotency-key", "k1"), handing_in(desk_of(ann, id), by_value))
+    _ = simulate(() => retrying.post_call(call))
+    retrying.send(call)
+    kill()
+    start([])
+    expect saved_list(ann, id) == by_value
+  })
+}
