@@ -20,3 +20,13 @@ pub fn is_written(weather: Weather, hours: Span) -> Bool {
 
   true
 }
+
+// Makes each hour's sky better by this many grades, as far as the scale goes.
+pub fn shifted(weather: Weather, steps: Int) -> Weather {
+  var changed = Weather()
+  for hour, sky in weather {
+    changed[hour] = Sky.all[(sky.grade + steps).clamp(0, Sky.all.size - 1)]
+  }
+
+  changed
+}

@@ -3,7 +3,12 @@
 /* The page is ink on warm paper, and whatever shows the night itself is dark. */
 @palette { color: #4a4fc4; gray: warm }
 
-:root { --font-heading: "Iowan Old Style", Charter, "Bitstream Charter", Georgia, serif }
+:root {
+  --font-heading: "Iowan Old Style", Charter, "Bitstream Charter", Georgia, serif;
+  --top-bar: 3.25rem;
+  --work: #ffc861;
+  --missed: #ffa3a3;
+}
 
 main { overflow-wrap: anywhere }
 .brand, .wordmark { font-family: var(--font-heading) }

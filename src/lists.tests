@@ -1,6 +1,7 @@
 import calls { ExportCall }
 import tasks
-import server/scenarios { TestClient, anonymous, kill, start }
+import test_tabs { BrowserTab, css }
+import server/scenarios { TestClient, anonymous, kill, start, wait }
 import ./account { joined, signed_in }
 import ./drafts { script_of }
 import ./main { play }
@@ -105,5 +106,62 @@ test "a list survives a crash, a failing disk and a restart" {
     kill()
     start([])
     expect saved_list(ann, id) == by_value
+  })
+}
+
+// ## Through the page
+
+fn move_up(tab: BrowserTab, name: Str) {
+  tab.press_in("Move {name}", "space")
+  tab.press("up")
+  tab.press("space")
+}
+
+test "a trainee moves a job, hands the list in, and finds it there later" with test_tabs {
+  play(() => {
+    (ann, id) = (joined("ann"), open_first_light(signed_in("admin")))
+    tab = ann.open_tab("/nights/{id}")
+    move_up(tab, "Quasar")
+    expect tab.is_visible("Not handed in yet")
+    tab.click("Hand in this list")
+    expect saved_list(ann, id) == "Comet Quasar Nova Pulsar Flats"
+
+    tab.reload()
+    expect tab.texts(css(".job-name")) == ["Comet", "Quasar", "Nova", "Pulsar", "Flats"]
+    expect tab.texts(css(".rank")) == ["1", "2", "3", "4", "5"]
+    expect tab.is_disabled("Hand in this list")
+
+    // A test's tab declines to leave when it's asked.
+    move_up(tab, "Flats")
+    tab.click("Nights")
+    expect tab.is_visible("This isn't the order that you handed in.")
+  })
+}
+
+test "a rehearsal goes by the forecast, or by a sky that's a step from it" with test_tabs {
+  play(() => {
+    (ann, id) = (joined("ann"), open_first_light(signed_in("admin")))
+    hand_in_by(ann, id, "Flats Nova Comet Quasar Pulsar")
+    tab = ann.open_tab("/nights/{id}")
+    expect tab.texts(css(".sky")) == ["Clear", "Clear", "Pristine", "Pristine", "Clear", "Hazy"]
+    expect tab.is_visible("180 points from 4 jobs")
+    expect tab.texts(css(".fate")) == ["Done", "Done", "Outranked", "Done", "Done"]
+    tab.click("A step worse")
+    expect tab.is_visible("60 points from 2 jobs")
+      and tab.count(css(".fate", text: "Weathered out")) == 3
+    tab.click("A step better")
+    expect tab.texts(css(".sky"))[9..] == ["Pristine", "Pristine", "Clear"]
+  })
+}
+
+test "a list is handed in whatever the network does" with test_tabs {
+  play(() => {
+    (ann, id) = (joined("ann"), open_first_light(signed_in("admin")))
+    tab = ann.open_tab("/nights/{id}")
+    tab.set_network(each(:lost_request(1), :lost_reply(1), :repeat(5s)))
+    tab.click("Hand in this list")
+    wait(45s)
+    expect tab.is_visible("Handed in. You can change it until the reveal.")
+    expect not tab.has_text(css("body"), "changed since")
   })
 }

@@ -1,7 +1,7 @@
 // A night has one address, and what's there follows it from stage to stage.
 import ../../src/nights
 import ./layout { Shell }
-import ./night_header { NightHeader }
+import ./ranking { Ranking }
 import ./writing { Writing }
 
 view NightScreen(id: Text) at "/nights/{id}" in Shell {
@@ -10,7 +10,7 @@ view NightScreen(id: Text) at "/nights/{id}" in Shell {
   <main class="flow">
     match @night {
       :writing(script) => <Writing script={script}/>
-      :ranking(desk) => <NightHeader outline={desk.sheet.outline} stage={:open}/>
+      :ranking(desk) => <Ranking desk={desk}/>
     }
   </main>
 }

@@ -1,0 +1,103 @@
+// The rows of a night's chart. Each has a label, and then a cell for each hour.
+import icons { Icon }
+import ../../share/hours { Span, clock }
+import ../../share/sky { Weather }
+import ../../share/timeline { Fate, Mark, Track }
+import ./marks { HourLabel, NeedBadge, SkyIcon }
+
+pub view Chart(hours: Span, head: view(), children: view()) {
+  <div class="chart dark starry" class.crowded={hours.to - hours.from > 12}>
+    <div class="head">
+      <div class="line" aria-hidden="true">
+        <span></span>
+        <div class="cells hours">
+          for hour in hours.from..hours.to { <span><HourLabel hour={hour}/></span> }
+        </div>
+      </div>
+      head()
+    </div>
+    children()
+  </div>
+}
+
+pub view SkyRow(label: Str, hours: Span, weather: Weather, until: Int = 24) {
+  <div class="line" role="group" aria-label={label}>
+    <strong>{label}</strong>
+    <div class="cells">
+      for hour in hours.from..hours.to {
+        if hour < until and weather.get(hour) is some(sky) {
+          tip: Text = "{clock(hour)}: {sky.label}"
+          <span class="sky sky-{sky.name}" role="img" aria-label={tip} data-tip={tip}>
+            <SkyIcon sky={sky}/>
+            <small>{sky.label}</small>
+          </span>
+        } else {
+          <span class="sky unknown"></span>
+        }
+      }
+    </div>
+  </div>
+}
+
+pub view TrackRow(rank: Int, track: Track, hours: Span) {
+  live job = track.job
+
+  <div class="line track">
+    <div class="job">
+      <span class="rank">"{rank}"</span>
+      <div>
+        <strong class="job-name">{@job.name}</strong>
+        <small><NeedBadge needs={@job.needs}/>{@job.window.label()}</small>
+      </div>
+      <div class="worth fate-{track.fate().name}">
+        <strong>"{@job.value}"</strong>
+        <small class="fate">{fate_label(track.fate())}</small>
+      </div>
+    </div>
+    <div class="cells">
+      for i, mark in track.marks key i { <MarkCell mark={mark} when={clock(hours.from + i)}/> }
+    </div>
+  </div>
+}
+
+view MarkCell(mark: Mark, when: Str) {
+  if mark is :outside_window {
+    <span></span>
+  } else {
+    tip: Text = "{when}: {mark_label(mark)}"
+    <span class="mark mark-{mark.name}" role="img" aria-label={tip} data-tip={tip}>
+      <MarkIcon mark={mark}/>
+    </span>
+  }
+}
+
+view MarkIcon(mark: Mark) {
+  if mark is :done { <Icon name={icons.telescope}/> }
+  if mark is :passed_over { <Icon name={icons.chevrons_up}/> }
+}
+
+pub view Legend() {
+  <div class="legend">
+    for mark in [Mark.done, Mark.passed_over, Mark.sky_too_poor, Mark.spare] {
+      <span>
+        <span class="mark mark-{mark.name}"><MarkIcon mark={mark}/></span>{mark_label(mark)}
+      </span>
+    }
+  </div>
+}
+
+table mark_label(mark: Mark) -> Str {
+  :outside_window => "Outside its window"
+  :done           => "Observed"
+  :passed_over    => "Went to a higher job"
+  :sky_too_poor   => "Sky too poor"
+  :spare          => "Already done"
+  :to_come        => "Still to come"
+}
+
+pub table fate_label(fate: Fate) -> Str {
+  :done          => "Done"
+  :waiting       => "Waiting"
+  :outranked     => "Outranked"
+  :weathered_out => "Weathered out"
+}

@@ -1,0 +1,107 @@
+// Where a trainee puts the jobs in order, tries that against the forecast, and hands it in.
+import calls
+import icons { Icon }
+import router
+import extra/sortable { Move, Sortable }
+import ../../share/sky { Weather, shifted }
+import ../../share/timeline { Timeline }
+import ../../src/lists
+import ../../src/nights { Desk }
+import ./chart { Chart, Legend, SkyRow, TrackRow }
+import ./night_header { NightHeader }
+
+// The skies that a list can be rehearsed under.
+table Luck    | label: Str      | steps: Int {
+  worse       | "A step worse"  | -1
+  as_forecast | "As forecast"   | 0
+  better      | "A step better" | 1
+}
+
+pub view Ranking(desk: Desk) {
+  // This is none until the trainee moves a job.
+  var rearranged: List<Text>? = none
+  var luck = Luck.as_forecast
+
+  live hours = desk.sheet.outline.hours
+  live ranked = desk.sheet.ranked(@rearranged else desk.order else [])
+  live order = @ranked.map(job => job.id)
+  live weather = shifted(desk.sheet.forecast, @luck.steps)
+  live rehearsal = Timeline(@ranked, @hours, @weather)
+
+  fn move_job(move: Move<Text>) {
+    var moved = @order
+    move.apply(edit moved, id => id)
+    @rearranged = moved
+  }
+
+  task keep_unsent_order {
+    run while @rearranged is not none and desk.order != @order
+
+    await router.ask_before_leaving("You haven't handed in this order. Leave anyway?")
+  }
+
+  <NightHeader outline={desk.sheet.outline} stage={:open}/>
+  <section>
+    <header>
+      <hgroup>
+        <h2>"Drag the jobs into priority order"</h2>
+        <p>"Each hour goes to your highest unfinished job whose window and sky are right."</p>
+      </hgroup>
+      <div class="segmented" role="group" aria-label="The sky to rehearse under">
+        for choice in Luck.all {
+          <button aria-pressed={choice == @luck} on.click={@luck = choice}>{choice.label}</button>
+        }
+      </div>
+    </header>
+    <Chart hours={@hours}>
+      view head() {
+        <SkyRow label="Forecast" hours={@hours} weather={desk.sheet.forecast}/>
+        if @luck != :as_forecast {
+          <SkyRow label={@luck.label} hours={@hours} weather={@weather}/>
+        }
+      }
+      <Sortable
+        items={@rehearsal.tracks}
+        id={track => track.job.id}
+        name={track => track.job.name}
+        label="Your list"
+        on.move={move_job(value)}
+      >
+        view row(track) {
+          <TrackRow rank={(@order.find(track.job.id) else 0) + 1} track={track} hours={@hours}/>
+        }
+      </Sortable>
+      <Legend/>
+    </Chart>
+    <HandInBar desk={desk} order={@order} rehearsal={@rehearsal}/>
+  </section>
+}
+
+view HandInBar(desk: Desk, order: List<Text>, rehearsal: Timeline) {
+  live decision = calls.deciding_on(desk)
+
+  <div class="bar row">
+    <div>
+      <strong class="rehearsed">
+        "{rehearsal.points().with_noun("point", "points")} from {rehearsal.jobs_done().with_noun("job", "jobs")}"
+      </strong>
+      <small class="muted">"In rehearsal. The actual sky is sealed."</small>
+    </div>
+    <span class="end" role="status">
+      if desk.order is none {
+        <span class="status warning">"Not handed in yet"</span>
+      } else if desk.order == order {
+        <span class="status success">"Handed in. You can change it until the reveal."</span>
+      } else {
+        <span class="status warning">"This isn't the order that you handed in."</span>
+      }
+    </span>
+    <button
+      class="primary"
+      disabled={desk.order == order}
+      on.click={await Server.lists.hand_in(@decision.seen, order)}
+    >
+      <Icon name={icons.send}/>"Hand in this list"
+    </button>
+  </div>
+}
