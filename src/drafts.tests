@@ -16,6 +16,7 @@ pub const first_light = Outline {
 pub fn script_of(instructor: TestClient, id: Str) -> Script {
   match instructor.send(Server.nights.get(id)) {
     :writing(script) => script
+    :collecting(collection) => collection.script
     else => panic("that isn't an instructor's view")
   }
 }

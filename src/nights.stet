@@ -4,6 +4,7 @@ import ../share/hours { Span }
 import ../share/sheet { Sheet }
 import ../share/sky { Weather }
 import ./access
+import ./account
 import ./state { State }
 
 pub type Stage = state.Stage
@@ -46,13 +47,23 @@ pub fn desk(db: State, user: User, id: Str) -> Desk {
   Desk { id, sheet: access.night(db, user, id).sheet, order: access.list(db, user, id, user.id) }
 }
 
+pub data Trainee { key id: Text, name: Text }
+
+// An open night as an instructor sees it, which doesn't include what's in the lists.
+pub data Collection { script: Script, handed_in: List<Trainee> }
+
+fn entrants(db: State, user: User, night_id: Str) -> List<Trainee> {
+  access.entrants(db, user, night_id).map(id => Trainee { id, name: account.name_of(db, id) })
+}
+
 // What a night's screen shows, which depends on its stage and on who is asking.
-pub type NightView = writing(Script) | ranking(Desk)
+pub type NightView = writing(Script) | collecting(Collection) | ranking(Desk)
 
 export query get(user: User, db: State, id: Text) -> NightView {
-  if access.is_instructor(user) {
-    :writing(script(db, user, id))
-  } else {
-    :ranking(desk(db, user, id))
+  match access.night(db, user, id).stage {
+    :draft => :writing(script(db, user, id))
+    _ if access.is_instructor(user) =>
+      :collecting(Collection { script: script(db, user, id), handed_in: entrants(db, user, id) })
+    else => :ranking(desk(db, user, id))
   }
 }

@@ -1,9 +1,11 @@
 import calls { Edit }
-import server/scenarios { TestClient }
+import test_tabs { css }
+import server/scenarios { TestClient, wait }
 import ../share/scheduling { job_of }
 import ../share/sky { Sky }
 import ./account { joined, signed_in }
 import ./drafts { first_light, script_of }
+import ./lists { by_value, hand_in_by }
 import ./main { play }
 import ./jobs
 import ./skies
@@ -121,5 +123,32 @@ test "only an instructor reveals a night, only once it's open, and for good" {
     ines.send(Server.stages.reveal_night(seen))
     expect ines.send(Server.stages.take_back(seen)) fails e
       and e.message.contains("has been revealed")
+  })
+}
+
+test "an instructor opens a night, watches a list come in, and reveals it" with test_tabs {
+  play(() => {
+    (ines, ann, _, _) = (signed_in("admin"), joined("ann"), joined("bo"), joined("cy"))
+    id = draft_first_light(ines)
+    tab = ines.open_tab("/nights/{id}")
+    tab.click("Open to trainees")
+    tab.click("Back to draft")
+    tab.click("Open to trainees")
+
+    hand_in_by(ann, id, by_value)
+    wait(3s)
+    expect tab.texts(css("[aria-label='Handed in'] .name")) == ["ann"]
+    expect tab.texts(css("[aria-label='Still to come'] .name")) == ["bo", "cy"]
+    expect tab.is_visible("Still to come (2)") and not tab.is_visible("Back to draft")
+
+    actual_sky = css("[aria-label='Actual sky'] small")
+    expect tab.texts(actual_sky).is_empty()
+    tab.click("Peek at the actual sky")
+    expect tab.texts(actual_sky) == ["Hazy", "Clear", "Overcast", "Clear", "Hazy", "Pristine"]
+
+    tab.click("Reveal the night")
+    expect tab.has_text(css("dialog"), "1 list has been handed in.")
+    tab.click("Reveal it")
+    expect ann.send(Server.nights.list())[0].stage is :revealed
   })
 }

@@ -1,5 +1,6 @@
 // A night has one address, and what's there follows it from stage to stage.
 import ../../src/nights
+import ./collecting { Collecting }
 import ./layout { Shell }
 import ./ranking { Ranking }
 import ./writing { Writing }
@@ -10,6 +11,7 @@ view NightScreen(id: Text) at "/nights/{id}" in Shell {
   <main class="flow">
     match @night {
       :writing(script) => <Writing script={script}/>
+      :collecting(open) => <Collecting script={open.script} handed_in={open.handed_in}/>
       :ranking(desk) => <Ranking desk={desk}/>
     }
   </main>

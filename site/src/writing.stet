@@ -5,6 +5,7 @@ import router
 import widgets/dialog
 import ../../src/drafts
 import ../../src/nights { Script }
+import ../../src/stages
 import ./job_forms { JobButtons, JobDialog, NewJobDialog }
 import ./jobs_table { JobsTable }
 import ./night_header { NightHeader, ReuseButton }
@@ -14,6 +15,7 @@ import ./sky_editor { SkyEditors }
 pub view Writing(script: Script) {
   live decision = calls.deciding_on(script)
   live outline = script.sheet.outline
+  live missing_part = script.sheet.missing_part(script.actual)
   var is_editing = false
 
   action delete() {
@@ -31,7 +33,20 @@ pub view Writing(script: Script) {
     <button class="ghost" on.click={@is_editing = true}>
       <Icon name={icons.pencil}/>"Edit details"
     </button>
+    <button
+      class="primary"
+      disabled={@missing_part is not none}
+      on.click={await Server.stages.open(@decision.seen)}
+    >
+      <Icon name={icons.door_open}/>"Open to trainees"
+    </button>
   </NightHeader>
+  <p class="alert" role="status">
+    {
+      @missing_part
+        else "This night is ready to open. Once a trainee hands in a list, it can't be changed."
+    }
+  </p>
   if @is_editing {
     <OutlineDialog night_id={script.id} outline={@outline} on.close={@is_editing = false}/>
   }

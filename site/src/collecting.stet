@@ -1,0 +1,93 @@
+// Where an instructor watches the lists come in, and then reveals the night.
+import avatar { Avatar }
+import calls
+import icons { Icon }
+import widgets/dialog
+import ../../src/nights { Script, Trainee }
+import ../../src/people
+import ../../src/stages
+import ./chart { Chart, SkyRow }
+import ./jobs_table { JobsTable }
+import ./night_header { NightHeader, ReuseButton }
+
+pub view Collecting(script: Script, handed_in: List<Trainee>) {
+  live decision = calls.deciding_on(script)
+
+  action reveal_night() {
+    skip if running
+
+    lists = handed_in.size.with_noun("list has", "lists have")
+    detail: Text = "{lists} been handed in. Everyone will see the actual sky and every list, and no list can be added or changed. This can't be undone."
+    if await dialog.confirm("Reveal this night?", detail: detail, accept: "Reveal it") {
+      await Server.stages.reveal_night(@decision.seen)
+    }
+  }
+
+  <NightHeader outline={script.sheet.outline} stage={:open}>
+    <ReuseButton night_id={script.id}/>
+    if handed_in.is_empty() {
+      <button class="ghost" on.click={await Server.stages.take_back(@decision.seen)}>
+        <Icon name={icons.undo_2}/>"Back to draft"
+      </button>
+    }
+    <button class="primary" on.click={reveal_night()}>
+      <Icon name={icons.eye}/>"Reveal the night"
+    </button>
+  </NightHeader>
+  <Roll handed_in={handed_in}/>
+  <SealedSky script={script}/>
+  <section>
+    <h2>"Jobs"</h2>
+    <JobsTable sheet={script.sheet}/>
+  </section>
+}
+
+view Roll(handed_in: List<Trainee>) {
+  live everyone = Server.people.list()
+
+  <div class="columns">
+    <Names heading="Handed in" trainees={handed_in}/>
+    if @everyone is some(everyone) {
+      awaited = everyone
+        .filter(person => person.role is :trainee and not person.is_disabled)
+        .filter(person => not handed_in.any(trainee => trainee.id == person.id))
+        .map(person => Trainee { id: person.id, name: person.name })
+      <Names heading="Still to come" trainees={awaited}/>
+    }
+  </div>
+}
+
+view Names(heading: Str, trainees: List<Trainee>) {
+  <section>
+    <h2>"{heading} ({trainees.size})"</h2>
+    if trainees.is_empty() { <p class="muted">"Nobody."</p> }
+    <ul class="row names" aria-label={heading}>
+      for trainee in trainees {
+        <li class="row"><Avatar name={trainee.name}/><span class="name">{trainee.name}</span></li>
+      }
+    </ul>
+  </section>
+}
+
+// This screen may be on a classroom's projector, so the actual sky starts out covered.
+view SealedSky(script: Script) {
+  live hours = script.sheet.outline.hours
+  var is_peeking = false
+
+  <section>
+    <header>
+      <h2>"Weather"</h2>
+      <label>
+        <input type="checkbox" role="switch" checked={edit @is_peeking}/>"Peek at the actual sky"
+      </label>
+    </header>
+    <Chart hours={@hours}>
+      <SkyRow label="Forecast" hours={@hours} weather={script.sheet.forecast}/>
+      <SkyRow
+        label="Actual sky"
+        hours={@hours}
+        weather={if @is_peeking { script.actual } else { Map() }}
+      />
+    </Chart>
+  </section>
+}
