@@ -56,14 +56,39 @@ fn entrants(db: State, user: User, night_id: Str) -> List<Trainee> {
   access.entrants(db, user, night_id).map(id => Trainee { id, name: account.name_of(db, id) })
 }
 
+pub data Entry { trainee: Trainee, is_mine: Bool, order: List<Text> }
+
+// A revealed night has no secrets. The page plays each list from this.
+pub data Debrief {
+  id: Text,
+  sheet: Sheet,
+  actual: Weather,
+  entries: List<Entry>,
+  is_instructor: Bool,
+}
+
+fn debrief(db: State, user: User, id: Str) -> Debrief {
+  Debrief {
+    id,
+    sheet: access.night(db, user, id).sheet,
+    actual: access.actual_sky(db, user, id),
+    entries: entrants(db, user, id).filter_map(trainee => {
+      order = try access.list(db, user, id, trainee.id)
+      some(Entry { trainee, is_mine: trainee.id == user.id, order })
+    }),
+    is_instructor: access.is_instructor(user),
+  }
+}
+
 // What a night's screen shows, which depends on its stage and on who is asking.
-pub type NightView = writing(Script) | collecting(Collection) | ranking(Desk)
+pub type NightView = writing(Script) | collecting(Collection) | ranking(Desk) | revealed(Debrief)
 
 export query get(user: User, db: State, id: Text) -> NightView {
   match access.night(db, user, id).stage {
     :draft => :writing(script(db, user, id))
-    _ if access.is_instructor(user) =>
+    :revealed => :revealed(debrief(db, user, id))
+    :open if access.is_instructor(user) =>
       :collecting(Collection { script: script(db, user, id), handed_in: entrants(db, user, id) })
-    else => :ranking(desk(db, user, id))
+    :open => :ranking(desk(db, user, id))
   }
 }

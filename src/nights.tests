@@ -1,7 +1,9 @@
-import test_tabs
-import server/scenarios { anonymous }
-import ./account { joined }
+import test_tabs { BrowserTab, css }
+import server/scenarios { anonymous, wait }
+import ./account { joined, signed_in }
+import ./lists { by_value, hand_in_by }
 import ./main { play }
+import ./stages { open_first_light, reveal_by }
 
 with scenarios
 
@@ -9,5 +11,93 @@ test "a new server has no nights, and doesn't tell a visitor even that" with tes
   play(() => {
     expect joined("ann").open_tab("/").is_visible("No nights yet")
     expect anonymous().send(Server.nights.list()) fails e and e.kind is :signed_out
+  })
+}
+
+// The points, the jobs done, the idle hours and the chances lost.
+fn totals(tab: BrowserTab) -> Text { tab.texts(css(".stats dt + dd")).join(" ") }
+
+// The answers here were worked out by hand, from the chart in stages.tests.
+test "a trainee's timeline shows work done, idle hours and chances lost" with test_tabs {
+  play(() => {
+    (ines, ann) = (signed_in("admin"), joined("ann"))
+    id = open_first_light(ines)
+    hand_in_by(ann, id, by_value)
+    reveal_by(ines, id)
+    tab = ann.open_tab("/nights/{id}")
+
+    expect totals(tab) == "60 2 4 3"
+    expect tab.texts(css(".stats dd + dd")) == [
+      "210 if the forecast had held",
+      "of 5 on the list",
+      "1 with the dome shut",
+      "1 outranked, 2 weathered out",
+    ]
+    expect tab.texts(css("[aria-label=Forecast] small")).join(" ")
+      == "Clear Clear Pristine Pristine Clear Hazy"
+    expect tab.texts(css(".telescope .mark")) == ["10", "50", "idle", "idle", "idle", "idle"]
+    expect tab.texts(css(".job-name")).join(" ") == by_value
+    expect tab.texts(css(".fate"))
+      == ["Weathered out", "Done", "Weathered out", "Outranked", "Done"]
+    expect tab.name_of(css(".track .mark-passed_over")) == "23:00: Went to a higher job"
+    expect tab.count(css(".track .mark-sky_too_poor")) == 5
+    expect tab.texts(css("[aria-label='Night log'] li > *")) == [
+      "22:00",
+      "Flats",
+      "+10",
+      "23:00",
+      "Nova",
+      "+50",
+      "00:00",
+      "Idle. It was overcast, so the dome stayed shut.",
+      "01:00",
+      "Idle. Each waiting job needed a better sky.",
+      "02:00",
+      "Idle. Each waiting job needed a better sky.",
+      "03:00",
+      "Idle. No unfinished job was in its window.",
+    ]
+    expect tab.texts(css("[aria-label='Chances lost'] small")) == [
+      "It needed a pristine sky during 00:00–02:00.",
+      "It needed a clear sky during 02:00–03:00.",
+      "23:00 went to Nova.",
+    ]
+  })
+}
+
+test "the night plays by itself for a trainee who is there for the reveal" with test_tabs {
+  play(() => {
+    (ines, ann) = (signed_in("admin"), joined("ann"))
+    id = open_first_light(ines)
+    hand_in_by(ann, id, by_value)
+    tab = ann.open_tab("/nights/{id}")
+    reveal_by(ines, id)
+    wait(1s)
+    expect totals(tab) == "0 0 0 0"
+    wait(3s)
+    tab.click("Pause")
+    wait(10s)
+    expect totals(tab) == "60 2 0 1" and tab.texts(css("output")) == ["00:00"]
+    expect tab.texts(css("[aria-label='Actual sky'] small")) == ["Hazy", "Clear"]
+
+    tab.click("Play the night")
+    wait(10s)
+    expect totals(tab) == "60 2 4 3" and tab.is_visible("Play the night")
+    tab.type("Time", "11")
+    expect totals(tab) == "10 1 0 0"
+  })
+}
+
+test "a trainee whose list arrives just after the reveal is told so" with test_tabs {
+  play(() => {
+    ines = signed_in("admin")
+    id = open_first_light(ines)
+    tab = joined("ann").open_tab("/nights/{id}")
+    tab.set_network(:late_request(2s))
+    tab.click("Hand in this list")
+    reveal_by(ines, id)
+    wait(6s)
+    expect tab.has_text(css("body"), "This night has been revealed, so nothing in it can change.")
+    expect tab.is_visible("You hadn't handed in a list when this night was revealed.")
   })
 }

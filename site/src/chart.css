@@ -30,6 +30,11 @@
 .mark-sky_too_poor { background: repeating-linear-gradient(135deg, #ffffff4d 0 2px, #ffffff0f 2px 7px) }
 .mark-spare { background: none; box-shadow: inset 0 0 0 1px #ffffff38 }
 
+.telescope { padding-bottom: 0.75rem; margin-bottom: 0.25rem; border-bottom: 1px solid #ffffff38 }
+.strip { font-size: 0.8rem; font-weight: 600; white-space: nowrap }
+.strip > * { overflow: hidden }
+.idle { border: 1px dashed; background: none; color: var(--muted-foreground); font-weight: 400 }
+
 .legend { display: flex; flex-wrap: wrap; gap: 0.5rem 1.25rem; justify-content: end; margin-top: 0.75rem; font-size: 0.8rem }
 .legend > span { display: flex; gap: 0.4rem; align-items: center }
 .legend .mark { width: 1.75rem; height: 1.3rem }

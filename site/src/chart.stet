@@ -2,8 +2,9 @@
 import icons { Icon }
 import ../../share/hours { Span, clock }
 import ../../share/sky { Weather }
-import ../../share/timeline { Fate, Mark, Track }
+import ../../share/timeline { Fate, Mark, Timeline, Track }
 import ./marks { HourLabel, NeedBadge, SkyIcon }
+import ./night_log { describe }
 
 pub view Chart(hours: Span, head: view(), children: view()) {
   <div class="chart dark starry" class.crowded={hours.to - hours.from > 12}>
@@ -36,6 +37,31 @@ pub view SkyRow(label: Str, hours: Span, weather: Weather, until: Int = 24) {
         }
       }
     </div>
+  </div>
+}
+
+pub view TelescopeRow(timeline: Timeline) {
+  <div class="line telescope" role="group" aria-label="Telescope">
+    <strong>"Telescope"</strong>
+    <WorkStrip timeline={timeline}/>
+  </div>
+}
+
+// The points that each hour earned.
+pub view WorkStrip(timeline: Timeline) {
+  <div class="cells strip">
+    for i in 0..timeline.hours.to - timeline.hours.from {
+      if timeline.slots.get(i) is some(slot) {
+        tip: Text = "{clock(slot.hour)}: {describe(slot)}"
+        if slot.job() is some(job) {
+          <span class="mark mark-done" data-tip={tip}>"{job.value}"</span>
+        } else {
+          <span class="mark idle" data-tip={tip}>"idle"</span>
+        }
+      } else {
+        <span class="mark unknown"></span>
+      }
+    }
   </div>
 }
 

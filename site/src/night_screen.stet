@@ -1,18 +1,24 @@
 // A night has one address, and what's there follows it from stage to stage.
 import ../../src/nights
 import ./collecting { Collecting }
+import ./debriefing { Debriefing }
 import ./layout { Shell }
 import ./ranking { Ranking }
 import ./writing { Writing }
 
 view NightScreen(id: Text) at "/nights/{id}" in Shell {
   live night = await Server.nights.get(id)
+  var was_sealed_on_arrival = @night is not :revealed(_)
 
   <main class="flow">
     match @night {
       :writing(script) => <Writing script={script}/>
       :collecting(open) => <Collecting script={open.script} handed_in={open.handed_in}/>
       :ranking(desk) => <Ranking desk={desk}/>
+      :revealed(debrief) => <Debriefing
+        debrief={debrief}
+        was_just_revealed={@was_sealed_on_arrival}
+      />
     }
   </main>
 }

@@ -1,0 +1,3 @@
+.controls { display: grid; grid-template-columns: 9.5rem 1fr auto; gap: 1rem; align-items: center }
+input { width: 100%; min-width: 0 }
+output { font-size: 1.25rem; font-weight: 600; font-variant-numeric: tabular-nums }
