@@ -1,7 +1,7 @@
 import test_tabs { BrowserTab, css }
 import server/scenarios { anonymous, wait }
 import ./account { joined, signed_in }
-import ./lists { by_value, hand_in_by }
+import ./lists { by_value, comet_first, hand_in_by }
 import ./main { play }
 import ./stages { open_first_light, reveal_by }
 
@@ -99,5 +99,71 @@ test "a trainee whose list arrives just after the reveal is told so" with test_t
     wait(6s)
     expect tab.has_text(css("body"), "This night has been revealed, so nothing in it can change.")
     expect tab.is_visible("You hadn't handed in a list when this night was revealed.")
+  })
+}
+
+// Ann earns 60 points, and Bo and Cy earn 90 each. Returns Ann's tab.
+fn reveal_to_a_class() -> BrowserTab {
+  (ines, ann) = (signed_in("admin"), joined("ann"))
+  (id, another) = (open_first_light(ines), open_first_light(ines))
+  hand_in_by(ann, id, by_value)
+  hand_in_by(joined("bo"), id, comet_first)
+  hand_in_by(joined("cy"), id, "Flats Comet Nova Pulsar Quasar")
+  hand_in_by(joined("di"), another, by_value)
+  reveal_by(ines, id)
+  ann.open_tab("/nights/{id}")
+}
+
+fn column(tab: BrowserTab, number: Int) -> List<Text> {
+  tab.texts(css("tbody td:nth-child({number})"))
+}
+
+test "the standings share a place between equals, and follow the clock" with test_tabs {
+  play(() => {
+    tab = reveal_to_a_class()
+    tab.click("Standings")
+    expect tab.is_visible("Knowing the weather, the best list earns 90 points.")
+    expect column(tab, 1) == ["bo", "cy", "ann (you)"]
+    expect column(tab, 2) == ["1", "1", "3"] and column(tab, 3) == ["90", "90", "60"]
+    expect tab.texts(css("tbody .mark"))[..6] == ["10", "30", "idle", "50", "idle", "idle"]
+
+    tab.type("Time", "12")
+    expect column(tab, 1) == ["ann (you)", "bo", "cy"] and column(tab, 3) == ["60", "40", "40"]
+  })
+}
+
+test "after the reveal a trainee can play anyone's list, or the best one" with test_tabs {
+  play(() => {
+    tab = reveal_to_a_class()
+    tab.click("Standings")
+    tab.click("bo")
+    expect tab.texts(css(".job-name")).join(" ") == comet_first and totals(tab) == "90 3 3 2"
+    tab.type("Whose list", "The best list, in hindsight")
+    expect tab.texts(css(".job-name")) == ["Flats", "Comet", "Nova", "Quasar", "Pulsar"]
+  })
+}
+
+test "each job shows how the class ranked it, and how many got it done" with test_tabs {
+  play(() => {
+    tab = reveal_to_a_class()
+    tab.click("Jobs")
+    expect column(tab, 1) == ["Quasar", "Nova", "Pulsar", "Comet", "Flats"]
+    expect column(tab, 3) == ["3.0", "2.3", "3.7", "2.3", "3.7"]
+    expect column(tab, 4) == ["0 of 3", "3 of 3", "0 of 3", "2 of 3", "3 of 3"]
+    expect column(tab, 5) == ["Weathered out", "Done", "Weathered out", "Done", "Done"]
+  })
+}
+
+test "a night that nobody entered can still be looked over" with test_tabs {
+  play(() => {
+    ines = signed_in("admin")
+    id = open_first_light(ines)
+    reveal_by(ines, id)
+    tab = ines.open_tab("/nights/{id}")
+    expect tab.is_visible("Nobody handed in a list.")
+    tab.click("Jobs")
+    expect column(tab, 3)[0] == "–"
+    tab.click("Timeline")
+    expect totals(tab) == "90 3 3 2"
   })
 }

@@ -1,21 +1,65 @@
-// A revealed night.
+// A revealed night. One clock drives all of its views, so a class can watch the standings change.
+import widgets/tabs
+import ../../share/hours { Hour }
 import ../../src/nights { Debrief }
+import ./job_results { JobResults }
 import ./night_header { NightHeader, ReuseButton }
-import ./playback { Playback }
+import ./playback { Controls, Playback }
+import ./replay { best_list, name_of }
+import ./standings { Standings }
+
+table Pane  | label: Str {
+  timeline  | "Timeline"
+  standings | "Standings"
+  jobs      | "Jobs"
+}
 
 pub view Debriefing(debrief: Debrief, was_just_revealed: Bool) {
+  live hours = debrief.sheet.outline.hours
   live own = debrief.entries.first_where(entry => entry.is_mine)
+  var now: Hour = if was_just_revealed { @hours.from } else { @hours.to }
+  var shown = if @own is none { Pane.standings } else { Pane.timeline }
+  var trainee_id: Text = @own?.trainee.id else ""
 
   <NightHeader outline={debrief.sheet.outline} stage={:revealed}>
     if debrief.is_instructor { <ReuseButton night_id={debrief.id}/> }
   </NightHeader>
-  if @own is some(own) {
-    <Playback
-      debrief={debrief}
-      ranked={debrief.sheet.ranked(own.order)}
-      starts_playing={was_just_revealed}
-    />
-  } else if not debrief.is_instructor {
+  if @own is none and not debrief.is_instructor {
     <p class="alert">"You hadn't handed in a list when this night was revealed."</p>
   }
+  <Controls hours={@hours} now={edit @now} starts_playing={was_just_revealed}/>
+  <tabs.Tabs
+    id="debrief"
+    aria-label="Views"
+    items={Pane.all}
+    selected={@shown}
+    on.select={@shown = value}
+  >
+    view label(choice) { {choice.label} }
+  </tabs.Tabs>
+  <tabs.Panel id="debrief" class="stack">
+    match @shown {
+      :timeline => <ChosenTimeline debrief={debrief} now={@now} trainee_id={edit @trainee_id}/>
+      :standings => <Standings
+        debrief={debrief}
+        now={@now}
+        on.choose={(@trainee_id, @shown) = (value, :timeline)}
+      />
+      :jobs => <JobResults debrief={debrief} now={@now}/>
+    }
+  </tabs.Panel>
+}
+
+// An empty id stands for the best list.
+view ChosenTimeline(debrief: Debrief, now: Hour, edit trainee_id: Text) {
+  live chosen = debrief.entries.first_where(entry => entry.trainee.id == @trainee_id)
+  live order = @chosen?.order else best_list(debrief)
+
+  <select aria-label="Whose list" value={edit @trainee_id}>
+    for entry in debrief.entries key entry.trainee.id {
+      <option value={entry.trainee.id}>{name_of(entry)}</option>
+    }
+    <option value="">"The best list, in hindsight"</option>
+  </select>
+  <Playback debrief={debrief} order={@order} now={now}/>
 }

@@ -1,28 +1,25 @@
 // Plays one list through a revealed night, an hour at a time.
 import icons { Icon }
 import ../../share/hours { Hour, Span, clock }
-import ../../share/job { Job }
 import ../../share/timeline { Timeline }
 import ../../src/nights { Debrief }
 import ./chart { Chart, Legend, SkyRow, TelescopeRow, TrackRow }
 import ./night_log { LostChances, NightLog }
+import ./replay { replay }
 
 const time_per_hour = 1500ms
 
-pub view Playback(debrief: Debrief, ranked: List<Job>, starts_playing: Bool) {
+pub view Playback(debrief: Debrief, order: List<Text>, now: Hour) {
   live hours = debrief.sheet.outline.hours
-  var now: Hour = if starts_playing { @hours.from } else { @hours.to }
-  live timeline = Timeline(ranked, @hours, debrief.actual, until: @now)
+  live timeline = replay(debrief, order, until: now)
+  live as_forecast =
+    Timeline(debrief.sheet.ranked(order), @hours, debrief.sheet.forecast, until: now)
 
-  <Totals
-    timeline={@timeline}
-    as_forecast={Timeline(ranked, @hours, debrief.sheet.forecast, until: @now)}
-  />
-  <Controls hours={@hours} now={edit @now} starts_playing={starts_playing}/>
+  <Totals timeline={@timeline} as_forecast={@as_forecast}/>
   <Chart hours={@hours}>
     view head() {
       <SkyRow label="Forecast" hours={@hours} weather={debrief.sheet.forecast}/>
-      <SkyRow label="Actual sky" hours={@hours} weather={debrief.actual} until={@now}/>
+      <SkyRow label="Actual sky" hours={@hours} weather={debrief.actual} until={now}/>
     }
     <TelescopeRow timeline={@timeline}/>
     for i, track in @timeline.tracks key track.job.id {
@@ -36,7 +33,7 @@ pub view Playback(debrief: Debrief, ranked: List<Job>, starts_playing: Bool) {
   </div>
 }
 
-view Controls(hours: Span, edit now: Hour, starts_playing: Bool) {
+pub view Controls(hours: Span, edit now: Hour, starts_playing: Bool) {
   var is_playing = starts_playing
 
   task advance {

@@ -1,0 +1,18 @@
+// What a revealed night's views work out from its debrief.
+import ../../share/hindsight { best_order }
+import ../../share/hours { Hour }
+import ../../share/timeline { Timeline }
+import ../../src/nights { Debrief, Entry }
+
+// Plays a list under the actual sky.
+pub fn replay(debrief: Debrief, order: [Text], until: Hour = 24) -> Timeline {
+  Timeline(debrief.sheet.ranked(order), debrief.sheet.outline.hours, debrief.actual, until: until)
+}
+
+pub fn best_list(debrief: Debrief) -> List<Text> {
+  best_order(debrief.sheet.jobs, debrief.sheet.outline.hours, debrief.actual).map(job => job.id)
+}
+
+pub fn name_of(entry: Entry) -> Text {
+  if entry.is_mine { "{entry.trainee.name} (you)" } else { entry.trainee.name }
+}

@@ -1,0 +1,1 @@
+.standings :global(td.night) { width: 60% }
