@@ -1,10 +1,10 @@
 .chart { container-type: inline-size; display: grid; gap: 3px; padding: 0 1rem 1rem; border-radius: var(--radius) }
 
 /* The hours and the sky stay in view above a long list. */
-.head { position: sticky; top: var(--top-bar); z-index: 1; display: grid; gap: 3px; margin-inline: -1rem; padding: 0.75rem 1rem 0.5rem; border-radius: var(--radius); background: #0c1029 }
+.head { position: sticky; top: var(--top-bar); z-index: 1; display: grid; gap: 3px; margin-inline: -1rem; padding: 0.75rem 1rem 0.5rem; border-radius: var(--radius); background: inherit }
 
 .chart :global(ul) { gap: 3px }
-.chart :global(li) { margin: 0; padding: 0 0 0 0.25rem; gap: 0; border: 0; background: #1f2552 }
+.chart :global(li) { margin: 0 -0.5rem; padding: 0 0.5rem; gap: 0; border: 0; background: #1f2552 }
 
 /* The cells are measured against the chart, so they line up even where a row has a drag handle. */
 .line { display: grid; grid-template-columns: minmax(0, 1fr) 60cqw; gap: 0.25rem 1rem; align-items: center; width: 100% }
@@ -17,6 +17,7 @@
 .unknown { background: #ffffff14 }
 
 .track { padding-block: 0.25rem }
+.chart > .track { border-top: 1px solid #ffffff1a }
 .job { display: grid; grid-template-columns: 1.25rem 1fr auto; gap: 0.5rem; align-items: center }
 .job small { display: flex; flex-wrap: wrap; gap: 0 0.5rem; align-items: center; color: #b9bee3 }
 .rank { color: #b9bee3; text-align: end; font-variant-numeric: tabular-nums }
@@ -30,7 +31,7 @@
 .mark-sky_too_poor { background: repeating-linear-gradient(135deg, #ffffff4d 0 2px, #ffffff0f 2px 7px) }
 .mark-spare { background: none; box-shadow: inset 0 0 0 1px #ffffff38 }
 
-.telescope { padding-bottom: 0.75rem; margin-bottom: 0.25rem; border-bottom: 1px solid #ffffff38 }
+.telescope { padding-bottom: 0.75rem }
 .strip { font-size: 0.8rem; font-weight: 600; white-space: nowrap }
 .strip > * { overflow: hidden }
 .idle { border: 1px dashed; background: none; color: var(--muted-foreground); font-weight: 400 }
@@ -42,7 +43,7 @@
 @media (width < 64rem) { .sky small { display: none } }
 @media (width < 48rem) {
   .line { grid-template-columns: minmax(0, 1fr) }
-  .cells { justify-self: end; width: calc(100cqw - 2.5rem) }
+  .line > .cells { justify-self: end; width: calc(100cqw - 2.5rem) }
   .sky { height: 2rem }
   .crowded .hours > :nth-child(even) { visibility: hidden }
 }

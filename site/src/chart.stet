@@ -7,7 +7,7 @@ import ./marks { HourLabel, NeedBadge, SkyIcon }
 import ./night_log { describe }
 
 pub view Chart(hours: Span, head: view(), children: view()) {
-  <div class="chart dark starry" class.crowded={hours.to - hours.from > 12}>
+  <div class="chart dark night-sky" class.crowded={hours.to - hours.from > 12}>
     <div class="head">
       <div class="line" aria-hidden="true">
         <span></span>

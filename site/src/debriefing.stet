@@ -27,7 +27,6 @@ pub view Debriefing(debrief: Debrief, was_just_revealed: Bool) {
   if @own is none and not debrief.is_instructor {
     <p class="alert">"You hadn't handed in a list when this night was revealed."</p>
   }
-  <Controls hours={@hours} now={edit @now} starts_playing={was_just_revealed}/>
   <tabs.Tabs
     id="debrief"
     aria-label="Views"
@@ -48,6 +47,7 @@ pub view Debriefing(debrief: Debrief, was_just_revealed: Bool) {
       :jobs => <JobResults debrief={debrief} now={@now}/>
     }
   </tabs.Panel>
+  <Controls hours={@hours} now={edit @now} starts_playing={was_just_revealed}/>
 }
 
 // An empty id stands for the best list.

@@ -13,20 +13,22 @@ import ./outline_forms { SpanFields }
 pub view JobButtons(night_id: Str, job: Job, on.edit) {
   live decision = calls.deciding_on(job)
 
-  <button class="ghost icon small" aria-label="Edit {job.name}" on.click={on.edit()}>
-    <Icon name={icons.pencil}/>
-  </button>
-  <button
-    class="ghost icon small"
-    aria-label="Remove {job.name}"
-    on.click={
-      if await dialog.confirm("Remove “{job.name}”?", accept: "Remove it", is_destructive: true) {
-        await Server.jobs.remove(night_id, @decision.seen)
+  <span class="buttons">
+    <button class="ghost icon small" aria-label="Edit {job.name}" on.click={on.edit()}>
+      <Icon name={icons.pencil}/>
+    </button>
+    <button
+      class="ghost icon small"
+      aria-label="Remove {job.name}"
+      on.click={
+        if await dialog.confirm("Remove “{job.name}”?", accept: "Remove it", is_destructive: true) {
+          await Server.jobs.remove(night_id, @decision.seen)
+        }
       }
-    }
-  >
-    <Icon name={icons.trash_2}/>
-  </button>
+    >
+      <Icon name={icons.trash_2}/>
+    </button>
+  </span>
 }
 
 pub view NewJobDialog(night_id: Str, hours: Span, on.close) {

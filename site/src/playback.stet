@@ -54,7 +54,7 @@ pub view Controls(hours: Span, edit now: Hour, starts_playing: Bool) {
     @is_playing = not @is_playing
   }
 
-  <div class="controls">
+  <div class="controls dock">
     <button class="primary" on.click={play_or_pause()}>
       if @is_playing {
         <Icon name={icons.pause}/>"Pause"

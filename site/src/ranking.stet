@@ -80,7 +80,7 @@ pub view Ranking(desk: Desk) {
 view HandInBar(desk: Desk, order: List<Text>, rehearsal: Timeline) {
   live decision = calls.deciding_on(desk)
 
-  <div class="bar row">
+  <div class="dock row">
     <div>
       <strong class="rehearsed">
         "{rehearsal.points().with_noun("point", "points")} from {rehearsal.jobs_done().with_noun("job", "jobs")}"

@@ -36,7 +36,7 @@ pub view SkyEditors(script: Script) {
 view SkyEditor(script: Script, record: Record, saved: Weather) {
   live hours = script.sheet.outline.hours
 
-  <div class="editor dark starry">
+  <div class="editor dark night-sky">
     <div class="column names" aria-hidden="true">
       for sky in Sky.all.reversed() { <span>{sky.label}</span> }
     </div>

@@ -1,1 +1,2 @@
-.standings :global(td.night) { width: 60% }
+/* This lines each trainee's hours up with the sky above the table. */
+@media (width >= 48rem) { .standings :global(td.night) { width: 60%; padding-inline: 0.2rem 1rem } }

@@ -3,7 +3,7 @@ import fields
 import extra/data_table
 import ../../share/hours { Hour }
 import ../../src/nights { Debrief }
-import ./chart { WorkStrip }
+import ./chart { Chart, SkyRow, WorkStrip }
 import ./replay { best_list, name_of, replay }
 
 data Standing { id: Text, place: Int, name: Text, points: Int, order: List<Text> }
@@ -24,6 +24,7 @@ fn standings(debrief: Debrief, now: Hour) -> List<Standing> {
 
 // `on.choose` gives the id of a trainee whose timeline is wanted.
 pub view Standings(debrief: Debrief, now: Hour, on.choose: Text) {
+  live hours = debrief.sheet.outline.hours
   live best = replay(debrief, best_list(debrief)).points()
   live columns = [
     data_table.column("name", "Trainee", cell_class: "wrap"),
@@ -34,10 +35,9 @@ pub view Standings(debrief: Debrief, now: Hour, on.choose: Text) {
   live table =
     data_table.table(standings(debrief, now), row => row.id, @columns, default_sort: "place")
 
-  <p>
-    "Knowing the weather, the best list earns "
-    <strong>{@best.with_noun("point", "points")}</strong> "."
-  </p>
+  <Chart hours={@hours}>
+    <SkyRow label="Actual sky" hours={@hours} weather={debrief.actual} until={now}/>
+  </Chart>
   <data_table.Table
     table={@table}
     label="Standings"
@@ -53,4 +53,8 @@ pub view Standings(debrief: Debrief, now: Hour, on.choose: Text) {
     }
   </data_table.Table>
   if @table.page_count > 1 { <data_table.Footer table={@table}/> }
+  <p>
+    "Knowing the weather, the best list earns "
+    <strong>{@best.with_noun("point", "points")}</strong> "."
+  </p>
 }
