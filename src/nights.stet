@@ -3,11 +3,15 @@ import server/backend { User }
 import ../share/hours { Span }
 import ../share/sheet { Sheet }
 import ../share/sky { Weather }
+import ../share/timeline { Timeline }
 import ./access
 import ./account
-import ./state { State }
+import ./state { Night, State }
 
 pub type Stage = state.Stage
+
+// Where the user stands with a night. An instructor is told how many lists it has.
+pub type Progress = no_list | handed_in | earned(points: Int) | collected(lists: Int)
 
 pub data ListedNight {
   key id: Text,
@@ -16,6 +20,8 @@ pub data ListedNight {
   job_count: Int,
   stage: Stage,
   since: Moment,
+  forecast: Weather,
+  progress: Progress,
 }
 
 // The night that reached its stage last comes first.
@@ -27,9 +33,20 @@ export query list(user: User, db: State) -> List<ListedNight> {
     job_count: night.sheet.jobs.size,
     stage: night.stage,
     since: night.since,
+    forecast: night.sheet.forecast,
+    progress: progress(db, user, id, night),
   })
 
   listed.sorted_by(night => night.since).reversed()
+}
+
+fn progress(db: State, user: User, id: Str, night: Night) -> Progress {
+  if access.is_instructor(user) { return :collected(access.entrants(db, user, id).size) }
+  order = access.list(db, user, id, user.id) else return :no_list
+  if night.stage != :revealed { return :handed_in }
+
+  actual = access.actual_sky(db, user, id)
+  :earned(Timeline(night.sheet.ranked(order), night.sheet.outline.hours, actual).points())
 }
 
 // A night as its instructors have written it.

@@ -4,6 +4,7 @@ import ./account { joined, signed_in }
 import ./lists { by_value, comet_first, hand_in_by }
 import ./main { play }
 import ./stages { open_first_light, reveal_by }
+import ./drafts
 
 with scenarios
 
@@ -165,5 +166,30 @@ test "a night that nobody entered can still be looked over" with test_tabs {
     expect column(tab, 3)[0] == "–"
     tab.click("Timeline")
     expect totals(tab) == "90 3 3 2"
+  })
+}
+
+test "the first screen says where each person stands with each night" with test_tabs {
+  play(() => {
+    (ines, ann) = (signed_in("admin"), joined("ann"))
+    ids = List.filled_by(4, _ => open_first_light(ines))
+    for id in ids[1..3] { hand_in_by(ann, id, by_value) }
+    hand_in_by(joined("bo"), ids[1], comet_first)
+    for id in ids[..2] { reveal_by(ines, id) }
+    _ = ines.send(Server.drafts.load_sample())
+
+    tab = ann.open_tab("/")
+    expect tab.texts(css("[aria-label='Open for lists'] .status"))
+      == ["Waiting for your list", "Your list is in"]
+    expect tab.texts(css("[aria-label=Revealed] .status"))
+      == ["You earned 60 points", "You had no list"]
+    expect tab.texts(css(".forecast > span"))[..3] == ["Clear", "Clear", "Pristine"]
+    expect ines.open_tab("/").texts(css(".status")) == [
+      "0 lists handed in",
+      "1 list handed in",
+      "Hidden from trainees",
+      "2 lists handed in",
+      "0 lists handed in",
+    ]
   })
 }

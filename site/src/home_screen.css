@@ -12,3 +12,6 @@ h3 a { color: inherit; text-decoration: none }
 
 /* The title's link covers its whole card. */
 h3 a::after { content: ""; position: absolute; inset: 0 }
+
+.forecast { display: flex; gap: 2px; height: 2rem; border-radius: 4px; overflow: hidden }
+.forecast > span { flex: 1; display: grid; place-items: center; min-width: 0; background: var(--sky, var(--accent)); color: var(--on-sky) }

@@ -6,6 +6,7 @@ import ../../src/account
 import ../../src/drafts
 import ../../src/nights { ListedNight, Stage }
 import ./layout { Shell }
+import ./marks { SkyIcon }
 import ./outline_forms { NewNightDialog }
 
 view HomeScreen() at "/" in Shell {
@@ -66,12 +67,42 @@ view NightCard(night: ListedNight) {
       <h3><a href="/nights/{night.id}">{night.title}</a></h3>
       <p>"{night.hours.label()} · {night.job_count.with_noun("job", "jobs")}"</p>
     </hgroup>
+    <div>
+      <small class="muted">"Forecast"</small>
+      <div class="forecast">
+        for hour in night.hours.from..night.hours.to {
+          if night.forecast.get(hour) is some(sky) {
+            <span class="sky-{sky.name}">
+              <SkyIcon sky={sky}/><span class="sr-only">{sky.label}</span>
+            </span>
+          } else {
+            <span></span>
+          }
+        }
+      </div>
+    </div>
     <div class="row">
+      <ProgressNote night={night}/>
       <small class="muted end">
         "{reached(night.stage)} " <RelativeTime at={night.since} is_past={true}/>
       </small>
     </div>
   </li>
+}
+
+view ProgressNote(night: ListedNight) {
+  match (night.stage, night.progress) {
+    (:draft, _) => <span class="status">"Hidden from trainees"</span>
+    (:open, :no_list) => <span class="status warning">"Waiting for your list"</span>
+    (:revealed, :no_list) => <span class="status">"You had no list"</span>
+    (_, :handed_in) => <span class="status success">"Your list is in"</span>
+    (_, :earned(points)) => <span class="status success">
+      "You earned {points.with_noun("point", "points")}"
+    </span>
+    (_, :collected(lists)) => <span class="status primary">
+      "{lists.with_noun("list", "lists")} handed in"
+    </span>
+  }
 }
 
 table reached(stage: Stage) -> Str {
