@@ -1,9 +1,15 @@
+import calls { Seen }
 import server/access_test { Customer }
 import server/scenarios { anonymous }
 import server/two_worlds
 import ./account { joined, signed_in }
+import ./drafts { script_of }
+import ./lists { by_value, comet_first, desk_of, hand_in_by, handing_in }
 import ./main { play }
 import ./people { invited }
+import ./stages { draft_first_light, open_first_light }
+import ./skies
+import ./nights
 
 // This fails if a user can see or change what's another's, or use what's only for staff. It finds
 // each export by itself. What the app is meant to share is listed here.
@@ -12,12 +18,15 @@ test "each route keeps users apart" with scenarios {
   access_test.run(play, set_up_users, [
     :shared("/_calls/account/join"),
     :shared("/_calls/reset/*"),
+
+    // Every trainee ranks the same nights. The tests below cover what those keep secret.
+    :shared("/_calls/nights/*"),
+    :shared("/_calls/lists/hand_in"),
   ])
 }
 
 // The test above lets a `:shared` route send anything. This one plays a scene twice, changing only
-// a secret, and fails if any route then sends an outsider something different. Copy it for each
-// thing that your app hides, such as a private title or a bid.
+// a secret, and fails if any route then sends an outsider something different.
 test "only staff can tell what a member's email address is" with scenarios {
   set_time_limit(5m)
   two_worlds.run(play, worlds => {
@@ -28,6 +37,67 @@ test "only staff can tell what a member's email address is" with scenarios {
       () => admin.post_call(Server.people.invite("Ann", "ann@example.com", :trainee)),
       () => admin.post_call(Server.people.invite("Ann", "amy@example.com", :trainee)),
     )
+  })
+}
+
+test "nothing that a trainee reads or does depends on the sealed sky" with scenarios {
+  set_time_limit(5m)
+  two_worlds.run(play, worlds => {
+    (ines, ann) = (signed_in("admin"), joined("ann"))
+    id = draft_first_light(ines)
+    _ = worlds.secretly_either(
+      owner: ines,
+      outsiders: [ann, anonymous()],
+      () => ines.post_call(Server.skies.set_hour(id, :actual, 12, :pristine)),
+      () => ines.post_call(Server.skies.set_hour(id, :actual, 12, :hazy)),
+    )
+
+    ines.send(Server.stages.open(Seen.of(script_of(ines, id))))
+    hand_in_by(ann, id, by_value)
+
+    // These calls compare a sky with the saved one, and Ann's guess is right in just one world.
+    var guess = script_of(ines, id)
+    guess.actual[12] = :pristine
+    _ = ann.post_call(Server.stages.take_back(Seen.of(guess)))
+    _ = ann.post_call(Server.stages.reveal_night(Seen.of(guess)))
+  })
+}
+
+test "before the reveal, a trainee can't tell that another has handed in a list" with scenarios {
+  set_time_limit(5m)
+  two_worlds.run(play, worlds => {
+    (ann, bo, id) = (joined("ann"), joined("bo"), open_first_light(signed_in("admin")))
+    desk = desk_of(bo, id)
+    _ = worlds.secretly(
+      owner: bo,
+      outsiders: [ann, anonymous()],
+      () => bo.post_call(handing_in(desk, by_value)),
+    )
+    hand_in_by(ann, id, by_value)
+  })
+}
+
+test "before the reveal, an instructor's screen doesn't depend on what's in a list" with scenarios {
+  play(() => {
+    (ines, ann) = (signed_in("admin"), joined("ann"))
+    id = open_first_light(ines)
+    hand_in_by(ann, id, by_value)
+    before = ines.send(Server.nights.get(id))
+    hand_in_by(ann, id, comet_first)
+    expect ines.send(Server.nights.get(id)) == before
+  })
+}
+
+test "a trainee who is made an instructor sees the sky, and can't change their list"
+    with scenarios {
+  play(() => {
+    (admin, (ann, ann_id)) = (signed_in("admin"), invited("ann"))
+    id = open_first_light(admin)
+    hand_in_by(ann, id, by_value)
+    desk = desk_of(ann, id)
+    admin.send(Server.people.set_role(ann_id, :instructor))
+    expect script_of(ann, id).actual.size == 6
+    expect ann.send(handing_in(desk, comet_first)) fails e and e.kind is :forbidden
   })
 }
 
@@ -44,6 +114,7 @@ fn set_up_users(name: Str) -> Customer {
   expect signed_out.post("/_calls/sign_out", "").status() == 204
   ((clerk, _), (leaver, leaver_id)) =
     (invited("clerk-{name}", :instructor), invited("left-{name}", :instructor))
+  hand_in_by(user, open_first_light(clerk), by_value)
   Customer {
     people: [user],
     staff: [copy admin, copy clerk],  // They may see every user's data.

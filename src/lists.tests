@@ -96,6 +96,32 @@ test "when a list races with taking the night back, just one of them succeeds" {
   })
 }
 
+test "when lists race with the reveal, exactly those that were accepted are played" {
+  play(() => {
+    simulate(only: [], () => {
+      ines = signed_in("admin")
+      (id, names) = (open_first_light(ines), ["ann", "bo", "cy"])
+      var racers = names.map(name => {
+        trainee = joined(name)
+        (copy trainee, handing_in(desk_of(trainee, id), by_value))
+      })
+
+      racers.push((copy ines, Server.stages.reveal_night(Seen.of(script_of(ines, id)))))
+      replies = tasks.map_index(4, i => racers[i].0.post_call(racers[i].1))
+
+      :revealed(debrief) = ines.send(Server.nights.get(id)) else panic("it wasn't revealed")
+      for i, name in names {
+        is_played = debrief.entries.any(entry => entry.trainee.name == name)
+        expect if is_played {
+          replies[i].status() == 200
+        } else {
+          replies[i].contains("has been revealed")
+        }
+      }
+    })
+  })
+}
+
 test "a list survives a crash, a failing disk and a restart" {
   play(() => {
     (ann, id) = (joined("ann"), open_first_light(signed_in("admin")))
