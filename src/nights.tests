@@ -193,3 +193,15 @@ test "the first screen says where each person stands with each night" with test_
     ]
   })
 }
+
+test "no screen breaks under random clicks and typing" with test_tabs {
+  set_time_limit(2m)
+  play(() => {
+    (ines, ann) = (signed_in("admin"), joined("ann"))
+    (draft, revealed) = (ines.send(Server.drafts.load_sample()), open_first_light(ines))
+    hand_in_by(ann, revealed, by_value)
+    reveal_by(ines, revealed)
+    ines.open_tab("/nights/{draft}").run_random_steps(60)
+    ann.open_tab("/nights/{revealed}").run_random_steps(60)
+  })
+}

@@ -40,7 +40,13 @@
 .legend > span { display: flex; gap: 0.4rem; align-items: center }
 .legend .mark { width: 1.75rem; height: 1.3rem }
 
-@media (width < 64rem) { .sky small { display: none } }
+/* A long night's cells are narrow, so their icons shrink and their numbers turn sideways. */
+.cells > * { grid-template-columns: minmax(0, 1fr) }
+.cells :global(svg) { max-width: 100% }
+@media (width < 64rem) {
+  .sky small { display: none }
+  .strip.crowded > * { grid-template: 100% / 100%; writing-mode: vertical-rl; font-size: 0.65rem; line-height: 1 }
+}
 @media (width < 48rem) {
   .line { grid-template-columns: minmax(0, 1fr) }
   .line > .cells { justify-self: end; width: calc(100cqw - 2.5rem) }

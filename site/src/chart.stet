@@ -6,8 +6,10 @@ import ../../share/timeline { Fate, Mark, Timeline, Track }
 import ./marks { HourLabel, NeedBadge, SkyIcon }
 import ./night_log { describe }
 
+fn is_crowded(hours: Span) -> Bool { hours.to - hours.from > 11 }
+
 pub view Chart(hours: Span, head: view(), children: view()) {
-  <div class="chart dark night-sky" class.crowded={hours.to - hours.from > 12}>
+  <div class="chart dark night-sky" class.crowded={is_crowded(hours)}>
     <div class="head">
       <div class="line" aria-hidden="true">
         <span></span>
@@ -49,7 +51,7 @@ pub view TelescopeRow(timeline: Timeline) {
 
 // The points that each hour earned.
 pub view WorkStrip(timeline: Timeline) {
-  <div class="cells strip">
+  <div class="cells strip" class.crowded={is_crowded(timeline.hours)}>
     for i in 0..timeline.hours.to - timeline.hours.from {
       if timeline.slots.get(i) is some(slot) {
         tip: Text = "{clock(slot.hour)}: {describe(slot)}"
