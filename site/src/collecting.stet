@@ -38,7 +38,7 @@ pub view Collecting(script: Script, handed_in: List<Trainee>) {
   <SealedSky script={script}/>
   <section>
     <h2>"Jobs"</h2>
-    <JobsTable sheet={script.sheet}/>
+    <JobsTable script={script}/>
   </section>
 }
 

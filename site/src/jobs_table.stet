@@ -1,10 +1,13 @@
-// A night's jobs, as instructors see them.
+// A night's jobs, as instructors see them. A draft's can be edited and removed.
 import extra/data_table
-import ../../share/job { Job }
-import ../../share/sheet { Sheet, max_jobs }
+import ../../share/sheet { max_jobs }
+import ../../src/nights { Script }
+import ./job_forms { JobButtons, JobDialog }
 import ./marks { NeedBadge, WindowBar }
 
-pub view JobsTable(sheet: Sheet, buttons: view(Job)) {
+pub view JobsTable(script: Script) {
+  var edited_id: Text? = none
+  live hours = script.sheet.outline.hours
   live columns = [
     data_table.column("name", "Job", cell_class: "wrap"),
     data_table.column("value", "Value"),
@@ -14,16 +17,21 @@ pub view JobsTable(sheet: Sheet, buttons: view(Job)) {
   ]
   var query = data_table.Query { page_size: max_jobs }
   live table =
-    data_table.table(sheet.jobs, job => job.id, @columns, @query, on.query: @query = value)
+    data_table.table(script.sheet.jobs, job => job.id, @columns, @query, on.query: @query = value)
 
   <data_table.Table table={@table} label="Jobs" empty="There are no jobs yet.">
     view cell(job, field) {
       match field {
-        "window.from" => <WindowBar window={job.window} hours={sheet.outline.hours}/>
+        "window.from" => <WindowBar window={job.window} hours={@hours}/>
         "needs" => <NeedBadge needs={job.needs}/>
-        "actions" => buttons(job)
+        "actions" => if script.stage is :draft {
+          <JobButtons night_id={script.id} job={job} on.edit={@edited_id = job.id}/>
+        }
         else => "{@table.cell_text(job, field)}"
       }
     }
   </data_table.Table>
+  if script.sheet.jobs.first_where(job => job.id == @edited_id) is some(job) {
+    <JobDialog night_id={script.id} hours={@hours} job={job} on.close={@edited_id = none}/>
+  }
 }

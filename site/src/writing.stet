@@ -6,7 +6,7 @@ import widgets/dialog
 import ../../src/drafts
 import ../../src/nights { Script }
 import ../../src/stages
-import ./job_forms { JobButtons, JobDialog, NewJobDialog }
+import ./job_forms { NewJobDialog }
 import ./jobs_table { JobsTable }
 import ./night_header { NightHeader, ReuseButton }
 import ./outline_forms { OutlineDialog }
@@ -57,7 +57,6 @@ pub view Writing(script: Script) {
 view JobsSection(script: Script) {
   live hours = script.sheet.outline.hours
   var is_adding = false
-  var edited_id: Text? = none
 
   <section>
     <header>
@@ -67,16 +66,9 @@ view JobsSection(script: Script) {
       </hgroup>
       <button on.click={@is_adding = true}><Icon name={icons.plus}/>"Add a job"</button>
     </header>
-    <JobsTable sheet={script.sheet}>
-      view buttons(job) {
-        <JobButtons night_id={script.id} job={job} on.edit={@edited_id = job.id}/>
-      }
-    </JobsTable>
+    <JobsTable script={script}/>
     if @is_adding {
       <NewJobDialog night_id={script.id} hours={@hours} on.close={@is_adding = false}/>
-    }
-    if script.sheet.jobs.first_where(job => job.id == @edited_id) is some(job) {
-      <JobDialog night_id={script.id} hours={@hours} job={job} on.close={@edited_id = none}/>
     }
   </section>
 }
