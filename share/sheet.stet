@@ -37,6 +37,17 @@ pub fn Sheet.missing_part(self, actual: Weather) -> Literal? {
 
 // Whether `order` has the id of each job exactly once, and nothing else.
 pub fn Sheet.is_ranked_by(self, order: [Text]) -> Bool {
+  // A mutation and a rule both call this, so only these claims would notice a mistake in it.
+  claim if result {
+    every job in @jobs { order.has(job.id) }
+  }
+
+  claim if result {
+    every id in order {
+      order.count(other => other == id) == 1 and any job in @jobs { job.id == id }
+    }
+  }
+
   order.all(id => @jobs.any(job => job.id == id))
     and @jobs.all(job => order.count(id => id == job.id) == 1)
 }
