@@ -32,6 +32,7 @@ test "an instructor adds, edits and removes jobs" with test_tabs {
     tab.click("Remove Comet")
     tab.click("Remove it")
     expect tab.texts(css("tbody td:first-child")) == ["Nova"]
+    expect tab.count(css(".bar .open")) == 3 and tab.count(css(".bar .open:nth-child(n+4)")) == 3
     tab.click("Nights")
     expect tab.is_visible("22:00–04:00 · 1 job")
   })

@@ -38,6 +38,9 @@ test "a trainee's timeline shows work done, idle hours and chances lost" with te
       == "Clear Clear Pristine Pristine Clear Hazy"
     expect tab.texts(css(".telescope .mark")) == ["10", "50", "idle", "idle", "idle", "idle"]
     expect tab.texts(css(".job-name")).join(" ") == by_value
+    expect tab.texts(css(".worth strong")) == ["80", "50", "40", "30", "10"]
+    expect tab.texts(css(".job-name + small"))[..2]
+      == ["Pristine00:00–02:00", "Clear or better22:00–02:00"]
     expect tab.texts(css(".fate"))
       == ["Weathered out", "Done", "Weathered out", "Outranked", "Done"]
     expect tab.name_of(css(".track .mark-passed_over")) == "23:00: Went to a higher job"
@@ -152,6 +155,9 @@ test "each job shows how the class ranked it, and how many got it done" with tes
     expect column(tab, 3) == ["3.0", "2.3", "3.7", "2.3", "3.7"]
     expect column(tab, 4) == ["0 of 3", "3 of 3", "0 of 3", "2 of 3", "3 of 3"]
     expect column(tab, 5) == ["Weathered out", "Done", "Weathered out", "Done", "Done"]
+
+    tab.type("Time", "12")
+    expect column(tab, 4) == ["0 of 3", "1 of 3", "0 of 3", "2 of 3", "3 of 3"]
   })
 }
 

@@ -7,6 +7,7 @@ import ./account { joined, signed_in }
 import ./drafts { first_light, script_of }
 import ./lists { by_value, hand_in_by }
 import ./main { play }
+import ./people { invited }
 import ./jobs
 import ./skies
 
@@ -130,6 +131,7 @@ test "an instructor opens a night, watches a list come in, and reveals it" with 
   play(() => {
     (ines, ann, _, _) = (signed_in("admin"), joined("ann"), joined("bo"), joined("cy"))
     id = draft_first_light(ines)
+    ines.send(Server.people.set_disabled(invited("gone").1, true))
     tab = ines.open_tab("/nights/{id}")
     tab.click("Open to trainees")
     tab.click("Back to draft")
