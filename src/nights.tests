@@ -40,7 +40,7 @@ test "a trainee's timeline shows work done, idle hours and chances lost" with te
     expect tab.texts(css(".job-name")).join(" ") == by_value
     expect tab.texts(css(".worth strong")) == ["80", "50", "40", "30", "10"]
     expect tab.texts(css(".job-name + small"))[..2]
-      == ["Pristine00:00–02:00", "Clear or better22:00–02:00"]
+      == ["Pristine 00:00–02:00", "Clear or better 22:00–02:00"]
     expect tab.texts(css(".fate"))
       == ["Weathered out", "Done", "Weathered out", "Outranked", "Done"]
     expect tab.name_of(css(".track .mark-passed_over")) == "23:00: Went to a higher job"
