@@ -35,6 +35,8 @@ pub fn Sheet.missing_part(self, actual: Weather) -> Literal? {
   none
 }
 
+pub spec fn Sheet.has_distinct_ids(self) -> Bool { @jobs.all_distinct(job => job.id) }
+
 // Whether `order` has the id of each job exactly once, and nothing else.
 pub fn Sheet.is_ranked_by(self, order: [Text]) -> Bool {
   // A mutation and a rule both call this, so only these claims would notice a mistake in it.
@@ -48,6 +50,9 @@ pub fn Sheet.is_ranked_by(self, order: [Text]) -> Bool {
     }
   }
 
+  // Every such order is accepted.
+  claim if @has_distinct_ids() and is_permutation(order, @jobs.map(job => job.id)) { result }
+
   order.all(id => @jobs.any(job => job.id == id))
     and @jobs.all(job => order.count(id => id == job.id) == 1)
 }
@@ -56,5 +61,28 @@ pub fn Sheet.is_ranked_by(self, order: [Text]) -> Bool {
 pub fn Sheet.ranked(self, order: [Text]) -> List<Job> {
   claim is_permutation(result, @jobs)
 
-  @jobs.sorted_by(job => order.find(job.id) else order.size)
+  // A list that can be handed in is played in exactly its own order.
+  claim if @has_distinct_ids() and @is_ranked_by(order) { result.map(job => job.id) == order }
+
+  sorted = @jobs.sorted_by(job => place_in(order, job.id))
+  prove if @has_distinct_ids() and @is_ranked_by(order) { sorted.map(job => job.id) == order } by {
+    sorting_restores(order, sorted.map(job => job.id))
+  }
+
+  sorted
+}
+
+fn place_in(order: [Text], id: Str) -> Int { order.find(id) else order.size }
+
+// If a list has no repeats, then sorting its items by their places in it gives that list back.
+proof fn sorting_restores(order: [Text], ids: [Text]) {
+  require order.all_distinct(id => id), ids.all_distinct(id => id)
+  require every id in ids { order.has(id) }
+  require every id in order { ids.has(id) }
+  require every i in 1..ids.size { place_in(order, ids[i - 1]) <= place_in(order, ids[i]) }
+  claim ids == order
+
+  prove every i in 0..order.size { place_in(order, order[i]) == i }
+
+  same_members_sorted(ids, order, (a, b) => place_in(order, a) < place_in(order, b))
 }
