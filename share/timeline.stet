@@ -23,8 +23,22 @@ pub data Timeline { hours: Span, slots: List<Slot>, tracks: List<Track> }
 
 // Plays the hours that are over by `until`.
 pub fn Timeline.new(ranked: [Job], hours: Span, weather: Weather, until: Hour = 24) -> Timeline {
+  spec given = schedule(ranked, hours, weather)
+  claim result.hours == hours and result.tracks.map(track => track.job) == ranked
+
+  // There's a slot for each hour that's over, with the job that the schedule gave it to.
+  claim result.slots.size == max(0, min(until, hours.to) - hours.from)
+  claim every i in 0..result.slots.size {
+    shows(result.slots[i], hours.from + i, weather, given[i], ranked)
+  }
+
   var tracks = ranked.map(job => Track { job, marks: [] }), slots = List<Slot>()
   for i, chosen in schedule(ranked, hours, weather) {
+    invariant slots.size == max(0, min(until - hours.from, i))
+    invariant every j in 0..slots.size {
+      shows(slots[j], hours.from + j, weather, given[j], ranked)
+    }
+
     hour: Hour = hours.from + i
     for rank, edit track in tracks {
       mark = next_mark(track, hour, weather, is_chosen: chosen == rank, is_played: hour < until)
@@ -37,6 +51,13 @@ pub fn Timeline.new(ranked: [Job], hours: Span, weather: Weather, until: Hour = 
   }
 
   Timeline { hours, slots, tracks }
+}
+
+spec fn shows(slot: Slot, hour: Int, weather: Weather, chosen: Size?, ranked: [Job]) -> Bool {
+  slot.hour == hour and slot.sky == weather.get(hour) and match chosen {
+    some(rank) => rank < ranked.size and slot.use == :observed(ranked[rank])
+    none => slot.use is not :observed(_)
+  }
 }
 
 fn next_mark(track: Track, hour: Hour, weather: Weather, is_chosen: Bool, is_played: Bool) -> Mark {
@@ -64,7 +85,11 @@ pub fn Slot.job(self) -> Job? {
   if @use is :observed(job) { job } else { none }
 }
 
-pub fn Timeline.points(self) -> Int { @slots.sum(slot => Int(slot.job()?.value else 0)) }
+pub fn Timeline.points(self) -> Int {
+  claim result == @slots.sum(slot => if slot.use is :observed(job) { Int(job.value) } else { 0 })
+
+  @slots.sum(slot => Int(slot.job()?.value else 0))
+}
 
 pub fn Timeline.jobs_done(self) -> Int { @slots.count(slot => slot.use is :observed(_)) }
 
