@@ -1,9 +1,9 @@
 // What the screens read about nights.
 import server/backend { User }
 import ../share/hours { Span }
+import ../share/playing { play_list }
 import ../share/sheet { Sheet }
 import ../share/sky { Weather }
-import ../share/timeline { Timeline }
 import ./access
 import ./account
 import ./state { Night, State }
@@ -46,7 +46,7 @@ fn progress(db: State, user: User, id: Str, night: Night) -> Progress {
   if night.stage != :revealed { return :handed_in }
 
   actual = access.actual_sky(db, user, id)
-  :earned(Timeline(night.sheet.ranked(order), night.sheet.outline.hours, actual).points())
+  :earned(play_list(night.sheet, order, actual).points())
 }
 
 // A night as its instructors have written it.

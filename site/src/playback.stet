@@ -1,6 +1,7 @@
 // Plays one list through a revealed night, an hour at a time.
 import icons { Icon }
 import ../../share/hours { Hour, Span, clock }
+import ../../share/playing { play_list }
 import ../../share/timeline { Timeline }
 import ../../src/nights { Debrief }
 import ./chart { Chart, Legend, SkyRow, TelescopeRow, TrackRow }
@@ -12,8 +13,7 @@ const time_per_hour = 1500ms
 pub view Playback(debrief: Debrief, order: List<Text>, now: Hour) {
   live hours = debrief.sheet.outline.hours
   live timeline = replay(debrief, order, until: now)
-  live as_forecast =
-    Timeline(debrief.sheet.ranked(order), @hours, debrief.sheet.forecast, until: now)
+  live as_forecast = play_list(debrief.sheet, order, debrief.sheet.forecast, until: now)
 
   <Totals timeline={@timeline} as_forecast={@as_forecast}/>
   <Chart hours={@hours}>

@@ -1,12 +1,13 @@
 // What a revealed night's views work out from its debrief.
 import ../../share/hindsight { best_order }
 import ../../share/hours { Hour }
+import ../../share/playing { play_list }
 import ../../share/timeline { Timeline }
 import ../../src/nights { Debrief, Entry }
 
 // Plays a list under the actual sky.
 pub fn replay(debrief: Debrief, order: [Text], until: Hour = 24) -> Timeline {
-  Timeline(debrief.sheet.ranked(order), debrief.sheet.outline.hours, debrief.actual, until: until)
+  play_list(debrief.sheet, order, debrief.actual, until: until)
 }
 
 pub fn best_list(debrief: Debrief) -> List<Text> {
