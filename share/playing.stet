@@ -4,7 +4,7 @@ import ./job { Job }
 import ./scheduling { can_run, schedule }
 import ./sheet { Sheet }
 import ./sky { Weather }
-import ./timeline { Slot, Timeline }
+import ./timeline { Slot, Timeline, is_done_in }
 
 // `order` has the jobs' ids, with the highest priority first.
 pub fn play_list(sheet: Sheet, order: [Text], weather: Weather, until: Hour = 24) -> Timeline {
@@ -58,8 +58,4 @@ spec fn honors_list(
   ready.has(winner) and every job in ready {
     order.find(winner.id) is some(won) and order.find(job.id) is some(place) and won <= place
   }
-}
-
-spec fn is_done_in(slots: [Slot], job: Job) -> Bool {
-  any slot in slots { slot.use == :observed(job) }
 }

@@ -1,4 +1,6 @@
 // Explains a schedule: the work that was done, why an hour was idle, and how a chance was lost.
+part reasons
+
 import ./hours { Hour, Span }
 import ./job { Job }
 import ./scheduling { can_run, schedule }
@@ -32,15 +34,32 @@ pub fn Timeline.new(ranked: [Job], hours: Span, weather: Weather, until: Hour = 
     shows(result.slots[i], hours.from + i, weather, given[i], ranked)
   }
 
+  claim every i in 0..result.slots.size { has_reason(result.slots[i], given[..i], ranked) }
+
+  // reasons.stet goes on from the marks to what each reason means.
+  claim are_marked(result.tracks, given, hours.from, weather, until)
+
   var tracks = ranked.map(job => Track { job, marks: [] }), slots = List<Slot>()
   for i, chosen in schedule(ranked, hours, weather) {
+    invariant tracks.map(track => track.job) == ranked
+    invariant are_marked(tracks, given[..i], hours.from, weather, until)
+    invariant every j in 0..slots.size { has_reason(slots[j], given[..j], ranked) }
     invariant slots.size == max(0, min(until - hours.from, i))
     invariant every j in 0..slots.size {
       shows(slots[j], hours.from + j, weather, given[j], ranked)
     }
 
     hour: Hour = hours.from + i
+    spec before = tracks
     for rank, edit track in tracks {
+      invariant tracks.size == before.size
+      invariant every r in rank..tracks.size { identical(tracks[r], before[r]) }
+      invariant every r in 0..rank {
+        tracks[r].job == before[r].job
+          and is_marked(tracks[r], r, given[..i + 1], hours.from, weather, until)
+      }
+
+      prove if hour < until { track.marks.has(:done) == given[..i].has(some(rank)) }
       mark = next_mark(track, hour, weather, is_chosen: chosen == rank, is_played: hour < until)
       track.marks.push(mark)
     }
@@ -57,6 +76,71 @@ spec fn shows(slot: Slot, hour: Int, weather: Weather, chosen: Size?, ranked: [J
   slot.hour == hour and slot.sky == weather.get(hour) and match chosen {
     some(rank) => rank < ranked.size and slot.use == :observed(ranked[rank])
     none => slot.use is not :observed(_)
+  }
+}
+
+spec fn has_reason(slot: Slot, earlier: [Size?], ranked: [Job]) -> Bool {
+  is_job_waiting = any rank in 0..ranked.size {
+    ranked[rank].window.has(slot.hour) and not earlier.has(some(rank))
+  }
+
+  match slot.use {
+    :observed(_) => true
+    :dome_shut => slot.sky == :overcast
+    :sky_too_poor => slot.sky != :overcast and is_job_waiting
+    :nothing_waiting => slot.sky != :overcast and not is_job_waiting
+  }
+}
+
+spec fn are_marked(
+  tracks: [Track],
+  given: [Size?],
+  dusk: Hour,
+  weather: Weather,
+  until: Hour,
+) -> Bool {
+  every rank in 0..tracks.size { is_marked(tracks[rank], rank, given, dusk, weather, until) }
+}
+
+// The track has a mark for each hour of `given`, and each is true.
+spec fn is_marked(
+  track: Track,
+  rank: Size,
+  given: [Size?],
+  dusk: Hour,
+  weather: Weather,
+  until: Hour,
+) -> Bool {
+  track.marks.size == given.size and given.size <= 24 and every i in 0..given.size {
+    is_true_mark(
+      track.marks[i],
+      track.job,
+      dusk + i,
+      weather,
+      until,
+      given[i] == some(rank),
+      given[..i].has(some(rank)),
+    )
+  }
+}
+
+spec fn is_true_mark(
+  mark: Mark,
+  job: Job,
+  hour: Size,
+  weather: Weather,
+  until: Hour,
+  is_chosen: Bool,
+  was_done: Bool,
+) -> Bool {
+  is_past = job.window.has(hour) and hour < until
+  match mark {
+    :outside_window => not job.window.has(hour)
+    :to_come => job.window.has(hour) and hour >= until
+    :done => is_past and is_chosen
+    :spare => is_past and not is_chosen and was_done
+    :passed_over => is_past and not is_chosen and not was_done and can_run(job, hour, weather)
+    :sky_too_poor => is_past and not is_chosen and not was_done and not can_run(job, hour, weather)
   }
 }
 
