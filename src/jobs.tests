@@ -65,6 +65,26 @@ test "a window stays within the night, whichever of the two changes" {
   })
 }
 
+test "an edit can't give a job another's name, or a window outside the night" {
+  play(() => {
+    ines = signed_in("admin")
+    id = ines.send(Server.drafts.create(first_light))
+    for name in ["Comet", "Nova"] {
+      ines.send(Server.jobs.add(id, job_of(name, 1, 10, 16).details()))
+    }
+
+    comet = copy script_of(ines, id).sheet.jobs[0]
+
+    renaming = Edit.of(comet.details(), job_of("NOVA", 1, 10, 16).details())
+    expect ines.send(Server.jobs.change(id, comet.id, renaming)) fails e
+      and e.message == "Another job has that name."
+
+    widening = Edit.of(comet.details(), job_of("Comet", 1, 10, 17).details())
+    expect ines.send(Server.jobs.change(id, comet.id, widening)) fails e
+      and e.message == "Keep the window within the night, which is 22:00–04:00."
+  })
+}
+
 test "an edit to a job that another instructor has removed doesn't bring it back" {
   play(() => {
     ines = signed_in("admin")

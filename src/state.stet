@@ -1,10 +1,11 @@
 // What the server saves, and the rules that it follows. Rows are held in memory, and each change is
 // synced to a log on disk before the reply is sent.
+import unicode
 import server/members
 import server/private_rows { Private }
 import server/saved_state
 import server/store
-import ../share/sheet { Sheet }
+import ../share/sheet { Sheet, max_jobs }
 import ../share/sky { Weather }
 import ./roles { Role }
 
@@ -123,8 +124,55 @@ pub State is saved_state.Stored {
 
     kept_every_job = tx.keeps_rule("a list has each job exactly once", ranks_every_job)
     proved require kept_every_job
+
+    if not tx.skips_proof {
+      proved require if before.is_valid() { after.is_valid() }
+    }
+  }
+
+  // This runs after every change too, and on all the rows that a new release starts with.
+  fn invariants(before: State, after: State, edit checks: saved_state.Checks) {
+    has_room = all_new_sheets(before, after, sheet => sheet.jobs.size <= max_jobs)
+    checks.guard_rule("a night has at most 50 jobs", has_room)
+
+    windows_fit = all_new_sheets(before, after, sheet => {
+      sheet.jobs.all(job => sheet.outline.hours.covers(job.window))
+    })
+
+    checks.guard_rule("a job's window lies within its night", windows_fit)
+
+    ids_differ = all_new_sheets(before, after, sheet => are_distinct(sheet.jobs.map(job => job.id)))
+    checks.guard_rule("a job's id is its own", ids_differ)
+
+    names_differ = all_new_sheets(before, after, sheet => {
+      are_distinct(sheet.jobs.map(job => unicode.name_key(job.name)))
+    })
+
+    checks.guard_rule("a job's name is its own", names_differ)
+    proved require if before.is_valid() and checks.have_passed() { after.is_valid() }
   }
 }
+
+// The invariants that every mutation is proved to keep. Ids and names are only guarded.
+spec fn State.is_valid(self) -> Bool {
+  every id: Text {
+    if @nights.row(id) is some(night) { jobs_fit(night.sheet) }
+  }
+}
+
+spec fn jobs_fit(sheet: Sheet) -> Bool {
+  sheet.jobs.size <= 50 and every job in sheet.jobs {
+    sheet.outline.hours.from <= job.window.from and job.window.to <= sheet.outline.hours.to
+  }
+}
+
+pub proof fn new_state_is_valid() { claim State {}.is_valid() }
+
+fn all_new_sheets(before: State, after: State, rule: fn(Sheet) -> Bool) -> Bool {
+  after.nights.all_new_values(before.nights, night => night.sheet, sheet => rule(sheet))
+}
+
+fn are_distinct(keys: [Text]) -> Bool { Set.of(keys).size == keys.size }
 
 // A night that doesn't exist has no stage. No row leads on from `:revealed`.
 table may_move(from: Stage?, to: Stage?) -> Bool {

@@ -1,5 +1,5 @@
-// These tests break each rule in `State.rules` on purpose. The mutations never do, so nothing else
-// would notice if a rule were weakened or removed.
+// These tests break each rule in `State.rules` and `State.invariants` on purpose. The mutations
+// never do, so nothing else would notice if a rule were weakened or removed.
 import ../share/hours { Span }
 import ../share/job { Job }
 import ../share/scheduling { job_of, weather_of }
@@ -104,4 +104,32 @@ test "only its trainee changes a list" {
 test "a list has each job exactly once" {
   order = each("", "a", "a a", "a b a", "a b c").words().list().map(id => Text(id))
   expect not allows(state_at(:open), "ann", db => put_list(edit db, "ann", order))
+}
+
+// Whether an instructor may save a draft that has these jobs, and the hours from 10 to 16.
+fn allows_jobs(jobs: List<Job>) -> Bool {
+  var night = night_at(:draft)
+  night.sheet.outline.hours = Span { from: 10, to: 16 }
+  night.sheet.jobs = jobs
+  allows(state_at(:draft), "ines", db => db.nights.put("night", night))
+}
+
+test "a night has at most 50 jobs" {
+  count = each(0, 50, 51)
+  expect allows_jobs(List.filled_by(count, i => job_of("{i}", 1, 10, 16))) == (count <= 50)
+}
+
+test "a job's window lies within its night, whichever of the two changes" {
+  expect not allows_jobs([job_of("a", 1, 10, 16), job_of("b", 1, 9, 16)])
+  expect not allows_jobs([job_of("a", 1, 10, 17), job_of("b", 1, 10, 16)])
+  expect not allows_jobs(night_at(:draft).sheet.jobs)
+}
+
+test "a job's id and its name are its own" {
+  (comet, nova) = (job_of("Comète", 1, 10, 16), job_of("Nova", 1, 10, 16))
+  expect allows_jobs([comet, nova, Job { ..comet, id: "new", name: "Comete" }])
+  expect not allows_jobs([comet, nova, Job { ..comet, name: "Moon" }])
+
+  name = each("Comète", " COMÈTE ", "Come\u{300}te")
+  expect not allows_jobs([comet, nova, Job { ..comet, id: "new", name }])
 }
