@@ -30,14 +30,17 @@ Who may see and do what:
 7. Only an instructor writes, opens or reveals a night.
 8. A night opens only when it has a job, and a forecast and an actual sky for every hour.
 9. The jobs, the forecast and the actual sky can only change in a draft, and a night that has a list is never a draft again. So nobody can rewrite the weather to suit the lists.
+10. A night has at most 50 jobs. Each has an id and a name of its own, and a window that lies within the night.
+11. A new night starts with a blank actual sky, so that one night's reveal doesn't give away another's. The exception is the sample, when it's loaded on a server that has no other night.
 
 ## Other rules
 - The sky is overcast, hazy, clear or pristine. A job runs under the sky that it needs or a better one, and nothing runs while it's overcast.
 - A night lasts from 1 to 24 whole hours, between one noon and the next. It has no date or deadline, and stays open until it's revealed.
-- A window of 22:00–00:00 has the hours that begin at 22:00 and 23:00. It has to lie within the night.
-- A night has at most 50 jobs, each with a name of its own and a value from 1 to 999. A list's points are the values of the jobs that it got done.
+- A window of 22:00–00:00 has the hours that begin at 22:00 and 23:00.
+- Two jobs' names are the same if they differ only in case, or in the spaces around them.
+- A job has a value from 1 to 999. A list's points are the values of the jobs that it got done.
 - Only the order that was last handed in counts. It can be replaced but not withdrawn. An order that hasn't been handed in isn't saved, and the page asks before it's left.
 - A night can be revealed with any number of lists, even none. A trainee with no list isn't in the standings, but can see everything.
 - Trainees with equal points share a place.
-- Only a draft can be deleted. A copy of a night keeps its jobs and forecast, and starts with a blank actual sky.
+- Only a draft can be deleted. A copy of a night keeps its jobs and forecast.
 - A trainee who is made an instructor keeps the lists that they've handed in, but can't change them. An instructor who is made a trainee can enter any open night, even one whose sky they've seen.

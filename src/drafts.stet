@@ -13,8 +13,11 @@ export mutation create(_staff: Staff, edit db: State, edit tx: Tx, outline: Outl
   add_draft(edit db, edit tx, Sheet { outline }, Map())
 }
 
+// The sample only comes with its actual sky if there's no other night, since any other may have
+// been made from the sample, and its reveal would give this one's sky away.
 export mutation load_sample(_staff: Staff, edit db: State, edit tx: Tx) -> Text {
-  add_draft(edit db, edit tx, sample.night, sample.actual)
+  actual = if db.nights.size() == 0 { sample.actual } else { Weather() }
+  add_draft(edit db, edit tx, sample.night, actual)
 }
 
 // The actual sky starts blank, since trainees may have seen the original's.

@@ -3,6 +3,7 @@ import server/scenarios { TestClient }
 import ../share/hours { Span }
 import ./account { joined, signed_in }
 import ./main { play }
+import ./stages { reveal_by }
 
 with scenarios
 
@@ -80,5 +81,20 @@ test "a copy of the sample has its jobs and its forecast, but not its actual sky
     tab.click("Make a copy")
     expect tab.count(css("tbody tr")) == 12 and tab.count(css("input:checked")) == 9
     expect tab.is_checked("20:00 forecast: Hazy") and ines.send(Server.nights.list()).size == 2
+  })
+}
+
+test "a revealed sample doesn't give away the sky of another, whenever that was loaded" {
+  play(() => {
+    ines = signed_in("admin")
+    first = ines.send(Server.drafts.load_sample())
+    earlier = ines.send(Server.drafts.load_sample())
+    ines.send(Server.stages.open(Seen.of(script_of(ines, first))))
+    reveal_by(ines, first)
+    later = ines.send(Server.drafts.load_sample())
+    for id in [earlier, later] {
+      script = script_of(ines, id)
+      expect script.sheet == sample.night and script.actual.is_empty()
+    }
   })
 }

@@ -86,6 +86,14 @@ pub State is saved_state.Stored {
     kept_fixed = tx.keeps_rule("only a draft's jobs and weather change", only_drafts_change)
     proved require kept_fixed
 
+    starts_blank = before.nights.size() == 0 or skies.all_changes(before.skies, (id, _, now) => {
+      stored = now else return true
+      before.nights.has(id) or stored.read(private_rows.read_as(stored.owner))?.weather.size == 0
+    })
+
+    kept_blank = tx.keeps_rule("only the first night starts with an actual sky", starts_blank)
+    proved require kept_blank
+
     opens_complete = nights.all_changes(before.nights, (id, was, now) => {
       opened = now else return true
       if was?.stage != :draft or opened.stage != :open { return true }

@@ -68,6 +68,17 @@ test "the sky can't be rewritten as part of the reveal" {
   })
 }
 
+test "only the first night starts with an actual sky" {
+  (is_first, is_blank) = (each(true, false), each(true, false))
+  before = if is_first { State {} } else { state_at(:revealed) }
+  is_allowed = allows(before, "ines", db => {
+    db.nights.put("another", night_at(:draft))
+    db.skies.put("another", sealed(if is_blank { Weather() } else { weather_of([:hazy]) }))
+  })
+
+  expect is_allowed == (is_first or is_blank)
+}
+
 test "a night opens only when it's complete" {
   var draft = state_at(:draft)
   draft.skies.put("night", sealed(Map()))
