@@ -1,5 +1,5 @@
 // Who may see and do what. Queries and mutations get their rows from these functions, and don't
-// test the user themselves.
+// test the user themselves. package.stet keeps them from reading a table in any other way.
 import calls
 import server/backend { Staff, User }
 import server/private_rows
@@ -9,15 +9,27 @@ import ./state { Night, State }
 
 pub fn is_instructor(user: User) -> Bool { user.role >= Role.instructor.rank() }
 
+// Claims use this and not `is_instructor`, so that they'd notice a mistake there.
+pub spec fn is_trainee(user: User) -> Bool { user.role <= Role.trainee.rank() }
+
+pub fn name_of(db: State, user_id: Str) -> Text { db.names.get(user_id) else "" }
+
 fn may_see(user: User, saved: Night) -> Bool { saved.stage != :draft or is_instructor(user) }
 
 // The nights that the user may see, each with its id.
 pub fn nights(db: State, user: User) -> List<(Text, Night)> {
+  claim result
+    == db.nights.entries().filter(((_, saved)) => saved.stage != :draft or not is_trainee(user))
+
   db.nights.all().to_list().filter(((_, saved)) => may_see(user, saved))
 }
 
 // A trainee can't tell a draft from a night that doesn't exist.
 pub fn night(db: State, user: User, id: Str) -> Night {
+  claim succeeds
+    == (db.nights.row(id) is some(row) and (row.stage != :draft or not is_trainee(user)))
+  claim if succeeds { db.nights.row(id) == result }
+
   if db.nights.get(id) is some(saved) and may_see(user, saved) { return saved }
   fail calls.not_found("That night isn't here. An instructor may have taken it back.")
 }
@@ -72,8 +84,20 @@ pub fn list(db: State, user: User, night_id: Str, trainee_id: Str) -> List<Text>
 
 // The ids of the trainees who have handed in a list.
 pub fn entrants(db: State, user: User, night_id: Str) -> List<Text> {
+  claim succeeds == (not is_trainee(user) or db.nights.row(night_id)?.stage == :revealed)
+  claim if succeeds {
+    every id: Text { result.has(id) == (db.lists.row((night_id, id)) is not none) }
+  }
+
   check_unsealed(db, user, night_id)
   db.lists.all().under(night_id).keys().map(key => key.1)
+}
+
+// These two take a Staff because they count drafts and sealed lists.
+pub fn has_nights(db: State, _staff: Staff) -> Bool { db.nights.size() > 0 }
+
+pub fn has_lists(db: State, _staff: Staff, night_id: Str) -> Bool {
+  db.lists.count_under(night_id) > 0
 }
 
 fn check_unsealed(db: State, user: User, night_id: Str) {

@@ -2,15 +2,14 @@
 import calls
 import server/backend { Password, Session, User }
 import ../share/joining { anyone_may_join }
+import ./access
 import ./account_mail
 import ./roles { Role }
 import ./state { database, State }
 
 pub type UserName = state.UserName
 
-pub fn name_of(db: State, user_id: Str) -> Text { db.names.get(user_id) else "" }
-
-export query my_name(user: User, db: State) -> Text { name_of(db, user.id) }
+export query my_name(user: User, db: State) -> Text { access.name_of(db, user.id) }
 
 export query is_instructor(user: User) -> Bool { user.role >= Role.instructor.rank() }
 export query is_admin(user: User) -> Bool { user.role >= Role.admin.rank() }

@@ -15,8 +15,8 @@ export mutation create(_staff: Staff, edit db: State, edit tx: Tx, outline: Outl
 
 // The sample only comes with its actual sky if there's no other night, since any other may have
 // been made from the sample, and its reveal would give this one's sky away.
-export mutation load_sample(_staff: Staff, edit db: State, edit tx: Tx) -> Text {
-  actual = if db.nights.size() == 0 { sample.actual } else { Weather() }
+export mutation load_sample(staff: Staff, edit db: State, edit tx: Tx) -> Text {
+  actual = if access.has_nights(db, staff) { Weather() } else { sample.actual }
   add_draft(edit db, edit tx, sample.night, actual)
 }
 

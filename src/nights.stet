@@ -5,7 +5,6 @@ import ../share/playing { play_list }
 import ../share/sheet { Sheet }
 import ../share/sky { Weather }
 import ./access
-import ./account
 import ./state { Night, State }
 
 pub type Stage = state.Stage
@@ -70,7 +69,7 @@ pub data Trainee { key id: Text, name: Text }
 pub data Collection { script: Script, handed_in: List<Trainee> }
 
 fn entrants(db: State, user: User, night_id: Str) -> List<Trainee> {
-  access.entrants(db, user, night_id).map(id => Trainee { id, name: account.name_of(db, id) })
+  access.entrants(db, user, night_id).map(id => Trainee { id, name: access.name_of(db, id) })
 }
 
 pub data Entry { trainee: Trainee, is_mine: Bool, order: List<Text> }

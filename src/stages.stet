@@ -17,7 +17,7 @@ export mutation open(staff: Staff, edit db: State, edit tx: Tx, seen: Seen<Scrip
 
 export mutation take_back(staff: Staff, edit db: State, edit tx: Tx, seen: Seen<Script>) {
   night = open_night_as_seen(db, staff, seen)
-  if db.lists.count_under(seen.value.id) > 0 {
+  if access.has_lists(db, staff, seen.value.id) {
     fail calls.invalid("A trainee has handed in a list, so this night can't be taken back.")
   }
 
