@@ -10,7 +10,7 @@ limits src/main.stet
   // So that no change can opt out of the proofs in src/state.stet.
   nobody may use saved_state.Tx.skip_proof
   // Other modules may write rows, but can't read, list or count them, since even a key is a secret.
-  only src/state, src/access may use server/store except store.Table.put, store.Table.insert, store.Table.remove
+  only src/state, src/access, src/privacy may use server/store except store.Table.put, store.Table.insert, store.Table.remove
 
 // The sites that the page may load from or send to. It checks each address against this as it runs (stet doc NEEDS, Pages).
 limits site

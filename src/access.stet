@@ -89,8 +89,17 @@ pub fn entrants(db: State, user: User, night_id: Str) -> List<Text> {
     every id: Text { result.has(id) == (db.lists.row((night_id, id)) is not none) }
   }
 
+  claim if succeeds { result.strictly_sorted((a, b) => a < b) }
+
   check_unsealed(db, user, night_id)
-  db.lists.all().under(night_id).keys().map(key => key.1)
+  trainees_with_lists(db, night_id)
+}
+
+fn trainees_with_lists(db: State, night_id: Str) -> List<Text> {
+  claim result.strictly_sorted((a, b) => a < b)
+  claim every id: Text { result.has(id) == (db.lists.row((night_id, id)) is not none) }
+
+  db.lists.keys_in(:under(night_id)).map(key => key.1)
 }
 
 // These two take a Staff because they count drafts and sealed lists.

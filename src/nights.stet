@@ -25,6 +25,8 @@ pub data ListedNight {
 
 // The night that reached its stage last comes first.
 export query list(user: User, db: State) -> List<ListedNight> {
+  claim succeeds
+
   listed = access.nights(db, user).map(((id, night)) => ListedNight {
     id,
     title: night.sheet.outline.title,
@@ -39,7 +41,9 @@ export query list(user: User, db: State) -> List<ListedNight> {
   listed.sorted_by(night => night.since).reversed()
 }
 
-fn progress(db: State, user: User, id: Str, night: Night) -> Progress {
+pub fn progress(db: State, user: User, id: Str, night: Night) -> Progress {
+  claim if db.nights.row(id)?.stage == night.stage { succeeds }
+
   if access.is_instructor(user) { return :collected(access.entrants(db, user, id).size) }
   order = access.list(db, user, id, user.id) else return :no_list
   if night.stage != :revealed { return :handed_in }
@@ -84,16 +88,21 @@ pub data Debrief {
 }
 
 fn debrief(db: State, user: User, id: Str) -> Debrief {
+  // The proofs in privacy.stet can follow a secret that's read in `map`, but not in `filter_map`.
+  lists = entrants(db, user, id).map(trainee => (trainee, access.list(db, user, id, trainee.id)))
   Debrief {
     id,
     sheet: access.night(db, user, id).sheet,
     actual: access.actual_sky(db, user, id),
-    entries: entrants(db, user, id).filter_map(trainee => {
-      order = try access.list(db, user, id, trainee.id)
-      some(Entry { trainee, is_mine: trainee.id == user.id, order })
-    }),
+    entries: entries_of(lists, user),
     is_instructor: access.is_instructor(user),
   }
+}
+
+fn entries_of(lists: [(Trainee, List<Text>?)], user: User) -> List<Entry> {
+  lists.filter_map(((trainee, order)) => {
+    some(Entry { trainee, is_mine: trainee.id == user.id, order: try order })
+  })
 }
 
 // What a night's screen shows, which depends on its stage and on who is asking.
