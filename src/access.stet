@@ -62,9 +62,8 @@ pub fn night_to_rank(db: State, user: User, id: Str) -> Night {
 }
 
 pub fn actual_sky(db: State, user: User, night_id: Str) -> Weather {
-  claim if succeeds {
-    user.role > Role.trainee.rank() or db.nights.row(night_id)?.stage == :revealed
-  }
+  claim succeeds == (not is_trainee(user) or db.nights.row(night_id)?.stage == :revealed)
+  claim if succeeds { db.holds_sky(night_id, result) }
 
   check_unsealed(db, user, night_id)
   stored = db.skies.get(night_id) else return Map()
@@ -73,9 +72,10 @@ pub fn actual_sky(db: State, user: User, night_id: Str) -> Weather {
 
 // Returns none if that trainee has no list, or if the user may not see it yet.
 pub fn list(db: State, user: User, night_id: Str, trainee_id: Str) -> List<Text>? {
-  claim if result is not none {
-    trainee_id == user.id or db.nights.row(night_id)?.stage == :revealed
-  }
+  spec is_allowed = trainee_id == user.id or db.nights.row(night_id)?.stage == :revealed
+  claim (result is not none)
+    == (is_allowed and db.lists.row((night_id, trainee_id))?.owner == trainee_id)
+  claim if result is some(order) { db.holds_list(night_id, trainee_id, order) }
 
   if trainee_id != user.id and db.nights.get(night_id)?.stage != :revealed { return none }
   stored = try db.lists.get((night_id, trainee_id))

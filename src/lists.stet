@@ -9,6 +9,16 @@ import ./state { Ranking, State }
 // `order` has the jobs' ids, with the highest priority first. It replaces any earlier list. `seen`
 // has that list too, so a request that arrives late can't undo a newer one.
 export mutation hand_in(user: User, edit db: State, seen: Seen<Desk>, order: List<Text>) {
+  claim if succeeds { db.holds_list(seen.value.id, user.id, order) }
+
+  // A trainee whose screen is up to date can always hand in a whole list for an open night.
+  claim if access.is_trainee(user)
+      and (old db).nights.row(seen.value.id)?.stage == :open
+      and seen.value == nights.desk(old db, user, seen.value.id)
+      and seen.value.sheet.is_ranked_by(order) {
+    succeeds
+  }
+
   id = seen.value.id
   night = access.night_to_rank(db, user, id)
   seen.check_unchanged(nights.desk(db, user, id))

@@ -43,6 +43,10 @@ export query list(user: User, db: State) -> List<ListedNight> {
 
 pub fn progress(db: State, user: User, id: Str, night: Night) -> Progress {
   claim if db.nights.row(id)?.stage == night.stage { succeeds }
+  claim if succeeds and result is :earned(points) {
+    access.list(db, user, id, user.id) is some(order)
+      and points == play_list(night.sheet, order, access.actual_sky(db, user, id)).points()
+  }
 
   if access.is_instructor(user) { return :collected(access.entrants(db, user, id).size) }
   order = access.list(db, user, id, user.id) else return :no_list
@@ -109,6 +113,10 @@ fn entries_of(lists: [(Trainee, List<Text>?)], user: User) -> List<Entry> {
 pub type NightView = writing(Script) | collecting(Collection) | ranking(Desk) | revealed(Debrief)
 
 export query get(user: User, db: State, id: Text) -> NightView {
+  claim if db.nights.row(id)?.stage == :revealed {
+    succeeds and result is :revealed(shown) and shows_what_was_saved(shown, db, id)
+  }
+
   match access.night(db, user, id).stage {
     :draft => :writing(script(db, user, id))
     :revealed => :revealed(debrief(db, user, id))
@@ -116,4 +124,15 @@ export query get(user: User, db: State, id: Text) -> NightView {
       :collecting(Collection { script: script(db, user, id), handed_in: entrants(db, user, id) })
     :open => :ranking(desk(db, user, id))
   }
+}
+
+spec fn shows_what_was_saved(shown: Debrief, db: State, id: Str) -> Bool {
+  db.nights.row(id)?.sheet == shown.sheet
+    and db.holds_sky(id, shown.actual)
+    and (every entry in shown.entries { db.holds_list(id, entry.trainee.id, entry.order) })
+    and every trainee_id: Text {
+      if db.lists.row((id, trainee_id))?.owner == trainee_id {
+        any entry in shown.entries { entry.trainee.id == trainee_id }
+      }
+    }
 }

@@ -41,6 +41,15 @@ pub type State {
 
 pub State is store.Tables
 
+pub spec fn State.holds_sky(self, night_id: Str, weather: Weather) -> Bool {
+  stored = @skies.row(night_id) else return weather.size == 0
+  stored == Private(stored.owner, SkyRecord { weather })
+}
+
+pub spec fn State.holds_list(self, night_id: Str, trainee_id: Str, order: List<Text>) -> Bool {
+  @lists.row((night_id, trainee_id)) == Private(trainee_id, Ranking { order })
+}
+
 pub const database = saved_state.Database<State>.new()
 
 // Users sign in with an email address that they've shown is theirs. Their session is in a cookie.
