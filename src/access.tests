@@ -1,15 +1,17 @@
-import calls { Seen }
+import calls { Edit, Seen }
 import server/access_test { Customer }
-import server/scenarios { anonymous }
+import server/scenarios { TestClient, anonymous }
 import server/two_worlds
+import ../share/job { JobDetails }
 import ./account { joined, signed_in }
 import ./drafts { script_of }
 import ./lists { by_value, comet_first, desk_of, hand_in_by, handing_in }
 import ./main { play }
 import ./people { invited }
-import ./stages { draft_first_light, open_first_light }
+import ./stages { draft_first_light, open_first_light, reveal_by }
 import ./skies
 import ./nights
+import ./jobs
 
 // This fails if a user can see or change what's another's, or use what's only for staff. It finds
 // each export by itself. What the app is meant to share is listed here.
@@ -37,6 +39,8 @@ test "only staff can tell what a member's email address is" with scenarios {
       () => admin.post_call(Server.people.invite("Ann", "ann@example.com", :trainee)),
       () => admin.post_call(Server.people.invite("Ann", "amy@example.com", :trainee)),
     )
+
+    hold_a_whole_night(admin)
   })
 }
 
@@ -60,6 +64,7 @@ test "nothing that a trainee reads or does depends on the sealed sky" with scena
     guess.actual[12] = :pristine
     _ = ann.post_call(Server.stages.take_back(Seen.of(guess)))
     _ = ann.post_call(Server.stages.reveal_night(Seen.of(guess)))
+    hold_a_whole_night(ines)
   })
 }
 
@@ -74,7 +79,63 @@ test "before the reveal, a trainee can't tell that another has handed in a list"
       () => bo.post_call(handing_in(desk, by_value)),
     )
     hand_in_by(ann, id, by_value)
+    hold_a_whole_night(signed_in("admin"))
   })
+}
+
+test "before the reveal, nobody else can tell what's in a list, not even staff" with scenarios {
+  set_time_limit(15m)
+  two_worlds.run(play, worlds => {
+    (admin, (ines, _)) = (signed_in("admin"), invited("ines", :instructor))
+    (ann, bo, id) = (joined("ann"), joined("bo"), open_first_light(ines))
+    desk = desk_of(bo, id)
+    _ = worlds.secretly_either(
+      owner: bo,
+      outsiders: [admin, ines, ann],
+      () => bo.post_call(handing_in(desk, by_value)),
+      () => bo.post_call(handing_in(desk, comet_first)),
+    )
+
+    // These calls take the whole night, so two_worlds wouldn't aim them at this one.
+    for staff in [admin, ines] {
+      seen = Seen.of(script_of(staff, id))
+      _ = staff.post_call(Server.stages.take_back(seen))
+      _ = staff.post_call(Server.stages.open(seen))
+      _ = staff.post_call(Server.drafts.delete(seen))
+      _ = staff.post_call(handing_in(desk, by_value))
+    }
+
+    hand_in_by(ann, id, by_value)
+    hold_a_whole_night(ines)
+  })
+}
+
+test "a trainee can't tell that there's a draft" with scenarios {
+  set_time_limit(5m)
+  two_worlds.run(play, worlds => {
+    (ines, ann) = (signed_in("admin"), joined("ann"))
+    _ = worlds.secretly(
+      owner: ines,
+      outsiders: [ann, anonymous()],
+      () => ines.post_call(Server.drafts.load_sample()),
+    )
+
+    id = open_first_light(ines)
+    hand_in_by(ann, id, by_value)
+    hold_a_whole_night(ines)
+  })
+}
+
+// Gives a scene a revealed night, and shows two_worlds the calls that it can't make up by itself.
+fn hold_a_whole_night(instructor: TestClient) {
+  id = open_first_light(instructor)
+  instructor.send(Server.stages.take_back(Seen.of(script_of(instructor, id))))
+  job = copy script_of(instructor, id).sheet.jobs[0]
+  revalued = Edit.of(job.details(), JobDetails { ..job.details(), value: 35 })
+  _ = instructor.send(Server.jobs.change(id, job.id, revalued))
+  instructor.send(Server.stages.open(Seen.of(script_of(instructor, id))))
+  hand_in_by(invited("zoe").0, id, by_value)
+  reveal_by(instructor, id)
 }
 
 test "before the reveal, an instructor's screen doesn't depend on what's in a list" with scenarios {
