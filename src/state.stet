@@ -158,7 +158,7 @@ pub State is saved_state.Stored {
 
     checks.guard_rule("a job's window lies within its night", windows_fit)
 
-    ids_differ = all_new_sheets(before, after, sheet => are_distinct(sheet.jobs.map(job => job.id)))
+    ids_differ = all_new_sheets(before, after, ids_are_distinct)
     checks.guard_rule("a job's id is its own", ids_differ)
 
     names_differ = all_new_sheets(before, after, sheet => {
@@ -189,7 +189,21 @@ fn all_new_sheets(before: State, after: State, rule: fn(Sheet) -> Bool) -> Bool 
   after.nights.all_new_values(before.nights, night => night.sheet, sheet => rule(sheet))
 }
 
-fn are_distinct(keys: [Text]) -> Bool { Set.of(keys).size == keys.size }
+fn ids_are_distinct(sheet: Sheet) -> Bool {
+  claim result == sheet.has_distinct_ids()  // The proof of `play_list` rests on this.
+
+  are_distinct(sheet.jobs.map(job => job.id))
+}
+
+fn are_distinct(keys: [Text]) -> Bool {
+  claim result == keys.all_distinct(key => key)
+
+  for i, key in keys {
+    if keys[..i].has(key) { return false }
+  }
+
+  true
+}
 
 // A night that doesn't exist has no stage. No row leads on from `:revealed`.
 table may_move(from: Stage?, to: Stage?) -> Bool {
