@@ -26,6 +26,7 @@ pub fn play_list(sheet: Sheet, order: [Text], weather: Weather, until: Hour = 24
       honors_list(slots[i], slots[..i], sheet.jobs, order, weather)
     }
   } by {
+    // The schedule goes by ranks, so tie each rank to its id in `order` and its job in the slots.
     prove ranked.all_distinct(job => job.id)
     prove every rank in 0..ranked.size { order[rank] == ranked[rank].id }
     prove every rank in 0..ranked.size { order.find(ranked[rank].id) == some(rank) }

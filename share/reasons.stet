@@ -56,36 +56,25 @@ pub proof fn job_has_its_fate(
     until,
   )
 
-  done_means_scheduled(ranked, hours, weather, until, timeline.slots.size)
   (job, marks, slots) = (ranked[rank], timeline.tracks[rank].marks, timeline.slots)
   given = schedule(ranked, hours, weather)
-  prove timeline.tracks[rank].job == job
   prove is_marked(timeline.tracks[rank], rank, given, hours.from, weather, until)
   prove marks.has(:done) == is_done_in(slots, job)
   prove if until < job.window.to { marks[job.window.to - 1 - hours.from] == :to_come }
-  prove marks.has(:to_come) == (until < job.window.to)
   if not marks.has(:done) and job.window.to <= until {
-    prove every i in 0..slots.size { given[i] != some(rank) and not given[..i].has(some(rank)) }
+    // Each hour that suited a lost job is marked as passed over.
     prove every hour in job.window.from..job.window.to {
       if can_run(job, hour, weather) { marks[hour - hours.from] == :passed_over }
     }
 
+    // The job was ready then, so the schedule gave that hour to one above it.
     prove every i in 0..slots.size {
       if can_run(job, hours.from + i, weather) { given[i] is some(winner) and winner < rank }
-    }
-
-    prove every slot in slots {
-      if can_run(job, slot.hour, weather) {
-        slot.use is :observed(winner) and ranked[..rank].has(winner)
-      }
-    }
-
-    prove every i in 0..marks.size {
-      if marks[i] == :passed_over { i < slots.size and can_run(job, slots[i].hour, weather) }
     }
   }
 }
 
+// `above` has the jobs that are ranked above this one, and `slots` the hours that are over.
 spec fn explains_job(
   fate: Fate,
   job: Job,
@@ -107,6 +96,7 @@ spec fn explains_job(
   }
 }
 
+// A job is in a slot just if its rank is in the schedule, since no two jobs are alike.
 proof fn done_means_scheduled(
   ranked: [Job],
   hours: Span,
@@ -121,5 +111,72 @@ proof fn done_means_scheduled(
   claim every rank in 0..ranked.size {
     is_done_in(slots[..count], ranked[rank])
       == schedule(ranked, hours, weather)[..count].has(some(rank))
+  }
+}
+
+// ## What `Timeline.new` claims, in terms of the schedule's ranks
+
+spec fn has_reason(slot: Slot, earlier: [Size?], ranked: [Job]) -> Bool {
+  is_job_waiting = any rank in 0..ranked.size {
+    ranked[rank].window.has(slot.hour) and not earlier.has(some(rank))
+  }
+
+  match slot.use {
+    :observed(_) => true
+    :dome_shut => slot.sky == :overcast
+    :sky_too_poor => slot.sky != :overcast and is_job_waiting
+    :nothing_waiting => slot.sky != :overcast and not is_job_waiting
+  }
+}
+
+spec fn are_marked(
+  tracks: [Track],
+  given: [Size?],
+  dusk: Hour,
+  weather: Weather,
+  until: Hour,
+) -> Bool {
+  every rank in 0..tracks.size { is_marked(tracks[rank], rank, given, dusk, weather, until) }
+}
+
+// The track has a mark for each hour of `given`, and each is true.
+spec fn is_marked(
+  track: Track,
+  rank: Size,
+  given: [Size?],
+  dusk: Hour,
+  weather: Weather,
+  until: Hour,
+) -> Bool {
+  track.marks.size == given.size and given.size <= 24 and every i in 0..given.size {
+    is_true_mark(
+      track.marks[i],
+      track.job,
+      dusk + i,
+      weather,
+      until,
+      given[i] == some(rank),
+      given[..i].has(some(rank)),
+    )
+  }
+}
+
+spec fn is_true_mark(
+  mark: Mark,
+  job: Job,
+  hour: Size,
+  weather: Weather,
+  until: Hour,
+  is_chosen: Bool,
+  was_done: Bool,
+) -> Bool {
+  is_past = job.window.has(hour) and hour < until
+  match mark {
+    :outside_window => not job.window.has(hour)
+    :to_come => job.window.has(hour) and hour >= until
+    :done => is_past and is_chosen
+    :spare => is_past and not is_chosen and was_done
+    :passed_over => is_past and not is_chosen and not was_done and can_run(job, hour, weather)
+    :sky_too_poor => is_past and not is_chosen and not was_done and not can_run(job, hour, weather)
   }
 }

@@ -82,7 +82,5 @@ proof fn sorting_restores(order: [Text], ids: [Text]) {
   require every i in 1..ids.size { place_in(order, ids[i - 1]) <= place_in(order, ids[i]) }
   claim ids == order
 
-  prove every i in 0..order.size { place_in(order, order[i]) == i }
-
   same_members_sorted(ids, order, (a, b) => place_in(order, a) < place_in(order, b))
 }

@@ -34,9 +34,8 @@ pub fn Timeline.new(ranked: [Job], hours: Span, weather: Weather, until: Hour = 
     shows(result.slots[i], hours.from + i, weather, given[i], ranked)
   }
 
+  // reasons.stet goes on from these two to what each reason means to a trainee.
   claim every i in 0..result.slots.size { has_reason(result.slots[i], given[..i], ranked) }
-
-  // reasons.stet goes on from the marks to what each reason means.
   claim are_marked(result.tracks, given, hours.from, weather, until)
 
   var tracks = ranked.map(job => Track { job, marks: [] }), slots = List<Slot>()
@@ -52,7 +51,6 @@ pub fn Timeline.new(ranked: [Job], hours: Span, weather: Weather, until: Hour = 
     hour: Hour = hours.from + i
     spec before = tracks
     for rank, edit track in tracks {
-      invariant tracks.size == before.size
       invariant every r in rank..tracks.size { identical(tracks[r], before[r]) }
       invariant every r in 0..rank {
         tracks[r].job == before[r].job
@@ -76,71 +74,6 @@ spec fn shows(slot: Slot, hour: Int, weather: Weather, chosen: Size?, ranked: [J
   slot.hour == hour and slot.sky == weather.get(hour) and match chosen {
     some(rank) => rank < ranked.size and slot.use == :observed(ranked[rank])
     none => slot.use is not :observed(_)
-  }
-}
-
-spec fn has_reason(slot: Slot, earlier: [Size?], ranked: [Job]) -> Bool {
-  is_job_waiting = any rank in 0..ranked.size {
-    ranked[rank].window.has(slot.hour) and not earlier.has(some(rank))
-  }
-
-  match slot.use {
-    :observed(_) => true
-    :dome_shut => slot.sky == :overcast
-    :sky_too_poor => slot.sky != :overcast and is_job_waiting
-    :nothing_waiting => slot.sky != :overcast and not is_job_waiting
-  }
-}
-
-spec fn are_marked(
-  tracks: [Track],
-  given: [Size?],
-  dusk: Hour,
-  weather: Weather,
-  until: Hour,
-) -> Bool {
-  every rank in 0..tracks.size { is_marked(tracks[rank], rank, given, dusk, weather, until) }
-}
-
-// The track has a mark for each hour of `given`, and each is true.
-spec fn is_marked(
-  track: Track,
-  rank: Size,
-  given: [Size?],
-  dusk: Hour,
-  weather: Weather,
-  until: Hour,
-) -> Bool {
-  track.marks.size == given.size and given.size <= 24 and every i in 0..given.size {
-    is_true_mark(
-      track.marks[i],
-      track.job,
-      dusk + i,
-      weather,
-      until,
-      given[i] == some(rank),
-      given[..i].has(some(rank)),
-    )
-  }
-}
-
-spec fn is_true_mark(
-  mark: Mark,
-  job: Job,
-  hour: Size,
-  weather: Weather,
-  until: Hour,
-  is_chosen: Bool,
-  was_done: Bool,
-) -> Bool {
-  is_past = job.window.has(hour) and hour < until
-  match mark {
-    :outside_window => not job.window.has(hour)
-    :to_come => job.window.has(hour) and hour >= until
-    :done => is_past and is_chosen
-    :spare => is_past and not is_chosen and was_done
-    :passed_over => is_past and not is_chosen and not was_done and can_run(job, hour, weather)
-    :sky_too_poor => is_past and not is_chosen and not was_done and not can_run(job, hour, weather)
   }
 }
 
