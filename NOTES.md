@@ -6,6 +6,7 @@ The brief is silent on these. Each has the answer that the app gives today.
 - **May anyone join?** Yes, as a trainee, once they've confirmed their email address. They can then read every revealed night, with its trainees' names and lists. To make it by invitation only, change share/joining.stet.
 - **Does a night belong to one instructor?** No. Instructors work as a team, so a night isn't stuck when its author is away. Any of them can see its sealed sky.
 - **May a trainee leave a job off their list?** No. A list ranks every job.
+- **May the sample be set twice?** Yes, but with a fresh sky. It only brings its own to a server that has no other night.
 - **What is a lost chance?** A job that wasn't done. It was *outranked* if some hour suited it and went to a job above it, and *weathered out* if no hour in its window had the sky for it.
 
 ## Rules that always hold
@@ -23,7 +24,7 @@ Who may see and do what:
 
 1. Each hour goes to the highest-ranked unfinished job whose window and sky needs are met, and otherwise stays idle.
 2. No job is done twice, outside its window or under a worse sky than it needs.
-3. No trainee can learn anything about the actual sky, or about anyone else's list, until the reveal.
+3. No trainee can learn anything about the actual sky, or about anyone else's list, until the reveal, nor anything about a draft. No instructor can learn what's in someone else's list until then. The sample's sky is the same on every server, so it's only a secret from those who haven't met it elsewhere.
 4. After the reveal no list is added, changed or removed, and the reveal can't be undone.
 5. Only a trainee hands in a list, and nobody else can change it.
 6. A list has each of its night's jobs exactly once.

@@ -10,32 +10,50 @@ Trainee telescope operators rank observing jobs before they know the weather, an
 
     ADMIN_EMAIL=you@example.com ADMIN_PASSWORD=… stet run --watch
 
-Open http://127.0.0.1:8081, sign in with those, and press "Load a sample night". Anyone who creates an account is a trainee, and `stet run` prints the mail with their code. On the People screen, admins give roles, and can demote or disable each other. Instructors can invite and disable trainees.
+Open http://127.0.0.1:8081, sign in with those, and press "Load a sample night". It comes with an actual sky if it's the only night, and otherwise you write a fresh one. Anyone who creates an account is a trainee, and `stet run` prints the mail with their code. On the People screen, admins give roles, and can demote or disable each other. Instructors can invite and disable trainees.
 
 `stet prove --thorough` and `stet test --thorough --scripts` check it. They need Node 22.15 or later, Chromium and Python 3.
 
 ## What's proved and what's tested
 
-Proved:
-- Given the jobs in ranked order, each hour goes to the highest-ranked unfinished job whose window and sky needs are met, and otherwise stays idle. No job is done twice, outside its window or under a worse sky than it needs. Putting the jobs into a saved list's order is only tested.
-- No request changes a list after the reveal, or undoes a reveal. Only its own trainee changes a list, and a saved list has each of its night's jobs exactly once.
-- Only an instructor changes a night. Its jobs and weather change only in a draft, it opens only when it's complete, and it's never a draft again once it has a list.
-- A sealed sky is given only to an instructor, and a list only to its trainee, until the reveal. That's proved of the two functions that read them. The compiler checks that nothing else can look inside one, apart from the rules that guard each save.
+Proved, about playing a night:
+- In the timeline of a saved list, each hour goes to the unfinished job that's highest on that list and whose window and sky needs are met, and otherwise stays idle. No job is done twice, outside its window or under a worse sky than it needs. The points are the values of the jobs that were done.
+- Each idle hour's reason is true: it was overcast, or else every waiting job needed a better sky, or no job was waiting.
+- A job is only lost once its window has closed without its being done. It's *outranked* if some hour suited it, and then every such hour went to a job above it. It's *weathered out* if none did.
+- A trainee whose screen is up to date can hand in any order of an open night's jobs, and it's saved as it was sent. After the reveal, anyone who is signed in is sent the saved jobs, the saved sky and every saved list.
 
-The proofs trust Stet's store and its sign-in. They show that bad requests are refused, and tests show that good ones succeed.
+Proved, of every mutation:
+- None changes a list after the reveal, or undoes a reveal. Only its own trainee changes a list, and a saved list has each of its night's jobs exactly once.
+- Only an instructor changes a night. Its jobs and weather change only in a draft, it opens only when it's complete, and it's never a draft again once it has a list.
+- A night has at most 50 jobs, and their windows lie within it.
+- A new night starts with a blank actual sky, unless the server has no other night.
+
+Proved, about secrets:
+- Neither the list of nights nor a night's own data, nor a refusal to give it, depends on anything that the user may not know. For a trainee that's any draft, and until the reveal, the actual sky, others' lists and who has handed in. For an instructor it's what is in others' lists until the reveal.
+- The compiler checks that queries and mutations can only read, list or count rows through src/access.stet, and that only two functions there, and the rules that guard each save, can look inside a sky or a list.
+
+Checked at each save, and not proved:
+- That a job's id and its name are its own. The proofs about playing a night rest on the ids.
+- That only an instructor sets someone else's name.
 
 Only tested:
-- That a trainee can't infer the sky or another's list from any reply. Those tests compare two servers that differ only in the secret. They couldn't make up a call to set a password, nor, for the sky, one to edit a job.
-- The points, the standings, and the reasons for idle hours and lost chances, against a night worked out by hand.
-- That no list beats the best one in hindsight, against every order of 300 small random nights.
-- The whole page, and races, lost replies, crashes and restarts.
+- That no other route gives a secret away, even by refusing a write. Those tests compare two servers that differ only in a draft, a sky, a list or an email address. They call every route, but not with every argument.
+- That no list beats the best one in hindsight. Nights of up to 7 jobs are tried in every order. On 1,000 random nights of up to 50 jobs and 24 hours, a search finds no chain of moves that would earn more.
+- The counts of jobs done and idle hours, and the lists of lost chances, against a plain model on 300 random nights.
+- That an instructor's valid requests succeed.
+- The whole page, including the standings, and that it plays the right list under the right sky.
+- Races, lost replies, crashes and restarts.
+
+Where all of that stops:
+- The proofs trust Stet's store and its sign-in, and say nothing of a call that panics. Nothing checks what the time that a reply takes might give away.
+- The sample's actual sky is in src/sample.stet, so it's no secret from someone who has read the source or played it on another server. Nor does anything stop an instructor from writing the same sky twice, or an admin from making a trainee of someone who has seen one.
 
 ## Finding your way
 
 NOTES.md has the rules and the open questions.
 
-- share/ has the night's logic, which both sides use. Start at scheduling.stet.
-- src/ is the server. state.stet has the saved data and its rules, and access.stet says who may see what.
+- share/ has the night's logic, which both sides use. Start at scheduling.stet, and then playing.stet.
+- src/ is the server. state.stet has the saved data and its rules, access.stet says who may see what, and privacy.stet proves that the queries keep to that.
 - site/ is the page. night_screen.stet picks a night's screen for its stage.
 
 The page uses Stet's look, extra/sortable, extra/data_table, and the dialog, toasts, tabs and tooltips widgets. The night's chart and the sky editor are drawn by hand and not with extra/data_table, since they're pictures along a time axis, and the chart's rows are dragged, which a table's can't be. Choices are plain selects and not widgets/menus, since their options need no markup.
