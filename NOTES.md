@@ -6,7 +6,7 @@ The brief is silent on these. Each has the answer that the app gives today.
 - **May anyone join?** Yes, as a trainee, once they've confirmed their email address. They can then read every revealed night, with its trainees' names and lists. To make it by invitation only, change share/joining.stet.
 - **Does a night belong to one instructor?** No. Instructors work as a team, so a night isn't stuck when its author is away. Any of them can see its sealed sky.
 - **May a trainee leave a job off their list?** No. A list ranks every job.
-- **May the sample be set twice?** Yes, but with a fresh sky. It only brings its own to a server that has no other night.
+- **May the sample be set twice?** Yes, but an instructor has to write a fresh sky. It only brings its own to a server that has no other night.
 - **What is a lost chance?** A job that wasn't done. It was *outranked* if some hour suited it and went to a job above it, and *weathered out* if no hour in its window had the sky for it.
 
 ## Rules that always hold

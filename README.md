@@ -38,7 +38,7 @@ Checked at each save, and not proved:
 
 Only tested:
 - That no other route gives a secret away, even by refusing a write. Those tests compare two servers that differ only in a draft, a sky, a list or an email address. They call every route, but not with every argument.
-- That no list beats the best one in hindsight. Nights of up to 7 jobs are tried in every order. On 1,000 random nights of up to 50 jobs and 24 hours, a search finds no chain of moves that would earn more.
+- That no list beats the best one in hindsight. Every order is tried on 600 random nights of up to 7 jobs. On 1,000 random nights of up to 50 jobs and 24 hours, a search finds no chain of moves that would earn more.
 - The counts of jobs done and idle hours, and the lists of lost chances, against a plain model on 300 random nights.
 - That an instructor's valid requests succeed.
 - The whole page, including the standings, and that it plays the right list under the right sky.
