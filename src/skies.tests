@@ -1,10 +1,10 @@
 import calls { Seen }
-import test_tabs { css }
-import server/scenarios { wait }
+import test_tabs { BrowserTab, css }
+import server/scenarios { TestClient, wait }
 import ./account { signed_in }
 import ./drafts { first_light, script_of }
 import ./main { play }
-import ./stages { open_first_light }
+import ./stages { draft_first_light, open_first_light }
 
 with scenarios
 
@@ -77,5 +77,51 @@ test "taking a night back doesn't uncover its sky on another screen" with test_t
     expect projector.is_visible("Draft") and not projector.is_visible("00:00 actual: Overcast")
     projector.click("Peek at the actual sky")
     expect projector.is_checked("00:00 actual: Overcast")
+  })
+}
+
+type ScreenStep = peek | reload | leave_and_go_back | visit_again | open_or_take_back_elsewhere
+
+fn take_step(step: ScreenStep, tab: BrowserTab, instructor: TestClient, id: Str) {
+  match step {
+    :peek => tab.click("Peek at the actual sky")
+    :reload => tab.reload()
+    :leave_and_go_back => {
+      tab.click("Nights")
+      tab.back()
+    }
+    :visit_again => tab.visit("/nights/{id}")
+    :open_or_take_back_elsewhere => {
+      seen = Seen.of(script_of(instructor, id))
+      if seen.value.stage is :draft {
+        instructor.send(Server.stages.open(seen))
+      } else {
+        instructor.send(Server.stages.take_back(seen))
+      }
+
+      wait(1s)
+    }
+  }
+}
+
+// This compares the screens of two nights that differ only in their actual sky, so it doesn't
+// matter which view would show that, or how.
+test "an instructor's screen depends on the sealed sky just while they peek" (
+  steps: [ScreenStep; 6],
+) with test_tabs {
+  set_time_limit(5m)
+  play(() => {
+    ines = signed_in("admin")
+    ids = [draft_first_light(ines), draft_first_light(ines)]
+    ines.send(Server.skies.set_hour(ids[1], :actual, 12, :pristine))
+    for id in ids { ines.send(Server.stages.open(Seen.of(script_of(ines, id)))) }
+    tabs = ids.map(id => ines.open_tab("/nights/{id}"))
+
+    var is_peeking = false
+    for step in steps {
+      for i, id in ids { take_step(step, tabs[i], ines, id) }
+      is_peeking = step is :peek and not is_peeking
+      expect (tabs[0].screen().replace(ids[0], ids[1]) != tabs[1].screen()) == is_peeking
+    }
   })
 }
