@@ -42,6 +42,7 @@ Who may see and do what:
 - A job has a value from 1 to 999. A list's points are the values of the jobs that it got done.
 - Only the order that was last handed in counts. It can be replaced but not withdrawn. An order that hasn't been handed in isn't saved, and the page asks before it's left.
 - A night can be revealed with any number of lists, even none. A trainee with no list isn't in the standings, but can see everything.
+- An instructor's screen may be on a projector, so it covers the actual sky until someone there peeks. The peek ends when the screen is left or reloaded, or the night changes stage. A draft whose sky is still blank starts uncovered.
 - Trainees with equal points share a place.
 - Only a draft can be deleted. A copy of a night keeps its jobs and forecast.
 - A trainee who is made an instructor keeps the lists that they've handed in, but can't change them. An instructor who is made a trainee can enter any open night, even one whose sky they've seen.

@@ -77,6 +77,7 @@ test "a copy of the sample has its jobs and its forecast, but not its actual sky
     ines = signed_in("admin")
     tab = ines.open_tab("/")
     tab.click("Load a sample night")
+    tab.click("Peek at the actual sky")
     expect tab.count(css("tbody tr")) == 12 and tab.count(css("input:checked")) == 18
     tab.click("Make a copy")
     expect tab.count(css("tbody tr")) == 12 and tab.count(css("input:checked")) == 9

@@ -19,6 +19,7 @@ test "an instructor writes a forecast and a surprise, and fills in the rest" wit
     tab.click("Fill the blanks from the forecast")
 
     tab.reload()
+    tab.click("Peek at the actual sky")
     expect tab.count(css("input:checked")) == 4
     expect tab.is_checked("22:00 forecast: Hazy") and tab.is_checked("23:00 forecast: Pristine")
     expect tab.is_checked("22:00 actual: Hazy") and tab.is_checked("23:00 actual: Overcast")

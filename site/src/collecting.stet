@@ -9,6 +9,7 @@ import ../../src/stages
 import ./chart { Chart, SkyRow }
 import ./jobs_table { JobsTable }
 import ./night_header { NightHeader, ReuseButton }
+import ./peek_button { PeekButton }
 
 pub view Collecting(script: Script, handed_in: List<Trainee>) {
   live decision = calls.deciding_on(script)
@@ -69,7 +70,6 @@ view Names(heading: Str, trainees: List<Trainee>) {
   </section>
 }
 
-// This screen may be on a classroom's projector, so the actual sky starts out covered.
 view SealedSky(script: Script) {
   live hours = script.sheet.outline.hours
   var is_peeking = false
@@ -77,9 +77,7 @@ view SealedSky(script: Script) {
   <section>
     <header>
       <h2>"Weather"</h2>
-      <label>
-        <input type="checkbox" role="switch" checked={edit @is_peeking}/>"Peek at the actual sky"
-      </label>
+      <PeekButton is_peeking={edit @is_peeking}/>
     </header>
     <Chart hours={@hours}>
       <SkyRow label="Forecast" hours={@hours} weather={script.sheet.forecast}/>

@@ -5,9 +5,11 @@ import ../../share/sky { Sky, Weather }
 import ../../src/nights { Script }
 import ../../src/skies { Record }
 import ./marks { HourLabel, SkyIcon }
+import ./peek_button { PeekButton }
 
 pub view SkyEditors(script: Script) {
   live has_blanks = script.sheet.forecast.any((hour, _) => not script.actual.has(hour))
+  var is_peeking = script.actual.is_empty()  // A blank sky has nothing to give away.
 
   <section>
     <hgroup>
@@ -22,14 +24,21 @@ pub view SkyEditors(script: Script) {
         <h2>"Actual sky"</h2>
         <p>"This stays sealed until you reveal the night."</p>
       </hgroup>
-      <button
-        disabled={not @has_blanks}
-        on.click={await Server.skies.fill_from_forecast(script.id)}
-      >
-        <Icon name={icons.arrow_down_to_line}/>"Fill the blanks from the forecast"
-      </button>
+      <div class="row">
+        <button
+          disabled={not @has_blanks}
+          on.click={await Server.skies.fill_from_forecast(script.id)}
+        >
+          <Icon name={icons.arrow_down_to_line}/>"Fill the blanks from the forecast"
+        </button>
+        <PeekButton is_peeking={edit @is_peeking}/>
+      </div>
     </header>
-    <SkyEditor script={script} record={:actual} saved={script.actual}/>
+    if @is_peeking {
+      <SkyEditor script={script} record={:actual} saved={script.actual}/>
+    } else {
+      <p class="empty">"It's covered, in case trainees can see this screen. Peek to edit it."</p>
+    }
   </section>
 }
 
