@@ -1,4 +1,5 @@
 import calls { Seen }
+import random
 import test_tabs { BrowserTab, css }
 import server/scenarios { TestClient, wait }
 import ./account { signed_in }
@@ -107,9 +108,7 @@ fn take_step(step: ScreenStep, tab: BrowserTab, instructor: TestClient, id: Str)
 
 // This compares the screens of two nights that differ only in their actual sky, so it doesn't
 // matter which view would show that, or how.
-test "an instructor's screen depends on the sealed sky just while they peek" (
-  steps: [ScreenStep; 6],
-) with test_tabs {
+test "an instructor's screen depends on the sealed sky just while they peek" with test_tabs {
   set_time_limit(5m)
   play(() => {
     ines = signed_in("admin")
@@ -118,8 +117,10 @@ test "an instructor's screen depends on the sealed sky just while they peek" (
     for id in ids { ines.send(Server.stages.open(Seen.of(script_of(ines, id)))) }
     tabs = ids.map(id => ines.open_tab("/nights/{id}"))
 
-    var is_peeking = false
-    for step in steps {
+    var rng = random.new(each(0..8)), is_peeking = false
+    for _ in 0..20 {
+      // A peek is the likeliest, so that each other step often follows one.
+      step = if rng.below(3) == 0 { ScreenStep.peek } else { ScreenStep.all[rng.below(5)] }
       for i, id in ids { take_step(step, tabs[i], ines, id) }
       is_peeking = step is :peek and not is_peeking
       expect (tabs[0].screen().replace(ids[0], ids[1]) != tabs[1].screen()) == is_peeking
