@@ -2,10 +2,12 @@ import calls { ExportCall }
 import tasks
 import test_tabs { BrowserTab, css }
 import server/scenarios { TestClient, anonymous, kill, start, wait }
+import ../share/scheduling { job_of }
 import ./account { joined, signed_in }
 import ./drafts { script_of }
 import ./main { play }
 import ./stages { open_first_light, reveal_by }
+import ./jobs
 
 with scenarios
 
@@ -189,5 +191,29 @@ test "a list is handed in whatever the network does" with test_tabs {
     wait(45s)
     expect tab.is_visible("Handed in. You can change it until the reveal.")
     expect not tab.has_text(css("body"), "changed since")
+  })
+}
+
+fn shown_order(tab: BrowserTab) -> Text { tab.texts(css(".job-name")).join(" ") }
+
+test "an order that isn't handed in yet outlasts the night's being taken back" with test_tabs {
+  play(() => {
+    (ines, ann) = (signed_in("admin"), joined("ann"))
+    id = open_first_light(ines)
+    tab = ann.open_tab("/nights/{id}")
+    move_up(tab, "Quasar")
+
+    ines.send(Server.stages.take_back(Seen.of(script_of(ines, id))))
+    ines.send(Server.jobs.remove(id, Seen.of(script_of(ines, id).sheet.jobs[3])))
+    ines.send(Server.jobs.add(id, job_of("Moon", 5, 10, 16).details()))
+    wait(1s)
+    expect tab.is_visible("That night isn't here. An instructor may have taken it back.")
+    if each(false, true) { tab.reload() }
+
+    ines.send(Server.stages.open(Seen.of(script_of(ines, id))))
+    wait(5s)
+    expect shown_order(tab) == "Comet Quasar Nova Flats Moon"
+    tab.click("Hand in this list")
+    expect saved_list(ann, id) == "Comet Quasar Nova Flats Moon"
   })
 }
