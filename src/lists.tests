@@ -1,4 +1,5 @@
 import calls { ExportCall }
+import random
 import tasks
 import test_tabs { BrowserTab, css }
 import server/scenarios { TestClient, anonymous, kill, start, wait }
@@ -215,5 +216,51 @@ test "an order that isn't handed in yet outlasts the night's being taken back" w
     expect shown_order(tab) == "Comet Quasar Nova Flats Moon"
     tab.click("Hand in this list")
     expect saved_list(ann, id) == "Comet Quasar Nova Flats Moon"
+  })
+}
+
+type RankingStep = move_a_job | hand_it_in | take_back_and_reopen | outage | restart
+
+test "whatever happens around a trainee, her screen has the order that she last chose"
+    with test_tabs {
+  set_time_limit(5m)
+  play(() => {
+    (ines, ann) = (signed_in("admin"), joined("ann"))
+    id = open_first_light(ines)
+    tab = ann.open_tab("/nights/{id}")
+
+    var rng = random.new(each(0..8)), saved: Text? = none
+    var chosen: List<Text> = ["Comet", "Nova", "Quasar", "Pulsar", "Flats"]
+    for _ in 0..12 {
+      match RankingStep.all[rng.below(RankingStep.all.size)] {
+        :move_a_job => {
+          at = 1 + rng.below(4)
+          move_up(tab, chosen[at])
+          chosen.swap(at - 1, at)
+        }
+        :hand_it_in => if saved != chosen.join(" ") {
+          tab.click("Hand in this list")
+          saved = chosen.join(" ")
+        }
+        :take_back_and_reopen => if saved is none {
+          ines.send(Server.stages.take_back(Seen.of(script_of(ines, id))))
+          wait(1s)
+          ines.send(Server.stages.open(Seen.of(script_of(ines, id))))
+        }
+        :outage => {
+          tab.set_network(:offline)
+          wait(5s)
+          tab.set_network(:ok)
+        }
+        :restart => {
+          kill()
+          start([])
+        }
+      }
+
+      wait(5s)
+      expect shown_order(tab) == chosen.join(" ") and saved_list(ann, id) == saved
+      expect tab.is_disabled("Hand in this list") == (saved == chosen.join(" "))
+    }
   })
 }
