@@ -40,7 +40,8 @@ Who may see and do what:
 - A window of 22:00–00:00 has the hours that begin at 22:00 and 23:00.
 - Two jobs' names are the same if they differ only in case, or in the spaces around them.
 - A job has a value from 1 to 999. A list's points are the values of the jobs that it got done.
-- Only the order that was last handed in counts. It can be replaced but not withdrawn. An order that hasn't been handed in isn't saved, and the page asks before it's left.
+- Only the order that was last handed in counts. It can be replaced but not withdrawn. The page asks before an order that hasn't been handed in is left.
+- Until a trainee has handed in a list, their browser tab remembers their order, even while the night is taken back. Jobs that are added meanwhile come last.
 - A night can be revealed with any number of lists, even none. A trainee with no list isn't in the standings, but can see everything.
 - An instructor's screen may be on a projector, so it covers the actual sky until someone there peeks. The peek ends when the screen is left or reloaded, or the night changes stage. A draft whose sky is still blank starts uncovered.
 - Trainees with equal points share a place.

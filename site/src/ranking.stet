@@ -2,6 +2,7 @@
 import calls
 import icons { Icon }
 import router
+import storage
 import extra/sortable { Move, Sortable }
 import ../../share/sky { Weather, shifted }
 import ../../share/timeline { Timeline }
@@ -18,8 +19,12 @@ table Luck    | label: Str      | steps: Int {
 }
 
 pub view Ranking(desk: Desk) {
+  // Until a night has a list it can be taken back, which removes this view without asking. So the
+  // tab remembers the order for a trainee who has yet to hand one in.
+  live remembered = storage.slot("order {desk.id}", List<Text>(), area: :session)
+
   // This is none until the trainee moves a job.
-  var rearranged: List<Text>? = none
+  var rearranged: List<Text>? = if desk.order is none { @remembered.found } else { none }
   var luck = Luck.as_forecast
 
   live hours = desk.sheet.outline.hours
@@ -32,6 +37,7 @@ pub view Ranking(desk: Desk) {
     var moved = @order
     move.apply(edit moved, id => id)
     @rearranged = moved
+    @remembered.set(moved)
   }
 
   task keep_unsent_order {
