@@ -264,3 +264,15 @@ test "whatever happens around a trainee, her screen has the order that she last 
     }
   })
 }
+
+test "a tab whose order was handed in follows a list from another device" with test_tabs {
+  play(() => {
+    (ann, id) = (joined("ann"), open_first_light(signed_in("admin")))
+    tab = ann.open_tab("/nights/{id}")
+    move_up(tab, "Quasar")
+    tab.click("Hand in this list")
+    hand_in_by(ann, id, by_value)
+    wait(1s)
+    expect shown_order(tab) == by_value and tab.is_disabled("Hand in this list")
+  })
+}
