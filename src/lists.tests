@@ -219,7 +219,13 @@ test "an order that isn't handed in yet outlasts the night's being taken back" w
   })
 }
 
-type RankingStep = move_a_job | hand_it_in | take_back_and_reopen | outage | restart
+type RankingStep =
+  | move_a_job
+  | hand_it_in
+  | hand_in_elsewhere
+  | take_back_and_reopen
+  | outage
+  | restart
 
 test "whatever happens around a trainee, her screen has the order that she last chose"
     with test_tabs {
@@ -229,18 +235,36 @@ test "whatever happens around a trainee, her screen has the order that she last 
     id = open_first_light(ines)
     tab = ann.open_tab("/nights/{id}")
 
-    var rng = random.new(each(0..8)), saved: Text? = none
+    var rng = random.new(each(0..12)), saved: Text? = none
     var chosen: List<Text> = ["Comet", "Nova", "Quasar", "Pulsar", "Flats"]
+    var has_unsent = false, has_news = false
     for _ in 0..12 {
       match RankingStep.all[rng.below(RankingStep.all.size)] {
         :move_a_job => {
           at = 1 + rng.below(4)
           move_up(tab, chosen[at])
           chosen.swap(at - 1, at)
+          has_unsent = true
         }
         :hand_it_in => if saved != chosen.join(" ") {
+          // The first press after another device's list is stopped, in case she missed it.
+          if has_news {
+            tab.click("Hand in this list")
+            expect saved_list(ann, id) == saved
+            wait(1s)
+          }
+
           tab.click("Hand in this list")
+          has_news = false
           saved = chosen.join(" ")
+        }
+        :hand_in_elsewhere => {
+          var other = copy chosen
+          rng.shuffle(edit other)
+          hand_in_by(ann, id, other.join(" "))
+          if saved != other.join(" ") { has_news = true }
+          saved = other.join(" ")
+          if not has_unsent { chosen = other }
         }
         :take_back_and_reopen => if saved is none {
           ines.send(Server.stages.take_back(Seen.of(script_of(ines, id))))
@@ -258,6 +282,7 @@ test "whatever happens around a trainee, her screen has the order that she last 
         }
       }
 
+      if saved == chosen.join(" ") { has_unsent = false }
       wait(5s)
       expect shown_order(tab) == chosen.join(" ") and saved_list(ann, id) == saved
       expect tab.is_disabled("Hand in this list") == (saved == chosen.join(" "))
