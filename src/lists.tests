@@ -301,3 +301,18 @@ test "a tab whose order was handed in follows a list from another device" with t
     expect shown_order(tab) == by_value and tab.is_disabled("Hand in this list")
   })
 }
+
+test "a move that's made while a list is on its way isn't undone by the reply" with test_tabs {
+  play(() => {
+    (ann, id) = (joined("ann"), open_first_light(signed_in("admin")))
+    hand_in_by(ann, id, by_value)
+    tab = ann.open_tab("/nights/{id}")
+    move_up(tab, "Nova")
+    tab.set_network(each(:late_request(10s), :late_reply(10s)))
+    tab.click("Hand in this list")
+    move_up(tab, "Quasar")
+    wait(15s)
+    expect saved_list(ann, id) == "Nova Quasar Pulsar Comet Flats" and shown_order(tab) == by_value
+    expect tab.is_visible("This isn't the order that you handed in.")
+  })
+}

@@ -23,7 +23,7 @@ pub view Ranking(desk: Desk) {
   // tab remembers the order for a trainee who has yet to hand one in.
   live remembered = storage.slot("order {desk.id}", List<Text>(), area: :session)
 
-  // This is none until the trainee moves a job.
+  // This is none unless the trainee has an order that isn't handed in.
   var rearranged: List<Text>? = if desk.order is none { @remembered.found } else { none }
   var luck = Luck.as_forecast
 
@@ -38,6 +38,15 @@ pub view Ranking(desk: Desk) {
     move.apply(edit moved, id => id)
     @rearranged = moved
     @remembered.set(moved)
+  }
+
+  // Once an order is handed in, the screen follows the saved list, which another device may replace.
+  task forget_sent_order {
+    run while @rearranged is not none
+      and desk.order == @order
+      and Server.lists.hand_in.pending.is_empty()
+
+    @rearranged = none
   }
 
   task keep_unsent_order {
