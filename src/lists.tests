@@ -83,6 +83,18 @@ test "a request that arrives late doesn't undo a newer list" {
   })
 }
 
+test "a late request doesn't undo a newer list that's the same as the one that it saw" {
+  play(() => {
+    (ann, id) = (joined("ann"), open_first_light(signed_in("admin")))
+    hand_in_by(ann, id, by_value)
+    late = handing_in(desk_of(ann, id), comet_first)
+    hand_in_by(ann, id, "Flats Comet Nova Pulsar Quasar")
+    hand_in_by(ann, id, by_value)
+    expect ann.send(late) fails e and e.code == "changed_elsewhere"
+    expect saved_list(ann, id) == by_value
+  })
+}
+
 test "when a list races with taking the night back, just one of them succeeds" {
   play(() => {
     simulate(only: [], () => {

@@ -127,6 +127,17 @@ test "only an instructor reveals a night, only once it's open, and for good" {
   })
 }
 
+test "a late request doesn't reveal a night that has since been taken back and reopened" {
+  play(() => {
+    ines = signed_in("admin")
+    id = open_first_light(ines)
+    late = Server.stages.reveal_night(Seen.of(script_of(ines, id)))
+    ines.send(Server.stages.take_back(Seen.of(script_of(ines, id))))
+    ines.send(Server.stages.open(Seen.of(script_of(ines, id))))
+    expect ines.send(late) fails e and e.code == "changed_elsewhere"
+  })
+}
+
 test "an instructor opens a night, watches a list come in, and reveals it" with test_tabs {
   play(() => {
     (ines, ann, _, _) = (signed_in("admin"), joined("ann"), joined("bo"), joined("cy"))
