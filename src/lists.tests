@@ -95,6 +95,20 @@ test "a late request doesn't undo a newer list that's the same as the one that i
   })
 }
 
+test "whatever a trainee hands in, no request from before it is accepted afterward" {
+  play(() => {
+    (ann, id) = (joined("ann"), open_first_light(signed_in("admin")))
+    var held_up = List<ExportCall<()>>()
+    for _ in 0..4 {
+      held_up.push(handing_in(desk_of(ann, id), "Flats Comet Nova Pulsar Quasar"))
+      hand_in_by(ann, id, each(by_value, comet_first))
+      for late in held_up {
+        expect ann.send(late) fails e and e.code == "changed_elsewhere"
+      }
+    }
+  })
+}
+
 test "when a list races with taking the night back, just one of them succeeds" {
   play(() => {
     simulate(only: [], () => {

@@ -1,4 +1,4 @@
-import calls { Edit }
+import calls { Edit, ExportCall }
 import test_tabs { css }
 import server/scenarios { TestClient, wait }
 import ../share/scheduling { job_of }
@@ -135,6 +135,21 @@ test "a late request doesn't reveal a night that has since been taken back and r
     ines.send(Server.stages.take_back(Seen.of(script_of(ines, id))))
     ines.send(Server.stages.open(Seen.of(script_of(ines, id))))
     expect ines.send(late) fails e and e.code == "changed_elsewhere"
+  })
+}
+
+test "once a night has changed stage, no decision from before is accepted" {
+  play(() => {
+    ines = signed_in("admin")
+    id = draft_first_light(ines)
+    var held_up = List<ExportCall<()>>()
+    for _ in 0..5 {
+      seen = Seen.of(script_of(ines, id))
+      (open, take_back) = (Server.stages.open(seen), Server.stages.take_back(seen))
+      held_up += [open, take_back, Server.stages.reveal_night(seen), Server.drafts.delete(seen)]
+      ines.send(if seen.value.stage is :draft { open } else { take_back })
+      for late in held_up { expect ines.send(late) fails e and e.kind is :invalid }
+    }
   })
 }
 
