@@ -33,6 +33,7 @@ Who may see and do what:
 9. The jobs, the forecast and the actual sky can only change in a draft, and a night that has a list is never a draft again. So nobody can rewrite the weather to suit the lists.
 10. A night has at most 50 jobs. Each has an id and a name of its own, and a window that lies within the night.
 11. A new night starts with a blank actual sky, so that one night's reveal doesn't give away another's. The exception is the sample, when it's loaded on a server that has no other night.
+12. A request that arrives late never undoes a newer list, or a newer opening or taking back of a night.
 
 ## Other rules
 - The sky is overcast, hazy, clear or pristine. A job runs under the sky that it needs or a better one, and nothing runs while it's overcast.

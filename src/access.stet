@@ -5,7 +5,7 @@ import server/backend { Staff, User }
 import server/private_rows
 import ../share/sky { Weather }
 import ./roles { Role }
-import ./state { Night, State }
+import ./state { Night, Ranking, State }
 
 pub fn is_instructor(user: User) -> Bool { user.role >= Role.instructor.rank() }
 
@@ -71,15 +71,15 @@ pub fn actual_sky(db: State, user: User, night_id: Str) -> Weather {
 }
 
 // Returns none if that trainee has no list, or if the user may not see it yet.
-pub fn list(db: State, user: User, night_id: Str, trainee_id: Str) -> List<Text>? {
+pub fn list(db: State, user: User, night_id: Str, trainee_id: Str) -> Ranking? {
   spec is_allowed = trainee_id == user.id or db.nights.row(night_id)?.stage == :revealed
   claim (result is not none)
     == (is_allowed and db.lists.row((night_id, trainee_id))?.owner == trainee_id)
-  claim if result is some(order) { db.holds_list(night_id, trainee_id, order) }
+  claim if result is some(ranking) { db.holds_ranking(night_id, trainee_id, ranking) }
 
   if trainee_id != user.id and db.nights.get(night_id)?.stage != :revealed { return none }
   stored = try db.lists.get((night_id, trainee_id))
-  stored.read(private_rows.read_as(trainee_id))?.order
+  stored.read(private_rows.read_as(trainee_id))
 }
 
 // The ids of the trainees who have handed in a list.

@@ -7,9 +7,15 @@ import ./nights { Desk }
 import ./state { Ranking, State }
 
 // `order` has the jobs' ids, with the highest priority first. It replaces any earlier list. `seen`
-// has that list too, so a request that arrives late can't undo a newer one.
+// has that list's revision, so a request that arrives late can't undo a newer one.
 export mutation hand_in(user: User, edit db: State, seen: Seen<Desk>, order: List<Text>) {
   claim if succeeds { db.holds_list(seen.value.id, user.id, order) }
+
+  // A request is only accepted at the revision that it saw, and leaves the list at a later one.
+  claim if succeeds {
+    nights.desk(old db, user, seen.value.id).revision == seen.value.revision
+      and nights.desk(db, user, seen.value.id).revision > seen.value.revision
+  }
 
   // A trainee whose screen is up to date can always hand in a whole list for an open night.
   claim if access.is_trainee(user)
@@ -26,5 +32,6 @@ export mutation hand_in(user: User, edit db: State, seen: Seen<Desk>, order: Lis
     fail calls.invalid("A list has to have each of the night's jobs exactly once.")
   }
 
-  db.lists.put((id, user.id), Private(user.id, Ranking { order }))
+  ranking = Ranking { order, revision: seen.value.revision + 1 }
+  db.lists.put((id, user.id), Private(user.id, ranking))
 }

@@ -5,7 +5,7 @@ import ../share/playing { play_list }
 import ../share/sheet { Sheet }
 import ../share/sky { Weather }
 import ./access
-import ./state { Night, State }
+import ./state { Night, Ranking, State }
 
 pub type Stage = state.Stage
 
@@ -44,31 +44,33 @@ export query list(user: User, db: State) -> List<ListedNight> {
 pub fn progress(db: State, user: User, id: Str, night: Night) -> Progress {
   claim if db.nights.row(id)?.stage == night.stage { succeeds }
   claim if succeeds and result is :earned(points) {
-    access.list(db, user, id, user.id) is some(order)
-      and points == play_list(night.sheet, order, access.actual_sky(db, user, id)).points()
+    access.list(db, user, id, user.id) is some(ranking)
+      and points == play_list(night.sheet, ranking.order, access.actual_sky(db, user, id)).points()
   }
 
   if access.is_instructor(user) { return :collected(access.entrants(db, user, id).size) }
-  order = access.list(db, user, id, user.id) else return :no_list
+  ranking = access.list(db, user, id, user.id) else return :no_list
   if night.stage != :revealed { return :handed_in }
 
   actual = access.actual_sky(db, user, id)
-  :earned(play_list(night.sheet, order, actual).points())
+  :earned(play_list(night.sheet, ranking.order, actual).points())
 }
 
 // A night as its instructors have written it.
-pub data Script { id: Text, stage: Stage, sheet: Sheet, actual: Weather }
+pub data Script { id: Text, stage: Stage, revision: Int, sheet: Sheet, actual: Weather }
 
 pub fn script(db: State, user: User, id: Str) -> Script {
   night = access.night(db, user, id)
-  Script { id, stage: night.stage, sheet: night.sheet, actual: access.actual_sky(db, user, id) }
+  actual = access.actual_sky(db, user, id)
+  Script { id, stage: night.stage, revision: night.revision, sheet: night.sheet, actual }
 }
 
-// An open night as a trainee sees it, with the list that they've handed in.
-pub data Desk { id: Text, sheet: Sheet, order: List<Text>? }
+// An open night as a trainee sees it, with the list that they've handed in and its revision.
+pub data Desk { id: Text, sheet: Sheet, order: List<Text>?, revision: Int }
 
 pub fn desk(db: State, user: User, id: Str) -> Desk {
-  Desk { id, sheet: access.night(db, user, id).sheet, order: access.list(db, user, id, user.id) }
+  (night, ranking) = (access.night(db, user, id), access.list(db, user, id, user.id))
+  Desk { id, sheet: night.sheet, order: ranking?.order, revision: ranking?.revision else 0 }
 }
 
 pub data Trainee { key id: Text, name: Text }
@@ -103,9 +105,9 @@ fn debrief(db: State, user: User, id: Str) -> Debrief {
   }
 }
 
-fn entries_of(lists: [(Trainee, List<Text>?)], user: User) -> List<Entry> {
-  lists.filter_map(((trainee, order)) => {
-    some(Entry { trainee, is_mine: trainee.id == user.id, order: try order })
+fn entries_of(lists: [(Trainee, Ranking?)], user: User) -> List<Entry> {
+  lists.filter_map(((trainee, ranking)) => {
+    some(Entry { trainee, is_mine: trainee.id == user.id, order: try ranking?.order })
   })
 }
 

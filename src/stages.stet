@@ -4,7 +4,7 @@ import calls { Seen }
 import server/backend { Staff, Tx, User }
 import ./access
 import ./nights { Script }
-import ./state { Night, State }
+import ./state { Night, Stage, State }
 
 export mutation open(staff: Staff, edit db: State, edit tx: Tx, seen: Seen<Script>) {
   id = seen.value.id
@@ -12,7 +12,7 @@ export mutation open(staff: Staff, edit db: State, edit tx: Tx, seen: Seen<Scrip
   script = nights.script(db, User.of_staff(staff), id)
   seen.check_unchanged(script)
   if script.sheet.missing_part(script.actual) is some(advice) { fail calls.invalid(advice) }
-  db.nights.put(id, Night { ..night, stage: :open, since: tx.now })
+  db.nights.put(id, moved(night, :open, tx.now))
 }
 
 export mutation take_back(staff: Staff, edit db: State, edit tx: Tx, seen: Seen<Script>) {
@@ -21,12 +21,16 @@ export mutation take_back(staff: Staff, edit db: State, edit tx: Tx, seen: Seen<
     fail calls.invalid("A trainee has handed in a list, so this night can't be taken back.")
   }
 
-  db.nights.put(seen.value.id, Night { ..night, stage: :draft, since: tx.now })
+  db.nights.put(seen.value.id, moved(night, :draft, tx.now))
 }
 
 export mutation reveal_night(staff: Staff, edit db: State, edit tx: Tx, seen: Seen<Script>) {
   night = open_night_as_seen(db, staff, seen)
-  db.nights.put(seen.value.id, Night { ..night, stage: :revealed, since: tx.now })
+  db.nights.put(seen.value.id, moved(night, :revealed, tx.now))
+}
+
+fn moved(night: Night, stage: Stage, now: Moment) -> Night {
+  Night { ..night, stage, since: now, revision: night.revision + 1 }
 }
 
 fn open_night_as_seen(db: State, staff: Staff, seen: Seen<Script>) -> Night {

@@ -15,8 +15,9 @@ pub type UserName = Text
 
 pub type Stage = draft | open | revealed
 
-// `since` is when the night reached its stage.
-pub data Night { sheet: Sheet, stage: Stage, since: Moment }
+// `since` is when the night reached its stage. `revision` counts its changes of stage, so that a
+// late request can't take a night that has been reopened for the one that it saw.
+pub data Night { sheet: Sheet, stage: Stage, since: Moment, revision: Int = 0 }
 
 pub data SkyRecord { weather: Weather }
 
@@ -24,8 +25,9 @@ pub fn sealed(weather: Weather) -> Private<SkyRecord> {
   Private("instructors", SkyRecord { weather })
 }
 
-// A trainee's list has the jobs' ids, with the highest priority first.
-pub data Ranking { order: List<Text> }
+// A trainee's list has the jobs' ids, with the highest priority first. `revision` goes up each time
+// that it's handed in, even in an order that it has had before.
+pub data Ranking { order: List<Text>, revision: Int = 0 }
 
 pub type State {
   // By user id. Show these to others, and not email addresses.
@@ -46,8 +48,14 @@ pub spec fn State.holds_sky(self, night_id: Str, weather: Weather) -> Bool {
   stored == Private(stored.owner, SkyRecord { weather })
 }
 
+pub spec fn State.holds_ranking(self, night_id: Str, trainee_id: Str, ranking: Ranking) -> Bool {
+  @lists.row((night_id, trainee_id)) == Private(trainee_id, ranking)
+}
+
 pub spec fn State.holds_list(self, night_id: Str, trainee_id: Str, order: List<Text>) -> Bool {
-  @lists.row((night_id, trainee_id)) == Private(trainee_id, Ranking { order })
+  any revision: Int {
+    @holds_ranking(night_id, trainee_id, Ranking { order, revision })
+  }
 }
 
 pub const database = saved_state.Database<State>.new()
