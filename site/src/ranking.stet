@@ -1,6 +1,7 @@
 // Where a trainee puts the jobs in order, tries that against the forecast, and hands it in.
 import calls
 import icons { Icon }
+import json { Json }
 import router
 import storage
 import extra/sortable { Move, Sortable }
@@ -18,13 +19,17 @@ table Luck    | label: Str      | steps: Int {
   better      | "A step better" | 1
 }
 
+data RememberedOrder { job_ids: List<Text> = [] }
+
+RememberedOrder is Json
+
 pub view Ranking(desk: Desk) {
   // Until a night has a list it can be taken back, which removes this view without asking. So the
   // tab remembers the order for a trainee who has yet to hand one in.
-  live remembered = storage.slot("order {desk.id}", List<Text>(), area: :session)
+  live remembered = storage.slot("order {desk.id}", RememberedOrder {}, area: :session)
 
   // This is none unless the trainee has an order that isn't handed in.
-  var rearranged: List<Text>? = if desk.order is none { @remembered.found } else { none }
+  var rearranged: List<Text>? = if desk.order is none { @remembered.found?.job_ids } else { none }
   var luck = Luck.as_forecast
 
   live hours = desk.sheet.outline.hours
@@ -37,10 +42,10 @@ pub view Ranking(desk: Desk) {
     var moved = @order
     move.apply(edit moved, id => id)
     @rearranged = moved
-    @remembered.set(moved)
+    @remembered.set(RememberedOrder { job_ids: moved })
   }
 
-  // Once an order is handed in, the screen follows the saved list, which another device may replace.
+  // Once an order is in, the screen follows the saved list, which another device may replace.
   task forget_sent_order {
     run while @rearranged is not none
       and desk.order == @order
