@@ -7,6 +7,8 @@ The brief is silent on these. Each has the answer that the app gives today.
 - **Does a night belong to one instructor?** No. Instructors work as a team, so a night isn't stuck when its author is away. Any of them can see its sealed sky.
 - **May a trainee leave a job off their list?** No. A list ranks every job.
 - **May the sample be set twice?** Yes, but an instructor has to write a fresh sky. It only brings its own to a server that has no other night.
+- **May someone who has seen a night's sky enter it?** Yes, if an admin makes them a trainee while it's open.
+- **Must trainees' names differ?** No. The standings show only names, and nobody can change theirs.
 - **What is a lost chance?** A job that wasn't done. It was *outranked* if some hour suited it and went to a job above it, and *weathered out* if no hour in its window had the sky for it.
 
 ## Rules that always hold
@@ -38,6 +40,7 @@ Who may see and do what:
 ## Other rules
 - The sky is overcast, hazy, clear or pristine. A job runs under the sky that it needs or a better one, and nothing runs while it's overcast.
 - A night lasts from 1 to 24 whole hours, between one noon and the next. It has no date or deadline, and stays open until it's revealed.
+- Shortening a night keeps the weather of the hours that are cut off. It isn't played, and comes back if the night is lengthened.
 - A window of 22:00–00:00 has the hours that begin at 22:00 and 23:00.
 - Two jobs' names are the same if they differ only in case, or in the spaces around them.
 - A job has a value from 1 to 999. A list's points are the values of the jobs that it got done.
@@ -47,4 +50,4 @@ Who may see and do what:
 - An instructor's screen may be on a projector, so it covers the actual sky until someone there peeks. The peek ends when the screen is left or reloaded, or the night changes stage. A draft whose sky is still blank starts uncovered.
 - Trainees with equal points share a place.
 - Only a draft can be deleted. A copy of a night keeps its jobs and forecast.
-- A trainee who is made an instructor keeps the lists that they've handed in, but can't change them. An instructor who is made a trainee can enter any open night, even one whose sky they've seen.
+- A trainee who is made an instructor keeps the lists that they've handed in, but can't change them.

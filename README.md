@@ -16,11 +16,14 @@ Open http://127.0.0.1:8081, sign in with those, and press "Load a sample night".
 
 ## What's proved and what's tested
 
+An admin counts as an instructor here.
+
 Proved, about playing a night:
 - In the timeline of a saved list, each hour goes to the unfinished job that's highest on that list and whose window and sky needs are met, and otherwise stays idle. No job is done twice, outside its window or under a worse sky than it needs. The points are the values of the jobs that were done.
 - Each idle hour's reason is true: it was overcast, or else every waiting job needed a better sky, or no job was waiting.
 - A job is only lost once its window has closed without its being done. It's *outranked* if some hour suited it, and then every such hour went to a job above it. It's *weathered out* if none did.
-- A trainee whose screen is up to date can hand in any order of an open night's jobs, and it's saved as it was sent. After the reveal, anyone who is signed in is sent the saved jobs, the saved sky and every saved list.
+- A trainee whose screen is up to date can hand in any order of an open night's jobs, and it's saved as it was sent. A request that arrives after a newer list is refused.
+- After the reveal, anyone who is signed in is sent the saved jobs, the saved sky and every saved list.
 
 Proved, of every mutation:
 - None changes a list after the reveal, or undoes a reveal. Only its own trainee changes a list, and a saved list has each of its night's jobs exactly once.
@@ -29,7 +32,8 @@ Proved, of every mutation:
 - A new night starts with a blank actual sky, unless the server has no other night.
 
 Proved, about secrets:
-- Neither the list of nights nor a night's own data, nor a refusal to give it, depends on anything that the user may not know. For a trainee that's any draft, and until the reveal, the actual sky, others' lists and who has handed in. For an instructor it's what is in others' lists until the reveal.
+- When a trainee asks for a night or the list of nights, the answer or refusal says nothing of any draft. Until the reveal, it also says nothing of the actual sky, others' lists or who has handed in.
+- When an instructor asks, it says nothing of what's in others' lists until the reveal.
 - The compiler checks that queries and mutations can only read, list or count rows through src/access.stet, and that only two functions there, and the rules that guard each save, can look inside a sky or a list.
 
 Checked at each save, and not proved:
@@ -37,15 +41,16 @@ Checked at each save, and not proved:
 - That only an instructor sets someone else's name.
 
 Only tested:
-- That no other route gives a secret away, even by refusing a write. Those tests compare two servers that differ only in a draft, a sky, a list or an email address. They call every route, but not with every argument.
+- That no other route gives a secret away, as by refusing a write or by saving it where trainees can read it. Those tests compare two servers that differ only in a draft, a sky, a list or an email address. They call every route, but not with every argument.
 - That no list beats the best one in hindsight. Every order is tried on 600 random nights of up to 7 jobs. On 1,000 random nights of up to 50 jobs and 24 hours, a search finds no chain of moves that would earn more.
 - The counts of jobs done and idle hours, and the lists of lost chances, against a plain model on 300 random nights.
-- That an instructor's valid requests succeed.
-- The whole page, including the standings, and that it plays the right list under the right sky.
+- That an instructor's valid requests succeed and save what she asked for, and that a late one can't open, take back, reveal or delete a night that has since changed stage.
+- That trainees are sent an open night's jobs and forecast as they were saved, and that each revealed list has the right name and is marked as yours only if it is.
+- The whole page. That includes the standings, playing the right list under the right sky, keeping an order that isn't handed in yet, and covering the actual sky on an instructor's screen.
 - Races, lost replies, crashes and restarts.
 
 Where all of that stops:
-- The proofs trust Stet's store and its sign-in, and say nothing of a call that panics. Nothing checks what the time that a reply takes might give away.
+- The proofs trust Stet's store and its sign-in, and say nothing of a call that panics. They don't cover how long a reply takes, which can hint at how many drafts there are.
 - The sample's actual sky is in src/sample.stet, so it's no secret from someone who has read the source or played it on another server. Nor does anything stop an instructor from writing the same sky twice, or an admin from making a trainee of someone who has seen one.
 
 ## Finding your way
