@@ -1,12 +1,15 @@
 // Whoever has been an instructor or an admin since a night was created is barred from it.
-import calls { Seen }
-import server/scenarios { kill, start }
+import calls { ExportCall, Seen }
+import random
+import server/scenarios { TestClient, kill, start, wait, write }
 import ./account { signed_in }
 import ./drafts { script_of }
-import ./lists { desk_of }
+import ./lists { by_value, comet_first, desk_of, hand_in_by, handing_in, saved_list }
 import ./main { play }
 import ./people { invited }
-import ./stages { reveal_by }
+import ./stages { open_first_light, reveal_by }
+import ./roles { Role }
+import ./skies
 import ./nights
 
 with scenarios
@@ -32,4 +35,129 @@ test "a trainee who has been an instructor can't replace her list, and it's play
     reveal_by(admin, id)
     expect ann.send(Server.nights.list())[0].progress == :earned(360)
   })
+}
+
+// Sends a request's headers, and holds back its body. The server reads the caller's role here.
+fn begin_request(client: TestClient, path: Str) {
+  head = [
+    "POST {path} HTTP/1.1",
+    "host: 127.0.0.1",
+    "cookie: {client.login_cookies[0].cut(';').0}",
+    "idempotency-key: held",
+    "content-type: application/json",
+    "content-length: 4000",
+  ].join("\r\n")
+  expect write("held", "{head}\r\n\r\n", 1s)[0].end is :gave_up  // There is no reply yet.
+}
+
+// Sends that body, and returns the reply's status.
+fn finish_request(body: Str) -> Int { write("held", body.pad_end(4000), 1s)[0].status() }
+
+test "a request that began before a promotion can't bring a list that was made after it" {
+  play(() => {
+    (admin, (ann, ann_id), cy) = (signed_in("admin"), invited("ann"), invited("cy").0)
+    earlier = open_first_light(admin)
+    begin_request(ann, "/_calls/lists/hand_in")
+    admin.send(Server.people.set_role(ann_id, :instructor))
+
+    id = if each(false, true) { open_first_light(admin) } else { earlier }
+    expect script_of(ann, id).actual.size == 6
+    expect finish_request(ann.new_call(handing_in(desk_of(cy, id), by_value)).body) == 403
+  })
+}
+
+test "a request that began before a demotion can't read the sky of a night that came after it" {
+  play(() => {
+    (admin, (bo, bo_id)) = (signed_in("admin"), invited("bo", :instructor))
+    begin_request(bo, "/_calls/nights/get")
+    admin.send(Server.people.set_role(bo_id, :trainee))
+
+    id = open_first_light(admin)
+    expect finish_request(bo.new_call(Server.nights.get(id)).body) == 403
+    hand_in_by(bo, id, by_value)
+  })
+}
+
+type Step = give_a_role | disable_and_enable | copy_a_night | open_or_take_back | hand_in | restart
+
+// What the ticket says of one night. Each list has an item for each person.
+data ModelNight { id: Text, is_open: Bool, has_been_staff: List<Bool>, lists: List<Text?> }
+
+test "whatever happens to roles and nights, just those who were trainees throughout can hand in" {
+  set_time_limit(5m)
+  play(() => {
+    var rng = random.new(each(0..12))
+    var roles: List<Role> = [:trainee, :trainee, :instructor]
+    var people = List.filled_by(3, i => invited("p{i}", roles[i]))
+    admin = signed_in("admin")
+    var model: List<ModelNight> = [
+      ModelNight {
+        id: open_first_light(admin),
+        is_open: true,
+        has_been_staff: roles.map(role => role != :trainee),
+        lists: [none, none, none],
+      },
+    ]
+
+    for _ in 0..30 {
+      (who, at) = (rng.below(3), rng.below(model.size))
+      match Step.all[rng.below(Step.all.size)] {
+        :give_a_role => {
+          roles[who] = [Role.trainee, Role.trainee, Role.instructor, Role.admin][rng.below(4)]
+          admin.send(Server.people.set_role(people[who].1, roles[who]))
+        }
+        :disable_and_enable => {
+          admin.send(Server.people.set_disabled(people[who].1, true))
+          admin.send(Server.people.set_disabled(people[who].1, false))
+          people[who].0 = signed_in("p{who}")
+        }
+        :copy_a_night => {
+          id = admin.send(Server.drafts.reuse(model[at].id))
+          admin.send(Server.skies.fill_from_forecast(id))
+          has_been_staff = List.filled(3, false)
+          model.push(ModelNight { id, is_open: false, has_been_staff, lists: [none, none, none] })
+        }
+        :open_or_take_back => if model[at].lists.all(list => list is none) {
+          toggle_open(admin, edit model[at])
+        }
+        :hand_in => if model[at].is_open and roles[who] is :trainee {
+          try_list(people[who].0, who, edit model[at], [by_value, comet_first][rng.below(2)])
+        }
+        :restart => {
+          kill()
+          start([])
+        }
+      }
+
+      for edit night in model {
+        for i, role in roles {
+          if role != :trainee { night.has_been_staff[i] = true }
+        }
+      }
+    }
+
+    for (_, id) in people { admin.send(Server.people.set_role(id, :trainee)) }
+    for edit night in model {
+      if not night.is_open { toggle_open(admin, edit night) }
+      for who, (person, _) in people {
+        expect saved_list(person, night.id) == night.lists[who]
+        try_list(person, who, edit night, "Flats Comet Nova Pulsar Quasar")
+      }
+    }
+  })
+}
+
+fn toggle_open(instructor: TestClient, edit night: ModelNight) {
+  seen = Seen.of(script_of(instructor, night.id))
+  instructor.send(
+    if night.is_open { Server.stages.take_back(seen) } else { Server.stages.open(seen) }
+  )
+  night.is_open = not night.is_open
+}
+
+fn try_list(trainee: TestClient, who: Int, edit night: ModelNight, names: Str) {
+  status = trainee.post_call(handing_in(desk_of(trainee, night.id), names)).status()
+  expect status == if night.has_been_staff[who] { 403 } else { 200 }
+  if status == 200 { night.lists[who] = Text(names) }
+  expect saved_list(trainee, night.id) == night.lists[who]
 }
