@@ -7,7 +7,6 @@ The brief is silent on these. Each has the answer that the app gives today.
 - **Does a night belong to one instructor?** No. Instructors work as a team, so a night isn't stuck when its author is away. Any of them can see its sealed sky.
 - **May a trainee leave a job off their list?** No. A list ranks every job.
 - **May the sample be set twice?** Yes, but an instructor has to write a fresh sky. It only brings its own to a server that has no other night.
-- **May someone who has seen a night's sky enter it?** Yes, if an admin makes them a trainee while it's open.
 - **Must trainees' names differ?** No. The standings show only names, and nobody can change theirs.
 - **What is a lost chance?** A job that wasn't done. It was *outranked* if some hour suited it and went to a job above it, and *weathered out* if no hour in its window had the sky for it.
 
@@ -20,7 +19,7 @@ Who may see and do what:
 | Write, open and reveal a night | no | no | yes |
 | See an open night's jobs and forecast | no | yes | yes |
 | See the actual sky | no | after the reveal | yes |
-| Hand in a list, or replace it | no | their own, until the reveal | no |
+| Hand in a list, or replace it | no | their own, until the reveal, unless they're barred | no |
 | See who has handed in | no | after the reveal | yes |
 | See someone else's list | no | after the reveal | after the reveal |
 
@@ -36,6 +35,8 @@ Who may see and do what:
 10. A night has at most 50 jobs. Each has an id and a name of its own, and a window that lies within the night.
 11. A new night starts with a blank actual sky, so that one night's reveal doesn't give away another's. The exception is the sample, when it's loaded on a server that has no other night.
 12. A request that arrives late never undoes a newer list, or a newer opening or taking back of a night.
+13. Nobody hands in a list for a night once they've been allowed to see its actual sky. So anyone who has been an instructor or admin at any moment since a night was created is *barred* from it for good, whether or not they looked, and even if it was a draft.
+14. No change of role or name adds, changes or removes a list.
 
 ## Other rules
 - The sky is overcast, hazy, clear or pristine. A job runs under the sky that it needs or a better one, and nothing runs while it's overcast.
@@ -50,4 +51,5 @@ Who may see and do what:
 - An instructor's screen may be on a projector, so it covers the actual sky until someone there peeks. The peek ends when the screen is left or reloaded, or the night changes stage. A draft whose sky is still blank starts uncovered.
 - Trainees with equal points share a place.
 - Only a draft can be deleted. A copy of a night keeps its jobs and forecast.
-- A trainee who is made an instructor keeps the lists that they've handed in, but can't change them.
+- A list that someone handed in before they were barred stays, and is played as usual.
+- A role bars its holder even while they're disabled, or haven't accepted their invitation. A night that's created after they became a trainee again is open to them, and a copy is a new night.

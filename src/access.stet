@@ -58,14 +58,34 @@ pub fn night_to_rank(db: State, user: User, id: Str) -> Night {
     fail calls.forbidden("Instructors can see the actual sky, so they can't hand in a list.")
   }
 
-  open_night(db, user, id)
+  saved = open_night(db, user, id)
+  if is_barred(db, user, id) {
+    fail calls.forbidden(
+      "You've been allowed to see this night's actual sky, so you can't hand in a list for it.",
+    )
+  }
+
+  saved
+}
+
+pub fn is_barred(db: State, user: User, night_id: Str) -> Bool {
+  claim result == db.bars(night_id, user.id)
+
+  db.barred.get(night_id)?.has(user.id) == true
 }
 
 pub fn actual_sky(db: State, user: User, night_id: Str) -> Weather {
-  claim succeeds == (not is_trainee(user) or db.nights.row(night_id)?.stage == :revealed)
+  spec is_revealed = db.nights.row(night_id)?.stage == :revealed
+  claim succeeds == (is_revealed or (not is_trainee(user) and db.bars(night_id, user.id)))
   claim if succeeds { db.holds_sky(night_id, result) }
 
   check_unsealed(db, user, night_id)
+
+  // Every instructor is barred, but `user` has the role that they had when their request began.
+  if not is_barred(db, user, night_id) and night(db, user, night_id).stage != :revealed {
+    fail calls.forbidden("That's sealed until the reveal.")
+  }
+
   stored = db.skies.get(night_id) else return Map()
   stored.read(private_rows.read_as(stored.owner))?.weather else never
 }

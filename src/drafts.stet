@@ -56,4 +56,5 @@ export mutation delete(staff: Staff, edit db: State, seen: Seen<Script>) {
   seen.check_unchanged(nights.script(db, User.of_staff(staff), id))
   db.nights.remove(id)
   db.skies.remove(id)
+  db.barred.remove(id)
 }

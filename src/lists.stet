@@ -17,8 +17,10 @@ export mutation hand_in(user: User, edit db: State, seen: Seen<Desk>, order: Lis
       and nights.desk(db, user, seen.value.id).revision > seen.value.revision
   }
 
-  // A trainee whose screen is up to date can always hand in a whole list for an open night.
+  // A trainee whose screen is up to date can always hand in a whole list for an open night,
+  // unless they're barred from it.
   claim if access.is_trainee(user)
+      and not (old db).bars(seen.value.id, user.id)
       and (old db).nights.row(seen.value.id)?.stage == :open
       and seen.value == nights.desk(old db, user, seen.value.id)
       and seen.value.sheet.is_ranked_by(order) {

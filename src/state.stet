@@ -39,9 +39,27 @@ pub type State {
 
   // By the night's id and then the trainee's, who owns the row.
   pub lists: store.Table<(Text, Text), Private<Ranking>> = store.Table(),
+
+  // By the night's id, the ids of all who have been instructors or admins since it was created.
+  // Only they are shown its sealed sky, and none of them can hand in a list for it.
+  pub barred: store.Table<Text, List<Text>> = store.Table(),
 }
 
 pub State is store.Tables
+
+pub spec fn State.bars(self, night_id: Str, user_id: Str) -> Bool {
+  @barred.row(night_id) is some(ids) and ids.has(user_id)
+}
+
+// Bars each of today's instructors and admins from every night.
+pub fn State.bar_staff(edit self, accounts: members.Members) {
+  staff = accounts.list().items.filter(member => member.role >= Role.instructor.rank())
+  for night_id in @nights.keys_in(:all) {
+    ids = @barred.get(night_id) else []
+    added = staff.map(member => member.id).filter(id => not ids.has(id))
+    if not added.is_empty() { @barred.put(night_id, ids + added) }
+  }
+}
 
 pub spec fn State.holds_sky(self, night_id: Str, weather: Weather) -> Bool {
   stored = @skies.row(night_id) else return weather.size == 0
@@ -76,11 +94,18 @@ pub State is saved_state.Stored {
   keeps_jobs = true
   staff_role = Role.instructor.rank()  // The lowest rank for an export that takes `Staff`.
 
+  // This is part of every change, so no way of adding a night or giving a role can leave it out.
+  fn add_to_change(before: State, edit after: State, edit tx: saved_state.Tx) {
+    adds_night = not after.nights.all_changes(before.nights, (_, was, _) => was is not none)
+    promotes = tx.members.new_roles().any(given => given.role >= Role.instructor.rank())
+    if adds_night or promotes { after.bar_staff(tx.members) }
+  }
+
   // This runs after every change, whichever mutation, job or sign-up made it. If a rule is broken,
   // nothing is saved. Each `keeps_rule` is also proved of every mutation.
   fn rules(before: State, after: State, edit tx: saved_state.Tx) {
     // A new table won't compile until it's listed here.
-    State { names, nights, skies, lists } = after
+    State { names, nights, skies, lists, barred } = after
     is_instructor = tx.role >= Role.instructor.rank()
 
     only_own_name = names.all_changes(before.names, (member_id, _, _) => member_id == tx.user_id)
@@ -140,6 +165,20 @@ pub State is saved_state.Stored {
 
     kept_own_list = tx.keeps_rule("only its trainee changes a list", only_own_list)
     proved require kept_own_list
+
+    none_barred = lists.all_changes(before.lists, (key, _, _) => {
+      before.barred.get(key.0)?.has(key.1) != true
+    })
+
+    kept_none_barred = tx.keeps_rule("nobody who is barred changes a list", none_barred)
+    proved require kept_none_barred
+
+    bars_last = barred.all_changes(before.barred, (id, was, now) => {
+      not nights.has(id) or (was else []).all(user_id => now?.has(user_id) == true)
+    })
+
+    kept_bars = tx.keeps_rule("a bar lasts as long as its night", bars_last)
+    proved require kept_bars
 
     ranks_every_job = lists.all_changes(before.lists, (key, _, now) => {
       stored = now else return true

@@ -112,6 +112,25 @@ test "only its trainee changes a list" {
   expect not allows(open, "ines", db => put_list(edit db, "ines", ["b", "a"]))
 }
 
+test "nobody who is barred changes a list" {
+  var open = with_anns_list(:open)
+  open.barred.put("night", ["ines", "ann", "bo"])
+  user = each("ann", "bo", "cy")
+  expect allows(open, user, db => put_list(edit db, user, ["b", "a"])) == (user == "cy")
+}
+
+test "a bar lasts as long as its night" {
+  var draft = state_at(:draft)
+  draft.barred.put("night", ["ines", "ann"])
+  expect allows(draft, "ines", db => db.barred.put("night", ["bo", "ann", "ines"]))
+  expect not allows(draft, "ines", db => db.barred.put("night", ["ines", "bo"]))
+  expect not allows(draft, "ines", db => db.barred.remove("night"))
+  expect allows(draft, "ines", db => {
+    db.nights.remove("night")
+    db.barred.remove("night")
+  })
+}
+
 test "a list has each job exactly once" {
   order = each("", "a", "a a", "a b a", "a b c").words().list().map(id => Text(id))
   expect not allows(state_at(:open), "ann", db => put_list(edit db, "ann", order))
