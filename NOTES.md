@@ -21,6 +21,7 @@ Who may see and do what:
 | See the actual sky | no | after the reveal | yes |
 | Hand in a list, or replace it | no | their own, until the reveal, unless they're barred | no |
 | See who has handed in | no | after the reveal | yes |
+| See who is barred | no | only whether they are | yes |
 | See someone else's list | no | after the reveal | after the reveal |
 
 1. Each hour goes to the highest-ranked unfinished job whose window and sky needs are met, and otherwise stays idle.
@@ -52,4 +53,5 @@ Who may see and do what:
 - Trainees with equal points share a place.
 - Only a draft can be deleted. A copy of a night keeps its jobs and forecast.
 - A list that someone handed in before they were barred stays, and is played as usual.
+- A barred trainee can still see the night and rehearse. Their screen says why they can't hand in, has no button for it, and doesn't ask before they leave. "Still to come" leaves them out.
 - A role bars its holder even while they're disabled, or haven't accepted their invitation. A night that's created after they became a trainee again is open to them, and a copy is a new night.

@@ -61,7 +61,7 @@ pub fn night_to_rank(db: State, user: User, id: Str) -> Night {
   saved = open_night(db, user, id)
   if is_barred(db, user, id) {
     fail calls.forbidden(
-      "You've been allowed to see this night's actual sky, so you can't hand in a list for it.",
+      "You've been allowed to see this night's actual sky, so you can't hand in a list for it."
     )
   }
 
@@ -120,6 +120,12 @@ fn trainees_with_lists(db: State, night_id: Str) -> List<Text> {
   claim every id: Text { result.has(id) == (db.lists.row((night_id, id)) is not none) }
 
   db.lists.keys_in(:under(night_id)).map(key => key.1)
+}
+
+// The ids of all who are barred from a night. A trainee can't learn these even after the reveal.
+pub fn barred(db: State, user: User, night_id: Str) -> List<Text> {
+  if not is_instructor(user) { fail calls.forbidden("You aren't allowed to do that.") }
+  db.barred.get(night_id) else []
 }
 
 // These two take a Staff because they count drafts and sealed lists.

@@ -126,6 +126,23 @@ test "a trainee can't tell that there's a draft" with scenarios {
   })
 }
 
+test "a trainee can't tell that another is barred, even after the reveal" with scenarios {
+  set_time_limit(5m)
+  two_worlds.run(play, worlds => {
+    (admin, ann, (bo, bo_id)) = (signed_in("admin"), joined("ann"), invited("bo"))
+    ids = [open_first_light(admin), open_first_light(admin)]
+    for id in ids { hand_in_by(bo, id, by_value) }
+    _ = worlds.secretly(owner: admin, outsiders: [ann, anonymous()], () => {
+      admin.send(Server.people.set_role(bo_id, :instructor))
+      admin.post_call(Server.people.set_role(bo_id, :trainee))
+    })
+
+    hand_in_by(ann, ids[0], by_value)
+    reveal_by(admin, ids[1])
+    hold_a_whole_night(admin)
+  })
+}
+
 // Gives a scene a revealed night, and shows two_worlds the calls that it can't make up by itself.
 fn hold_a_whole_night(instructor: TestClient) {
   id = open_first_light(instructor)

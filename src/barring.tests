@@ -1,13 +1,14 @@
 // Whoever has been an instructor or an admin since a night was created is barred from it.
 import calls { ExportCall, Seen }
 import random
+import test_tabs { BrowserTab, css }
 import server/scenarios { TestClient, kill, start, wait, write }
 import ./account { signed_in }
 import ./drafts { script_of }
-import ./lists { by_value, comet_first, desk_of, hand_in_by, handing_in, saved_list }
+import ./lists { by_value, comet_first, desk_of, hand_in_by, handing_in, move_up, saved_list }
 import ./main { play }
 import ./people { invited }
-import ./stages { open_first_light, reveal_by }
+import ./stages { draft_first_light, open_first_light, reveal_by }
 import ./roles { Role }
 import ./skies
 import ./nights
@@ -160,4 +161,75 @@ fn try_list(trainee: TestClient, who: Int, edit night: ModelNight, names: Str) {
   expect status == if night.has_been_staff[who] { 403 } else { 200 }
   if status == 200 { night.lists[who] = Text(names) }
   expect saved_list(trainee, night.id) == night.lists[who]
+}
+
+// ## Through the page
+
+const reason = "You can't hand in a list for this night. You've been an instructor or admin since it was created, so you were allowed to see its actual sky."
+
+fn still_to_come(tab: BrowserTab) -> List<Text> {
+  wait(3s)
+  tab.texts(css("[aria-label='Still to come'] .name"))
+}
+
+test "a former instructor can only rehearse a night, and can enter its copy" with test_tabs {
+  set_time_limit(2m)
+  play(() => {
+    (admin, (bo, bo_id), (cy, _)) = (signed_in("admin"), invited("bo", :instructor), invited("cy"))
+    id = draft_first_light(admin)
+    admin.send(Server.people.set_role(bo_id, :trainee))
+    office = admin.open_tab("/nights/{id}")
+    office.click("Open to trainees")
+    if each(false, true) {
+      office.click("Back to draft")
+      office.click("Open to trainees")
+    }
+
+    expect still_to_come(office) == ["cy"]
+    expect bo.send(handing_in(desk_of(bo, id), by_value)) fails e and e.kind is :forbidden
+    hand_in_by(cy, id, by_value)
+    expect not cy.open_tab("/nights/{id}").is_visible(reason)
+
+    tab = bo.open_tab("/nights/{id}")
+    expect tab.is_visible(reason) and not tab.is_visible("Hand in this list")
+    expect tab.is_visible("210 points from 5 jobs")
+    move_up(tab, "Nova")
+    tab.click("A step worse")
+    expect tab.is_visible("60 points from 2 jobs") and tab.texts(css(".job-name"))[0] == "Nova"
+
+    // A test's tab would decline to leave if it were asked.
+    tab.click("Nights")
+    expect tab.address() == "/" and tab.texts(css(".status")) == ["You can only rehearse"]
+
+    copied = admin.send(Server.drafts.reuse(id))
+    admin.send(Server.skies.fill_from_forecast(copied))
+    office.visit("/nights/{copied}")
+    office.click("Open to trainees")
+    expect still_to_come(office) == ["bo", "cy"]
+    tab.visit("/nights/{copied}")
+    tab.click("Hand in this list")
+    expect saved_list(bo, copied) == "Comet Nova Quasar Pulsar Flats"
+  })
+}
+
+test "open screens follow a bar, and say that an earlier list still counts" with test_tabs {
+  play(() => {
+    (admin, (ann, ann_id), (_, bo_id)) = (signed_in("admin"), invited("ann"), invited("bo"))
+    id = open_first_light(admin)
+    hand_in_by(ann, id, by_value)
+    (office, tab) = (admin.open_tab("/nights/{id}"), ann.open_tab("/nights/{id}"))
+    move_up(tab, "Nova")
+    expect still_to_come(office) == ["bo"]
+    for person in [ann_id, bo_id] {
+      admin.send(Server.people.set_role(person, :instructor))
+      admin.send(Server.people.set_role(person, :trainee))
+    }
+
+    expect still_to_come(office).is_empty()
+    expect office.texts(css("[aria-label='Handed in'] .name")) == ["ann"]
+    expect tab.is_visible(reason) and not tab.is_visible("Hand in this list")
+    expect tab.is_visible("The list that you handed in earlier still counts.")
+    tab.click("Nights")
+    expect tab.texts(css(".status")) == ["Your list is in"]
+  })
 }

@@ -166,7 +166,7 @@ test "a list survives a crash, a failing disk and a restart" {
 
 // ## Through the page
 
-fn move_up(tab: BrowserTab, name: Str) {
+pub fn move_up(tab: BrowserTab, name: Str) {
   tab.press_in("Move {name}", "space")
   tab.press("up")
   tab.press("space")

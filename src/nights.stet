@@ -10,7 +10,7 @@ import ./state { Night, Ranking, State }
 pub type Stage = state.Stage
 
 // Where the user stands with a night. An instructor is told how many lists it has.
-pub type Progress = no_list | handed_in | earned(points: Int) | collected(lists: Int)
+pub type Progress = no_list | barred | handed_in | earned(points: Int) | collected(lists: Int)
 
 pub data ListedNight {
   key id: Text,
@@ -49,7 +49,10 @@ pub fn progress(db: State, user: User, id: Str, night: Night) -> Progress {
   }
 
   if access.is_instructor(user) { return :collected(access.entrants(db, user, id).size) }
-  ranking = access.list(db, user, id, user.id) else return :no_list
+  ranking = access.list(db, user, id, user.id) else {
+    return if night.stage == :open and access.is_barred(db, user, id) { :barred } else { :no_list }
+  }
+
   if night.stage != :revealed { return :handed_in }
 
   actual = access.actual_sky(db, user, id)
@@ -66,17 +69,23 @@ pub fn script(db: State, user: User, id: Str) -> Script {
 }
 
 // An open night as a trainee sees it, with the list that they've handed in and its revision.
-pub data Desk { id: Text, sheet: Sheet, order: List<Text>?, revision: Int }
+pub data Desk { id: Text, sheet: Sheet, order: List<Text>?, revision: Int, is_barred: Bool }
 
 pub fn desk(db: State, user: User, id: Str) -> Desk {
   (night, ranking) = (access.night(db, user, id), access.list(db, user, id, user.id))
-  Desk { id, sheet: night.sheet, order: ranking?.order, revision: ranking?.revision else 0 }
+  Desk {
+    id,
+    sheet: night.sheet,
+    order: ranking?.order,
+    revision: ranking?.revision else 0,
+    is_barred: access.is_barred(db, user, id),
+  }
 }
 
 pub data Trainee { key id: Text, name: Text }
 
 // An open night as an instructor sees it, which doesn't include what's in the lists.
-pub data Collection { script: Script, handed_in: List<Trainee> }
+pub data Collection { script: Script, handed_in: List<Trainee>, barred_ids: List<Text> }
 
 fn entrants(db: State, user: User, night_id: Str) -> List<Trainee> {
   access.entrants(db, user, night_id).map(id => Trainee { id, name: access.name_of(db, id) })
@@ -122,8 +131,11 @@ export query get(user: User, db: State, id: Text) -> NightView {
   match access.night(db, user, id).stage {
     :draft => :writing(script(db, user, id))
     :revealed => :revealed(debrief(db, user, id))
-    :open if access.is_instructor(user) =>
-      :collecting(Collection { script: script(db, user, id), handed_in: entrants(db, user, id) })
+    :open if access.is_instructor(user) => :collecting(Collection {
+      script: script(db, user, id),
+      handed_in: entrants(db, user, id),
+      barred_ids: access.barred(db, user, id),
+    })
     :open => :ranking(desk(db, user, id))
   }
 }

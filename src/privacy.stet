@@ -20,6 +20,7 @@ spec fn night_looks_alike(a: State, b: State, user: User, id: Text) -> Bool {
 
   (if sees_night { identical(a.nights.row(id), b.nights.row(id)) })
     and (if sees_night { a.bars(id, user.id) == b.bars(id, user.id) })
+    and (if not is_trainee(user) { identical(a.barred.row(id), b.barred.row(id)) })
     and (if is_unsealed { identical(a.skies.row(id), b.skies.row(id)) })
     and every trainee_id: Text {
       (if is_unsealed {

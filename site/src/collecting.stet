@@ -11,7 +11,7 @@ import ./jobs_table { JobsTable }
 import ./night_header { NightHeader, ReuseButton }
 import ./peek_button { PeekButton }
 
-pub view Collecting(script: Script, handed_in: List<Trainee>) {
+pub view Collecting(script: Script, handed_in: List<Trainee>, barred_ids: List<Text>) {
   live decision = calls.deciding_on(script)
 
   action reveal_night() {
@@ -35,7 +35,7 @@ pub view Collecting(script: Script, handed_in: List<Trainee>) {
       <Icon name={icons.eye}/>"Reveal the night"
     </button>
   </NightHeader>
-  <Roll handed_in={handed_in}/>
+  <Roll handed_in={handed_in} barred_ids={barred_ids}/>
   <SealedSky script={script}/>
   <section>
     <h2>"Jobs"</h2>
@@ -43,7 +43,7 @@ pub view Collecting(script: Script, handed_in: List<Trainee>) {
   </section>
 }
 
-view Roll(handed_in: List<Trainee>) {
+view Roll(handed_in: List<Trainee>, barred_ids: List<Text>) {
   live everyone = Server.people.list()
 
   <div class="columns">
@@ -51,6 +51,7 @@ view Roll(handed_in: List<Trainee>) {
     if @everyone is some(everyone) {
       awaited = everyone
         .filter(person => person.role is :trainee and not person.is_disabled)
+        .filter(person => not barred_ids.has(person.id))
         .filter(person => not handed_in.any(trainee => trainee.id == person.id))
         .map(person => Trainee { id: person.id, name: person.name })
       <Names heading="Still to come" trainees={awaited}/>

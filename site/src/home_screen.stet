@@ -95,6 +95,7 @@ view ProgressNote(night: ListedNight) {
     (:draft, _) => <span class="status">"Hidden from trainees"</span>
     (:open, :no_list) => <span class="status warning">"Waiting for your list"</span>
     (:revealed, :no_list) => <span class="status">"You had no list"</span>
+    (_, :barred) => <span class="status">"You can only rehearse"</span>
     (_, :handed_in) => <span class="status success">"Your list is in"</span>
     (_, :earned(points)) => <span class="status success">
       "You earned {points.with_noun("point", "points")}"

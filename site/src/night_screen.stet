@@ -13,7 +13,11 @@ view NightScreen(id: Text) at "/nights/{id}" in Shell {
   <main class="flow">
     match @night {
       :writing(script) => <Writing script={script}/>
-      :collecting(open) => <Collecting script={open.script} handed_in={open.handed_in}/>
+      :collecting(open) => <Collecting
+        script={open.script}
+        handed_in={open.handed_in}
+        barred_ids={open.barred_ids}
+      />
       :ranking(desk) => <Ranking desk={desk}/>
       :revealed(debrief) => <Debriefing
         debrief={debrief}

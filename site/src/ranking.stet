@@ -55,12 +55,17 @@ pub view Ranking(desk: Desk) {
   }
 
   task keep_unsent_order {
-    run while @rearranged is not none and desk.order != @order
+    run while @rearranged is not none and desk.order != @order and not desk.is_barred
 
     await router.ask_before_leaving("You haven't handed in this order. Leave anyway?")
   }
 
   <NightHeader outline={desk.sheet.outline} stage={:open}/>
+  if desk.is_barred {
+    <p class="alert warning">
+      "You can't hand in a list for this night. You've been an instructor or admin since it was created, so you were allowed to see its actual sky."
+    </p>
+  }
   <section>
     <header>
       <hgroup>
@@ -108,7 +113,11 @@ view HandInBar(desk: Desk, order: List<Text>, rehearsal: Timeline) {
       <small class="muted">"In rehearsal. The actual sky is sealed."</small>
     </div>
     <span class="end" role="status">
-      if desk.order is none {
+      if desk.is_barred and desk.order is none {
+        <span class="status">"You can only rehearse."</span>
+      } else if desk.is_barred {
+        <span class="status">"The list that you handed in earlier still counts."</span>
+      } else if desk.order is none {
         <span class="status warning">"Not handed in yet"</span>
       } else if desk.order == order {
         <span class="status success">"Handed in. You can change it until the reveal."</span>
@@ -116,12 +125,14 @@ view HandInBar(desk: Desk, order: List<Text>, rehearsal: Timeline) {
         <span class="status warning">"This isn't the order that you handed in."</span>
       }
     </span>
-    <button
-      class="primary"
-      disabled={desk.order == order}
-      on.click={await Server.lists.hand_in(@decision.seen, order)}
-    >
-      <Icon name={icons.send}/>"Hand in this list"
-    </button>
+    if not desk.is_barred {
+      <button
+        class="primary"
+        disabled={desk.order == order}
+        on.click={await Server.lists.hand_in(@decision.seen, order)}
+      >
+        <Icon name={icons.send}/>"Hand in this list"
+      </button>
+    }
   </div>
 }
