@@ -54,4 +54,5 @@ Who may see and do what:
 - Only a draft can be deleted. A copy of a night keeps its jobs and forecast.
 - A list that someone handed in before they were barred stays, and is played as usual.
 - A barred trainee can still see the night and rehearse. Their screen says why they can't hand in, has no button for it, and doesn't ask before they leave. "Still to come" leaves them out.
+- An admin is told of the bar, and confirms, before making a trainee an instructor or admin. That includes inviting them again with such a role.
 - A role bars its holder even while they're disabled, or haven't accepted their invitation. A night that's created after they became a trainee again is open to them, and a copy is a new night.

@@ -233,3 +233,46 @@ test "open screens follow a bar, and say that an earlier list still counts" with
     expect tab.texts(css(".status")) == ["Your list is in"]
   })
 }
+
+fn role_of(staff: TestClient, name: Str) -> Role? {
+  staff.send(Server.people.list()).first_where(person => person.name == name)?.role
+}
+
+test "an admin is warned before making a trainee staff, and can back out" with test_tabs {
+  play(() => {
+    (admin, (cy, _), role) = (signed_in("admin"), invited("cy"), each(Role.instructor, Role.admin))
+    id = open_first_light(admin)
+    hand_in_by(cy, id, by_value)
+    office = admin.open_tab("/people")
+    office.click("Make cy@example.com {role.name}")
+    expect office.has_text(css("dialog"), "never be able to hand in or replace a list")
+    office.click("Cancel")
+    expect role_of(admin, "cy") == :trainee
+    hand_in_by(cy, id, comet_first)
+
+    office.click("Make cy@example.com {role.name}")
+    office.click(css("dialog button", text: "Make {role.name}"))
+    expect role_of(admin, "cy") == role
+  })
+}
+
+test "inviting a trainee again as an instructor warns too, and bars them for good" with test_tabs {
+  play(() => {
+    admin = signed_in("admin")
+    id = open_first_light(admin)
+    admin.send(Server.people.invite("fay", "fay@example.com", :trainee))
+    office = admin.open_tab("/people")
+    office.type("Their name", "fay")
+    office.type("Their email", "Fay@example.com")
+    office.type("Their role", "instructor")
+    office.click("Invite")
+    office.click("Cancel")
+    expect role_of(admin, "fay") == :trainee and office.value("Their name") == "fay"
+
+    office.click("Invite")
+    office.click(css("dialog button", text: "Make instructor"))
+    expect role_of(admin, "fay") == :instructor and office.value("Their name") == ""
+    wait(20s)
+    expect desk_of(invited("fay", :trainee).0, id).is_barred
+  })
+}

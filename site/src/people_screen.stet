@@ -1,6 +1,8 @@
 // The instructors' list of accounts. For anyone else the query is refused, and they get the error
 // page.
-import ../../src/account
+import unicode
+import widgets/dialog
+import ../../src/account { UserName }
 import ../../src/people { Person }
 import ../../src/roles { Role }
 import ./layout { Field, NarrowShell }
@@ -9,19 +11,24 @@ view PeopleScreen() at "/people" in NarrowShell {
   live everyone = await Server.people.list()
   live is_admin = await Server.account.is_admin()
 
+  // Inviting someone again also gives them the role. Returns false if the admin backs out.
+  fn invite(name: UserName, email: Text, role: Role) -> Bool {
+    invitee = @everyone.first_where(person => {
+      person.is_invited and unicode.name_key(person.email) == unicode.name_key(email)
+    })
+
+    if invitee is some(person) and not await agrees_to_role(person, role) { return false }
+    await Server.people.invite(name, email, role)
+    true
+  }
+
   <title>"People"</title>
   <h1>"People"</h1>
   <ul class="list">
     for person in @everyone { <PersonRow person={person} is_admin={@is_admin}/> }
   </ul>
   <h2>"Invite someone"</h2>
-  <form
-    class="card"
-    on.submit={
-      await Server.people.invite(form)
-      form.reset()
-    }
-  >
+  <form class="card" on.submit={if await invite(form) { form.reset() }}>
     <Field label="Their name" name="name" required autocomplete="off"/>
     <Field label="Their email" name="email" type="email" required autocomplete="off"/>
     <label>
@@ -39,6 +46,16 @@ view PeopleScreen() at "/people" in NarrowShell {
   </form>
 }
 
+// Asks first if the role would bar a trainee from today's nights.
+fn agrees_to_role(person: Person, role: Role) -> Bool {
+  if person.role is not :trainee or role is :trainee { return true }
+  await dialog.confirm(
+    "Make {person.name} an {role.name}?",
+    detail: "They'll be allowed to see every actual sky. So they'll never be able to hand in or replace a list for any night that exists while they're an instructor or admin, even if they're made a trainee again. Lists that they've already handed in stay.",
+    accept: "Make {role.name}",
+  )
+}
+
 view PersonRow(person: Person, is_admin: Bool) {
   <li tabindex="-1">
     <div>
@@ -52,7 +69,9 @@ view PersonRow(person: Person, is_admin: Bool) {
       for role in Role.all.filter(it => is_admin and it != person.role) key role {
         <button
           aria-label="Make {person.email} {role.name}"
-          on.click={await Server.people.set_role(person.id, role)}
+          on.click={
+            if await agrees_to_role(person, role) { await Server.people.set_role(person.id, role) }
+          }
         >
           "Make {role.name}"
         </button>
