@@ -10,6 +10,8 @@ import server/compression
 import server/config
 import server/earlier_pages
 import server/http
+import server/members
+import server/password_reset
 import server/private_rows
 import server/rules
 import server/saved_state
@@ -21,6 +23,10 @@ import ./state { database }
 
 // Only access.stet and the rules can look inside a sealed sky or a list.
 claim never uses private_rows.read_as except [access.actual_sky, access.list, state.State.rules]
+
+// Only staff's invitations and the start-up add accounts. package.stet rules out the other ways.
+claim never uses password_reset.invite except [people.Invitation.save]
+claim never uses members.add_admin_from_env_with except [people.add_first_admin]
 
 fn main() {
   system.private_file_modes()  // so that this machine's other users can't read what it saves
