@@ -3,7 +3,6 @@
 ## Open questions
 The brief is silent on these. Each has the answer that the app gives today.
 
-- **May anyone join?** Yes, as a trainee, once they've confirmed their email address. They can then read every revealed night, with its trainees' names and lists. To make it by invitation only, change share/joining.stet.
 - **Does a night belong to one instructor?** No. Instructors work as a team, so a night isn't stuck when its author is away. Any of them can see its sealed sky.
 - **May a trainee leave a job off their list?** No. A list ranks every job.
 - **May the sample be set twice?** Yes, but an instructor has to write a fresh sky. It only brings its own to a server that has no other night.
@@ -38,8 +37,10 @@ Who may see and do what:
 12. A request that arrives late never undoes a newer list, or a newer opening or taking back of a night.
 13. Nobody hands in a list for a night once they've been allowed to see its actual sky. So anyone who has been an instructor or admin at any moment since a night was created is *barred* from it for good, whether or not they looked, and even if it was a draft.
 14. No change of role or name adds, changes or removes a list.
+15. Nobody new gets an account unless an instructor or admin invited them, or they're the admin named at start-up.
 
 ## Other rules
+- A request to join is refused, and sends no mail. The sign-in screen says to ask an instructor for an invitation. Accounts that people created for themselves in an earlier release keep working.
 - The sky is overcast, hazy, clear or pristine. A job runs under the sky that it needs or a better one, and nothing runs while it's overcast.
 - A night lasts from 1 to 24 whole hours, between one noon and the next. It has no date or deadline, and stays open until it's revealed.
 - Shortening a night keeps the weather of the hours that are cut off. It isn't played, and comes back if the night is lengthened.

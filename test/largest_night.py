@@ -59,9 +59,9 @@ def play(log):
     wait_for(log, "listening")
     instructor, trainee = new_client(), new_client()
     instructor("account/sign_in", email="ines@example.com", password=PASSWORD)
-    account = {"name": "Ann", "email": "ann@example.com", "password": PASSWORD}
-    trainee("account/join", **account, code=None)
-    trainee("account/join", **account, code=wait_for(log, r"Your code to join.*\n.*mail: +(\S+)")[1])
+    instructor("people/invite", name=WIDE * 100, email="ann@example.com", role="trainee")
+    trainee("reset/set_password", code=wait_for(log, r"/reset#(\w+)")[1], password=PASSWORD)
+    trainee("account/sign_in", email="ann@example.com", password=PASSWORD)
 
     night = open_largest_night(instructor)
     desk = trainee("nights/get", id=night)["ranking"]
