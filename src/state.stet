@@ -51,6 +51,17 @@ pub spec fn State.bars(self, night_id: Str, user_id: Str) -> Bool {
   @barred.row(night_id) is some(ids) and ids.has(user_id)
 }
 
+// The ids of all who have this name. Names are compared as jobs' names are.
+pub fn State.people_named(self, name: Str) -> List<Text> {
+  claim every id: Text {
+    result.has(id)
+      == (@names.row(id) is some(other) and unicode.name_key(other) == unicode.name_key(name))
+  }
+
+  key = unicode.name_key(name)
+  @names.all().to_list().filter(((_, other)) => unicode.name_key(other) == key).map(((id, _)) => id)
+}
+
 // Bars each of today's instructors and admins from every night.
 pub fn State.bar_staff(edit self, accounts: members.Members) {
   staff = accounts.list().items.filter(member => member.role >= Role.instructor.rank())
@@ -110,6 +121,15 @@ pub State is saved_state.Stored {
 
     only_own_name = names.all_changes(before.names, (member_id, _, _) => member_id == tx.user_id)
     tx.guard_rule("only an instructor can set someone else's name", only_own_name or is_instructor)
+
+    // This isn't an invariant, since an earlier release may have saved one name for two people.
+    names_are_free = names.all_changes(before.names, (member_id, _, now) => {
+      name = now else return true
+      after.people_named(name).all(id => id == member_id)
+    })
+
+    kept_names = tx.keeps_rule("nobody is given a name that someone else has", names_are_free)
+    proved require kept_names
 
     leaves_nights_alone = nights.all_changes(before.nights, (_, _, _) => false)
       and skies.all_changes(before.skies, (_, _, _) => false)

@@ -37,6 +37,16 @@ test "only an instructor can set someone else's name" {
   expect not allows(State {}, "bo", db => db.names.put("ann", "Ann"))
 }
 
+test "nobody is given a name that someone else has, though repeats may stay" {
+  var before = State {}
+  for id in ["zoe", "other zoe"] { before.names.put(id, "Zoë") }
+  before.names.put("bo", "Bo")
+  taken = each("Zoë ", "ZOË", "Zoe\u{308}")
+  expect not allows(before, "ines", db => db.names.put(each("new", "bo", "zoe"), taken))
+  expect allows(before, "ines", db => db.names.put(each("new", "bo", "zoe"), "Zoe"))
+  expect allows(before, "ines", db => db.names.put("bo", "BO"))
+}
+
 test "only an instructor changes a night" {
   (draft, user) = (state_at(:draft), each("ines", "ann"))
   expect allows(draft, user, db => db.nights.put("another", night_at(:draft))) == (user == "ines")
