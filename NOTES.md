@@ -6,7 +6,6 @@ The brief is silent on these. Each has the answer that the app gives today.
 - **Does a night belong to one instructor?** No. Instructors work as a team, so a night isn't stuck when its author is away. Any of them can see its sealed sky.
 - **May a trainee leave a job off their list?** No. A list ranks every job.
 - **May the sample be set twice?** Yes, but an instructor has to write a fresh sky. It only brings its own to a server that has no other night.
-- **Must trainees' names differ?** No. The standings show only names, and nobody can change theirs.
 - **What is a lost chance?** A job that wasn't done. It was *outranked* if some hour suited it and went to a job above it, and *weathered out* if no hour in its window had the sky for it.
 
 ## Rules that always hold
@@ -38,6 +37,7 @@ Who may see and do what:
 13. Nobody hands in a list for a night once they've been allowed to see its actual sky. So anyone who has been an instructor or admin at any moment since a night was created is *barred* from it for good, whether or not they looked, and even if it was a draft.
 14. No change of role or name adds, changes or removes a list.
 15. Nobody new gets an account unless an instructor or admin invited them, or they're the admin named at start-up.
+16. Nobody is given a name that someone else has, even someone who is invited or disabled. Repeats that an earlier release saved may stay.
 
 ## Other rules
 - A request to join is refused, and sends no mail. The sign-in screen says to ask an instructor for an invitation. Accounts that people created for themselves in an earlier release keep working.
@@ -45,7 +45,8 @@ Who may see and do what:
 - A night lasts from 1 to 24 whole hours, between one noon and the next. It has no date or deadline, and stays open until it's revealed.
 - Shortening a night keeps the weather of the hours that are cut off. It isn't played, and comes back if the night is lengthened.
 - A window of 22:00–00:00 has the hours that begin at 22:00 and 23:00.
-- Two jobs' names are the same if they differ only in case, or in the spaces around them.
+- Two jobs' names, or two people's, are the same if they differ only in case, or in the spaces around them.
+- An admin who is added at start-up is named "Admin", or if that's taken, the first of "Admin 2", "Admin 3" and so on that's free.
 - A job has a value from 1 to 999. A list's points are the values of the jobs that it got done.
 - Only the order that was last handed in counts. It can be replaced but not withdrawn. The page asks before an order that hasn't been handed in is left.
 - Until a trainee has handed in a list, their browser tab remembers their order, even while the night is taken back. Jobs that are added meanwhile come last.

@@ -1,6 +1,6 @@
 // The standings show only names, so each has to be one person's.
-import server/scenarios { TestClient, checkpoint, wait }
-import ./account { mailed_code }
+import server/scenarios { TestClient, checkpoint, start, wait }
+import ./account { mailed_code, signed_in }
 import ./main { play }
 import ./people { id_of, invited }
 
@@ -38,5 +38,13 @@ test "an invitee can be invited again by their own name, and deleting them frees
     ines.send(Server.people.withdraw(id_of(ines, "fay")))
     ines.send(Server.people.invite("Fay", "new@example.com", :trainee))
     expect names(ines) == ["Admin", "ines", "Fay"]
+  })
+}
+
+test "an admin who is added at start-up gets a name that nobody has" {
+  play(() => {
+    signed_in("admin").send(Server.people.invite(" ADMIN 2", "other@example.com", :trainee))
+    start(["ADMIN_EMAIL=second@example.com"])
+    expect names(signed_in("second")) == ["Admin", " ADMIN 2", "Admin 3"]
   })
 }

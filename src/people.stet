@@ -4,6 +4,7 @@
 //
 // Nothing here sets a password or an address, since whoever can do that can sign in as anyone, and
 // read what's private to them. People choose their own passwords, by a link that's mailed to them.
+import calls
 import server/backend { After, Staff, Tx }
 import server/members
 import server/password_reset
@@ -22,8 +23,27 @@ pub fn add_first_admin() {
     "ADMIN_PASSWORD",
     database,
     Role.admin.rank(),
-    (draft, admin) => { draft.state.names.insert(admin.id, "Admin") },
+    (draft, admin) => { draft.state.names.insert(admin.id, free_admin_name(draft.state)) },
   )
+}
+
+// The first of "Admin", "Admin 2" and so on that nobody has.
+fn free_admin_name(db: State) -> UserName {
+  var name: UserName = "Admin", number = 1
+  while not db.people_named(name).is_empty() {
+    number += 1
+    name = "Admin {number}"
+  }
+
+  name
+}
+
+fn give_name(edit db: State, id: Str, name: UserName) {
+  if db.people_named(name).any(other => other != id) {
+    fail calls.invalid("Someone else has that name.", field: "name")
+  }
+
+  db.names.put(id, name)
 }
 
 pub data Person {
@@ -64,7 +84,7 @@ Invitation is backend.Change {
     if @role is not :trainee { roles.check_at_least(staff.role, :admin) }
     member = password_reset.invite(edit tx, @email, members.as_staff(staff), database)
     members.set_role(edit tx, member.id, @role.rank(), members.as_staff(staff), database)
-    db.names.put(member.id, @name)
+    give_name(edit db, member.id, @name)
   }
 }
 
