@@ -21,6 +21,7 @@ Who may see and do what:
 | See who has handed in | no | after the reveal | yes |
 | See who is barred | no | only whether they are | yes |
 | See someone else's list | no | after the reveal | after the reveal |
+| Correct a name | no | no | their own, and that of anyone whom they may disable |
 
 1. Each hour goes to the highest-ranked unfinished job whose window and sky needs are met, and otherwise stays idle.
 2. No job is done twice, outside its window or under a worse sky than it needs.
@@ -46,6 +47,7 @@ Who may see and do what:
 - Shortening a night keeps the weather of the hours that are cut off. It isn't played, and comes back if the night is lengthened.
 - A window of 22:00–00:00 has the hours that begin at 22:00 and 23:00.
 - Two jobs' names, or two people's, are the same if they differ only in case, or in the spaces around them.
+- A corrected name shows everywhere, in revealed nights too.
 - An admin who is added at start-up is named "Admin", or if that's taken, the first of "Admin 2", "Admin 3" and so on that's free.
 - A job has a value from 1 to 999. A list's points are the values of the jobs that it got done.
 - Only the order that was last handed in counts. It can be replaced but not withdrawn. The page asks before an order that hasn't been handed in is left.

@@ -10,7 +10,7 @@ Trainee telescope operators rank observing jobs before they know the weather, an
 
     ADMIN_EMAIL=you@example.com ADMIN_PASSWORD=… stet run --watch
 
-Open http://127.0.0.1:8081, sign in with those, and press "Load a sample night". It comes with an actual sky if it's the only night, and otherwise you write a fresh one. Everyone else joins by invitation, and `stet run` prints the mail with their link. On the People screen, admins give roles, and can demote or disable each other. Instructors can invite and disable trainees.
+Open http://127.0.0.1:8081, sign in with those, and press "Load a sample night". It comes with an actual sky if it's the only night, and otherwise you write a fresh one. Everyone else joins by invitation, and `stet run` prints the mail with their link. On the People screen, admins give roles, and can demote or disable each other. Instructors can invite and disable trainees. Both can correct their own name, and that of anyone whom they may disable.
 
 `stet prove --thorough` and `stet test --thorough --scripts` check it. They need Node 22.15 or later, Chromium and Python 3.
 

@@ -2,6 +2,7 @@
 // test the user themselves. package.stet keeps them from reading a table in any other way.
 import calls
 import server/backend { Staff, User }
+import server/members { Member }
 import server/private_rows
 import ../share/sky { Weather }
 import ./roles { Role }
@@ -13,6 +14,16 @@ pub fn is_instructor(user: User) -> Bool { user.role >= Role.instructor.rank() }
 pub spec fn is_trainee(user: User) -> Bool { user.role <= Role.trainee.rank() }
 
 pub fn name_of(db: State, user_id: Str) -> Text { db.names.get(user_id) else "" }
+
+// Whether they may disable this person.
+pub fn may_manage(staff: Staff, member: Member) -> Bool {
+  member.role < staff.role
+    or (member.role == staff.role and staff.role >= Role.admin.rank() and member.id != staff.id)
+}
+
+pub fn may_rename(staff: Staff, member: Member) -> Bool {
+  member.id == staff.id or may_manage(staff, member)
+}
 
 fn may_see(user: User, saved: Night) -> Bool { saved.stage != :draft or is_instructor(user) }
 

@@ -119,8 +119,8 @@ pub State is saved_state.Stored {
     State { names, nights, skies, lists, barred } = after
     is_instructor = tx.role >= Role.instructor.rank()
 
-    only_own_name = names.all_changes(before.names, (member_id, _, _) => member_id == tx.user_id)
-    tx.guard_rule("only an instructor can set someone else's name", only_own_name or is_instructor)
+    leaves_names_alone = names.all_changes(before.names, (_, _, _) => false)
+    tx.guard_rule("only an instructor changes a name", is_instructor or leaves_names_alone)
 
     // This isn't an invariant, since an earlier release may have saved one name for two people.
     names_are_free = names.all_changes(before.names, (member_id, _, now) => {

@@ -32,9 +32,9 @@ fn allows(before: State, user_id: Str, make_edit: fn(edit State)) -> Bool {
   tx.broken_rule is none
 }
 
-test "only an instructor can set someone else's name" {
-  expect allows(State {}, each("ann", "ines"), db => db.names.put("ann", "Ann"))
-  expect not allows(State {}, "bo", db => db.names.put("ann", "Ann"))
+test "only an instructor changes a name" {
+  expect allows(State {}, "ines", db => db.names.put(each("ann", "ines"), "Ann"))
+  expect not allows(State {}, each("ann", "bo"), db => db.names.put("ann", "Ann"))
 }
 
 test "nobody is given a name that someone else has, though repeats may stay" {

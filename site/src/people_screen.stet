@@ -1,5 +1,6 @@
 // The instructors' list of accounts. For anyone else the query is refused, and they get the error
 // page.
+import editing { Draft }
 import unicode
 import widgets/dialog
 import ../../src/account { UserName }
@@ -57,6 +58,8 @@ fn agrees_to_role(person: Person, role: Role) -> Bool {
 }
 
 view PersonRow(person: Person, is_admin: Bool) {
+  var is_renaming = false
+
   <li tabindex="-1">
     <div>
       "{person.name} ({person.email})"
@@ -65,6 +68,12 @@ view PersonRow(person: Person, is_admin: Bool) {
         if person.is_invited { ", invited" }
       </small>
     </div>
+    if person.may_rename {
+      <button aria-label="Rename {person.email}" on.click={@is_renaming = true}>"Rename"</button>
+      if @is_renaming {
+        <NameDialog person={person} on.close={@is_renaming = false}/>
+      }
+    }
     if person.may_change {
       for role in Role.all.filter(it => is_admin and it != person.role) key role {
         <button
@@ -93,4 +102,29 @@ view PersonRow(person: Person, is_admin: Bool) {
       }
     }
   </li>
+}
+
+view NameDialog(person: Person, on.close) {
+  var draft = Draft<UserName>.of(person.name)
+
+  <dialog.AlertDialog aria-label="Correct a name" on.close={on.close()}>
+    <h2>"Correct a name"</h2>
+    <form
+      edits={edit @draft}
+      key={person.id}
+      on.submit={
+        await Server.people.rename(person.id, form)
+        on.close()
+      }
+    >
+      <Field label="Name" value={edit @draft} required autofocus autocomplete="off"/>
+      <p class="muted">
+        "This is {person.email}. The new name shows everywhere, in revealed nights too."
+      </p>
+      <footer>
+        <button type="button" on.click={on.close()}>"Cancel"</button>
+        <button class="primary">"Save"</button>
+      </footer>
+    </form>
+  </dialog.AlertDialog>
 }
