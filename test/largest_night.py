@@ -1,45 +1,11 @@
 #!/usr/bin/env python3
 """Takes the largest night that the app allows through the built server, from draft to reveal."""
-import json
-import os
-import re
-import subprocess
 import tempfile
-import time
-import urllib.error
-import urllib.request
-import uuid
 
-URL = os.environ["URL"].rstrip("/")
-PASSWORD = "a-long-password"
+from built_server import PASSWORD, new_client, running, wait_for
+
 WIDE = "\N{TELESCOPE}"  # Limits count characters, and this one takes four bytes.
 ALL_DAY = {"from": 0, "to": 24}
-
-
-def new_client():
-    opener = urllib.request.build_opener(
-        urllib.request.ProxyHandler({}), urllib.request.HTTPCookieProcessor()
-    )
-
-    def call(path, **arguments):
-        headers = {"content-type": "application/json", "idempotency-key": str(uuid.uuid4())}
-        body = json.dumps(arguments, ensure_ascii=False).encode()
-        try:
-            reply = opener.open(urllib.request.Request(f"{URL}/_calls/{path}", body, headers), timeout=30)
-        except urllib.error.HTTPError as refusal:
-            raise SystemExit(f"{path} got {refusal.code}: {refusal.read().decode()}")
-        return json.loads(reply.read() or "null")
-
-    return call
-
-
-def wait_for(log, pattern):
-    for _ in range(600):
-        with open(log) as lines:
-            if found := re.search(pattern, lines.read()):
-                return found
-        time.sleep(0.1)
-    raise SystemExit(f"The server never logged {pattern}.")
 
 
 def open_largest_night(instructor):
@@ -56,7 +22,6 @@ def open_largest_night(instructor):
 
 
 def play(log):
-    wait_for(log, "listening")
     instructor, trainee = new_client(), new_client()
     instructor("account/sign_in", email="ines@example.com", password=PASSWORD)
     instructor("people/invite", name=WIDE * 100, email="ann@example.com", role="trainee")
@@ -73,11 +38,5 @@ def play(log):
     assert progress == {"earned": sum(range(976, 1000))}, progress
 
 
-with tempfile.TemporaryDirectory() as folder, open(f"{folder}/log", "w") as output:
-    settings = {"DATA": f"{folder}/data", "SMTP": "log", "ADMIN_EMAIL": "ines@example.com", "ADMIN_PASSWORD": PASSWORD}
-    server = subprocess.Popen([os.environ["PROGRAM"]], env=os.environ | settings, stdout=output, stderr=output)
-    try:
-        play(output.name)
-    finally:
-        server.terminate()
-        server.wait()
+with tempfile.TemporaryDirectory() as folder, running(folder) as log:
+    play(log)

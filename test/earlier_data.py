@@ -1,0 +1,58 @@
+#!/usr/bin/env python3
+"""Starts the built server on data that was saved by the last release that let anyone join.
+
+Ines is its admin, and the sample night is open. Two trainees named Ann joined by themselves, and
+so did Bo, who is an instructor.
+"""
+import pathlib
+import tarfile
+import tempfile
+
+from built_server import PASSWORD, Refusal, new_client, running
+
+
+def signed_in(name):
+    client = new_client()
+    client("account/sign_in", email=f"{name}@example.com", password=PASSWORD)
+    return client
+
+
+def hand_in(trainee, night):
+    desk = trainee("nights/get", id=night)["ranking"]
+    trainee("lists/hand_in", seen=desk, order=[job["id"] for job in desk["sheet"]["jobs"]])
+
+
+def expect_refusal(reason, request):
+    try:
+        request()
+    except Refusal as refusal:
+        assert reason in str(refusal), refusal
+    else:
+        raise SystemExit(f"This wasn't refused: {reason}")
+
+
+def play():
+    ines, bo = signed_in("ines"), signed_in("bo")
+    ids = {person["email"].split("@")[0]: person["id"] for person in ines("people/list")}
+    night = ines("nights/list")[0]["id"]
+    for name in ["ann.a", "ann.b"]:
+        hand_in(signed_in(name), night)
+
+    expect_refusal("has that name", lambda: bo("people/rename", id=ids["ann.b"], change={"was": "Ann", "now": "ANN"}))
+    bo("people/rename", id=ids["ann.b"], change={"was": "Ann", "now": "Ann B"})
+    collection = bo("nights/get", id=night)["collecting"]
+
+    # Bo was an instructor when this release started, so he's barred from the night that it found.
+    ines("people/set_role", id=ids["bo"], role="trainee")
+    expect_refusal("actual sky", lambda: hand_in(bo, night))
+
+    ines("stages/reveal_night", seen=collection["script"])
+    names = [entry["trainee"]["name"] for entry in bo("nights/get", id=night)["revealed"]["entries"]]
+    assert names == ["Ann", "Ann B"], names
+
+
+with tempfile.TemporaryDirectory() as folder:
+    with tarfile.open(pathlib.Path(__file__).parent / "data/before_invitations.tar.gz") as saved:
+        saved.extractall(f"{folder}/data")
+    with running(folder):
+        play()
