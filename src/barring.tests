@@ -165,7 +165,7 @@ fn try_list(trainee: TestClient, who: Int, edit night: ModelNight, names: Str) {
 
 // ## Through the page
 
-const reason = "You can't hand in a list for this night. You've been an instructor or admin since it was created, so you were allowed to see its actual sky."
+const reason = "You can't hand in a list for this night. You were an instructor or admin at some point after it was created, so you were allowed to see its actual sky."
 
 fn still_to_come(tab: BrowserTab) -> List<Text> {
   wait(3s)

@@ -63,7 +63,7 @@ pub view Ranking(desk: Desk) {
   <NightHeader outline={desk.sheet.outline} stage={:open}/>
   if desk.is_barred {
     <p class="alert warning">
-      "You can't hand in a list for this night. You've been an instructor or admin since it was created, so you were allowed to see its actual sky."
+      "You can't hand in a list for this night. You were an instructor or admin at some point after it was created, so you were allowed to see its actual sky."
     </p>
   }
   <section>
