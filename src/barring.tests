@@ -2,12 +2,12 @@
 import calls { ExportCall, Seen }
 import random
 import test_tabs { BrowserTab, css }
-import server/scenarios { TestClient, kill, start, wait, write }
+import server/scenarios { TestClient, kill, power_loss, set_disk_fault, start, wait, write }
 import ./account { signed_in }
 import ./drafts { script_of }
 import ./lists { by_value, comet_first, desk_of, hand_in_by, handing_in, move_up, saved_list }
 import ./main { play }
-import ./people { invited }
+import ./people { id_of, invited }
 import ./stages { draft_first_light, open_first_light, reveal_by }
 import ./roles { Role }
 import ./skies
@@ -35,6 +35,29 @@ test "a trainee who has been an instructor can't replace her list, and it's play
 
     reveal_by(admin, id)
     expect ann.send(Server.nights.list())[0].progress == :earned(360)
+  })
+}
+
+test "an admin who is added at start-up is shown the nights that exist, and barred from them" {
+  play(() => {
+    admin = signed_in("admin")
+    id = open_first_light(admin)
+    start(["ADMIN_EMAIL=second@example.com"])
+    second = signed_in("second")
+    expect script_of(second, id).actual.size == 6
+    admin.send(Server.people.set_role(id_of(admin, "second"), :trainee))
+    expect hand_in_by(second, id, by_value) fails e and e.kind is :forbidden
+  })
+}
+
+test "a server with nobody left to bar starts even on a full disk" {
+  play(() => {
+    admin = signed_in("admin")
+    id = open_first_light(admin)
+    power_loss()
+    set_disk_fault(:full)
+    start([])
+    expect script_of(admin, id).actual.size == 6
   })
 }
 

@@ -13,7 +13,6 @@ import server/http
 import server/members
 import server/password_reset
 import server/private_rows
-import server/rules
 import server/saved_state
 import ./access
 import ./people
@@ -38,9 +37,7 @@ fn main() {
     // After a deploy, a returning visitor then downloads only what has changed in the scripts.
     earlier_pages.remember(edit page, database.upload_folder().path)
     people.add_first_admin()
-
-    // Data that an earlier release saved has nights that nobody is barred from yet.
-    database.change(rules.no_caller(), (db, tx) => db.bar_staff(tx.members))
+    people.bar_staff_from_earlier_nights()
 
     // Up to four cores serve requests. They share what's provided above, and each has its own
     // copy of anything that's created inside this call (stet doc SERVICE.cores).

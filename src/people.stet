@@ -8,6 +8,7 @@ import calls { Edit }
 import server/backend { After, Staff, Tx }
 import server/members
 import server/password_reset
+import server/rules
 import ./access
 import ./account { UserName }
 import ./account_mail
@@ -27,6 +28,13 @@ pub fn add_first_admin() {
       draft.state.names.insert(admin.id, free_admin_name(draft.state))
     },
   )
+}
+
+// Data that an earlier release saved has nights that nobody is barred from yet. Any other start
+// needs no change, so a server whose disk is full can still start and be read.
+pub fn bar_staff_from_earlier_nights() {
+  if database.state().missing_bars(database.members()).is_empty() { return }
+  database.change(rules.no_caller(), (db, tx) => db.bar_staff(tx.members))
 }
 
 // The first of "Admin", "Admin 2" and so on that nobody has.

@@ -62,13 +62,20 @@ pub fn State.people_named(self, name: Str) -> List<Text> {
   @names.all().to_list().filter(((_, other)) => unicode.name_key(other) == key).map(((id, _)) => id)
 }
 
-// Bars each of today's instructors and admins from every night.
-pub fn State.bar_staff(edit self, accounts: members.Members) {
+// Each night, with those of today's instructors and admins who have yet to be barred from it.
+pub fn State.missing_bars(self, accounts: members.Members) -> List<(Text, List<Text>)> {
   staff = accounts.list().items.filter(member => member.role >= Role.instructor.rank())
-  for night_id in @nights.keys_in(:all) {
+  staff_ids = staff.map(member => member.id)
+  @nights.keys_in(:all).filter_map(night_id => {
     ids = @barred.get(night_id) else []
-    added = staff.map(member => member.id).filter(id => not ids.has(id))
-    if not added.is_empty() { @barred.put(night_id, ids + added) }
+    missing = staff_ids.filter(id => not ids.has(id))
+    if missing.is_empty() { none } else { some((night_id, missing)) }
+  })
+}
+
+pub fn State.bar_staff(edit self, accounts: members.Members) {
+  for (night_id, missing) in @missing_bars(accounts) {
+    @barred.put(night_id, (@barred.get(night_id) else []) + missing)
   }
 }
 
