@@ -11,6 +11,7 @@ limits src/main.stet
   nobody may use saved_state.Tx.skip_proof
   // Other modules may write rows, but can't read, list or count them, since even a key is a secret.
   only src/state, src/access, src/privacy may use server/store except store.Table.put, store.Table.insert, store.Table.remove
+  only src/state, src/people may use src/state.State.people_named, src/state.State.missing_bars
   // These would give an account to someone who hasn't been invited by mail.
   nobody may use backend.sign_up, backend.sign_up_with_code, password_reset.invite_by_hand
   nobody may use members.sign_up, members.sign_up_and_log_in, members.sign_up_by_name, members.sign_up_as_guest
