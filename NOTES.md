@@ -1,12 +1,7 @@
 # Notes
 
 ## Open questions
-The brief is silent on these. Each has the answer that the app gives today.
-
-- **Does a night belong to one instructor?** No. Instructors work as a team, so a night isn't stuck when its author is away. Any of them can see its sealed sky.
-- **May a trainee leave a job off their list?** No. A list ranks every job.
-- **May the sample be set twice?** Yes, but an instructor has to write a fresh sky. It only brings its own to a server that has no other night.
-- **What is a lost chance?** A job that wasn't done. It was *outranked* if some hour suited it and went to a job above it, and *weathered out* if no hour in its window had the sky for it.
+None.
 
 ## Rules that always hold
 Who may see and do what:
@@ -25,7 +20,7 @@ Who may see and do what:
 
 1. Each hour goes to the highest-ranked unfinished job whose window and sky needs are met, and otherwise stays idle.
 2. No job is done twice, outside its window or under a worse sky than it needs.
-3. No trainee can learn anything about the actual sky, or about anyone else's list, until the reveal, nor anything about a draft. No instructor can learn what's in someone else's list until then. The sample's sky is the same on every server, so it's only a secret from those who haven't met it elsewhere.
+3. No trainee can learn anything about the actual sky, or about anyone else's list, until the reveal, nor anything about a draft, though reply times may hint at how many there are. No instructor can learn what's in someone else's list until then. The sample's sky is the same on every server, so it's only a secret from those who haven't met it elsewhere.
 4. After the reveal no list is added, changed or removed, and the reveal can't be undone.
 5. Only a trainee hands in a list, and nobody else can change it.
 6. A list has each of its night's jobs exactly once.
@@ -41,6 +36,9 @@ Who may see and do what:
 16. Nobody is given a name that someone else has, even someone who is invited or disabled. Repeats that an earlier release saved may stay.
 
 ## Other rules
+- Instructors share every night. Any of them may see its sealed sky, reveal it, or delete it while it's a draft.
+- The sample may be loaded again, but then an instructor has to write its sky.
+- A lost chance is a job that wasn't done. It was *outranked* if some hour suited it and went to a job above it, and *weathered out* if no hour in its window had the sky for it.
 - A request to join is refused, and sends no mail. The sign-in screen says to ask an instructor for an invitation. Accounts that people created for themselves in an earlier release keep working.
 - The sky is overcast, hazy, clear or pristine. A job runs under the sky that it needs or a better one, and nothing runs while it's overcast.
 - A night lasts from 1 to 24 whole hours, between one noon and the next. It has no date or deadline, and stays open until it's revealed.
@@ -59,4 +57,5 @@ Who may see and do what:
 - A list that someone handed in before they were barred stays, and is played as usual.
 - A barred trainee can still see the night and rehearse. Their screen says why they can't hand in, has no button for it, and doesn't ask before they leave. "Still to come" leaves them out.
 - An admin is told of the bar, and confirms, before making a trainee an instructor or admin. That includes inviting them again with such a role.
-- A role bars its holder even while they're disabled, or haven't accepted their invitation. A night that's created after they became a trainee again is open to them, and a copy is a new night.
+- A role bars its holder even while they're disabled, or haven't accepted their invitation. Deleting an invitation removes its account, so inviting that address again starts afresh.
+- A night that's created after someone became a trainee again is open to them, and a copy is a new night.

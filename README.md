@@ -22,40 +22,51 @@ Proved, about playing a night:
 - In the timeline of a saved list, each hour goes to the unfinished job that's highest on that list and whose window and sky needs are met, and otherwise stays idle. No job is done twice, outside its window or under a worse sky than it needs. The points are the values of the jobs that were done.
 - Each idle hour's reason is true: it was overcast, or else every waiting job needed a better sky, or no job was waiting.
 - A job is only lost once its window has closed without its being done. It's *outranked* if some hour suited it, and then every such hour went to a job above it. It's *weathered out* if none did.
-- A trainee whose screen is up to date can hand in any order of an open night's jobs, and it's saved as it was sent. A request that arrives after a newer list is refused.
+- A trainee whose screen is up to date can hand in any order of an open night's jobs, unless they're barred from it, and it's saved as it was sent. A request that arrives after a newer list is refused.
 - After the reveal, anyone who is signed in is sent the saved jobs, the saved sky and every saved list.
 
 Proved, of every mutation:
-- None changes a list after the reveal, or undoes a reveal. Only its own trainee changes a list, and a saved list has each of its night's jobs exactly once.
+- None changes a list after the reveal, or undoes a reveal. Only its own trainee changes a list, so no instructor's change of a role or a name does. A saved list has each of its night's jobs exactly once.
 - Only an instructor changes a night. Its jobs and weather change only in a draft, it opens only when it's complete, and it's never a draft again once it has a list.
 - A night has at most 50 jobs, and their windows lie within it.
 - A new night starts with a blank actual sky, unless the server has no other night.
+- Nobody who is barred from a night hands in or replaces a list for it, and a bar lasts as long as its night.
+- Nobody is given a name that someone else has.
 
 Proved, about secrets:
-- When a trainee asks for a night or the list of nights, the answer or refusal says nothing of any draft. Until the reveal, it also says nothing of the actual sky, others' lists or who has handed in.
+- Until the reveal, a night's actual sky is only read for an instructor who is barred from that night. So whoever could read it can never hand in a list for it afterward.
+- When a trainee asks for a night or the list of nights, the answer or refusal says nothing of any draft, or of who else is barred. Until the reveal, it also says nothing of the actual sky, others' lists or who has handed in.
 - When an instructor asks, it says nothing of what's in others' lists until the reveal.
-- The compiler checks that queries and mutations can only read, list or count rows through src/access.stet, and that only two functions there, and the rules that guard each save, can look inside a sky or a list.
+- The compiler checks that queries and mutations can only read, list or count rows through src/access.stet, apart from src/people.stet's looking up names and missing bars. Only two functions in src/access.stet, and the rules that guard each save, can look inside a sky or a list.
+- The compiler also checks that the only calls that add an account are in the invitation and at start-up. That goes by a list of the library's ways to add one, in package.stet.
 
 Checked at each save, and not proved:
 - That a job's id and its name are its own. The proofs about playing a night rest on the ids.
-- That only an instructor sets someone else's name.
+- That only an instructor changes a name.
 
 Only tested:
-- That no other route gives a secret away, as by refusing a write or by saving it where trainees can read it. Those tests compare two servers that differ only in a draft, a sky, a list or an email address. They call every route, but not with every argument.
+- That no other route gives a secret away, as by refusing a write or by saving it where trainees can read it. Those tests compare two servers that differ only in a draft, a sky, a list, a bar or an email address. They call every route, but not with every argument.
 - That no list beats the best one in hindsight. Every order is tried on 600 random nights of up to 7 jobs. On 1,000 random nights of up to 50 jobs and 24 hours, a search finds no chain of moves that would earn more.
 - The counts of jobs done and idle hours, and the lists of lost chances, against a plain model on 300 random nights.
+- That the barred are exactly those who have been instructors since the night was created. Random walks of roles, copies, stages and restarts are compared with a plain model.
+- That only an instructor can invite, whose names each may correct, and that adding an admin at start-up finds a free name.
+- That data from the last release that let anyone join still opens, repeated names and all.
 - That an instructor's valid requests succeed and save what she asked for, and that a late one can't open, take back, reveal or delete a night that has since changed stage.
 - That trainees are sent an open night's jobs and forecast as they were saved, and that each revealed list has the right name and is marked as yours only if it is.
-- The whole page. That includes the standings, playing the right list under the right sky, keeping an order that isn't handed in yet, and covering the actual sky on an instructor's screen.
+- The whole page. That includes the standings, playing the right list under the right sky, keeping an order that isn't handed in yet, covering the actual sky on an instructor's screen, what a barred trainee is shown, and warning an admin before a promotion.
 - Races, lost replies, crashes and restarts.
 
 Where all of that stops:
 - The proofs trust Stet's store and its sign-in, and say nothing of a call that panics. They don't cover how long a reply takes, which can hint at how many drafts there are.
-- The sample's actual sky is in src/sample.stet, so it's no secret from someone who has read the source or played it on another server. Nor does anything stop an instructor from writing the same sky twice, or an admin from making a trainee of someone who has seen one.
+- Only roles that are held from the release that brought bars onward count, since older data doesn't say who used to be an instructor. Someone who was made a trainee again before that upgrade isn't barred from anything.
+- A bar is on one account and one night. Nothing stops an instructor from telling someone the sky, inviting a second address of their own, or writing the same sky twice.
+- The sample's actual sky is in src/sample.stet, so it's no secret from someone who has read the source, played it on another server, or seen it in a draft that was deleted before the sample was loaded again.
+- Accounts that people created for themselves before joining needed an invitation still work, so look through the People screen and disable any stranger. Names that were repeated then stay so until they're corrected.
+- A request has the role that its sender had when it began. So one that's under way as an instructor is demoted may still list the drafts, though it can't read the sky of a night that they aren't barred from.
 
 ## Finding your way
 
-NOTES.md has the rules and the open questions.
+NOTES.md has the rules, and says who is barred from a night.
 
 - share/ has the night's logic, which both sides use. Start at scheduling.stet, and then playing.stet.
 - src/ is the server. state.stet has the saved data and its rules, access.stet says who may see what, and privacy.stet proves that the queries keep to that.
@@ -71,4 +82,4 @@ For a hosting service, run `stet release --verify --target x86_64-linux-gnu` and
 - STET_BEHIND_PROXY=https says that a proxy in front of it handles TLS. With no proxy, as on a local network, set it to `none`. Passwords and cookies then travel unencrypted.
 - DATA is the folder that it saves in, which has to be on a disk that lasts. After the first start, set DATA_THERE=1, so that it won't start empty if that disk is missing. Back it up with `out/backup --from FOLDER --to NEW_FOLDER`, and never with cp.
 - ADMIN_EMAIL and ADMIN_PASSWORD add an admin. Use an address that's yours, since its mail can reset the password. If no admin can sign in, a new address adds another.
-- SMTP is the mail relay's HOST:PORT, and SMTP_LOGIN is user:password@HOST if it needs a login. MAIL_FROM is the sender's address, and SITE_URL is where a mail's links lead.
+- SMTP is the mail relay's HOST:PORT, and SMTP_LOGIN is user:password@HOST if it needs a login. MAIL_FROM is the sender's address, and SITE_URL is where a mail's links lead. Nobody can be invited without these.

@@ -16,7 +16,7 @@ All four have since been fixed.
 4. **A tab goes on showing a list that has been replaced.** A trainee moves a job and hands the list in, and then hands in another from her phone. The first tab has nothing unsent, so it should show the list that counts. It showed the old one as unsent work, and offered to hand it in over the new one.
 
 ### For the owner to decide
-I changed none of these.
+I changed none of these. The owner has since settled them all, and NOTES.md has the answers.
 - **Should the sample bring a sky at all?** It's the same on every server and is in the source, so the first night that a class plays may be no secret. The alternative is that its instructor always writes one.
 - **Should someone who has seen a sky be barred from that night?** A trainee who was made an instructor, read the sky and was made a trainee again replaced her list and came first, and the standings gave no sign of it. Barring her would take a record of who was an instructor when.
 - **Should strangers be able to join?** Anyone with an email address can, and then reads every revealed night's names and lists. One person can also hand in several lists. Invitations would stop both, and are one line in share/joining.stet.
