@@ -10,7 +10,7 @@ Who may see and do what:
 |-|-|-|-|
 | See a draft | no | no | yes |
 | Write, open and reveal a night | no | no | yes |
-| See an open night's jobs and forecast | no | yes | yes |
+| See an open night's jobs, forecast, outlooks and chances | no | yes | yes |
 | See the actual sky | no | after the reveal | yes |
 | Hand in a list, or replace it | no | their own, until the reveal, unless they're barred | no |
 | See who has handed in | no | after the reveal | yes |
@@ -25,8 +25,8 @@ Who may see and do what:
 5. Only a trainee hands in a list, and nobody else can change it.
 6. A list has each of its night's jobs exactly once.
 7. Only an instructor writes, opens or reveals a night.
-8. A night opens only when it has a job, and a forecast and an actual sky for every hour.
-9. The jobs, the forecast and the actual sky can only change in a draft, and a night that has a list is never a draft again. So nobody can rewrite the weather to suit the lists.
+8. A night opens only when it has a job, and its forecast, each outlook and its actual sky have every hour.
+9. The jobs, the forecast, the outlooks with their chances, and the actual sky can only change in a draft, and a night that has a list is never a draft again. So nobody can rewrite the weather to suit the lists.
 10. A night has at most 50 jobs. Each has an id and a name of its own, and a window that lies within the night.
 11. A new night starts with a blank actual sky, so that one night's reveal doesn't give away another's. The exception is the sample, when it's loaded on a server that has no other night.
 12. A request that arrives late never undoes a newer list, or a newer opening or taking back of a night.
@@ -34,6 +34,9 @@ Who may see and do what:
 14. No change of role or name adds, changes or removes a list.
 15. Nobody new gets an account unless an instructor or admin invited them, or they're the admin named at start-up.
 16. Nobody is given a name that someone else has, even someone who is invited or disabled. Repeats that an earlier release saved may stay.
+17. A night has at most four outlooks. Each has an id and a name of its own, which isn't "Forecast" or "Actual sky". Each has a chance of at least 1%, and so has the forecast, which gets what's left of 100.
+18. A list's *expected points* are exactly its points under the forecast and under each outlook, each weighted by its chance, and added up. They never depend on the actual sky, and are the same after the reveal as in rehearsal.
+19. Outlooks never change what a list earns.
 
 ## Other rules
 - Instructors share every night. Any of them may see its sealed sky, reveal it, or delete it while it's a draft.
@@ -42,18 +45,26 @@ Who may see and do what:
 - A request to join is refused, and sends no mail. The sign-in screen says to ask an instructor for an invitation. Accounts that people created for themselves in an earlier release keep working.
 - The sky is overcast, hazy, clear or pristine. A job runs under the sky that it needs or a better one, and nothing runs while it's overcast.
 - A night lasts from 1 to 24 whole hours, between one noon and the next. It has no date or deadline, and stays open until it's revealed.
-- Shortening a night keeps the weather of the hours that are cut off. It isn't played, and comes back if the night is lengthened.
+- Shortening a night keeps the weather of the hours that are cut off, in its outlooks too. It isn't played, and comes back if the night is lengthened.
 - A window of 22:00–00:00 has the hours that begin at 22:00 and 23:00.
-- Two jobs' names, or two people's, are the same if they differ only in case, or in the spaces around them.
+- Two jobs' names, two outlooks' or two people's are the same if they differ only in case, or in the spaces around them.
+- An outlook has a name of 1 to 40 characters, which aren't all spaces, and a chance that's a whole percent. A new one starts with the forecast's skies, and then changes separately. The actual sky needn't match any of them.
+- A night's card counts its outlooks. The sample has two, and a night that an earlier release saved has none.
+- A job's *chance of running* is the total chance of the skies, among the forecast and the outlooks, under which the list gets it done.
+- A rehearsal shows the points under the forecast and each outlook, the expected points and each job's chance of running, which follow each move as it's dropped. "A step worse" and "A step better" shift the forecast alone, and count toward none of those.
+- An instructor can rehearse an open night, or a draft that's ready to open. That hands in nothing, and her order isn't kept once she leaves the screen or the night changes stage. She can choose the actual sky only while she peeks. When the peek ends, a rehearsal under it goes back to the forecast, in the same order.
 - A corrected name shows everywhere, in revealed nights too.
 - An admin who is added at start-up is named "Admin", or if that's taken, the first of "Admin 2", "Admin 3" and so on that's free.
 - A job has a value from 1 to 999. A list's points are the values of the jobs that it got done.
-- Only the order that was last handed in counts. It can be replaced but not withdrawn. The page asks before an order that hasn't been handed in is left.
+- Only the order that was last handed in counts. It can be replaced but not withdrawn. The page asks before an order that hasn't been handed in is left. A trainee who has such an order on screen at the reveal is told that their earlier one was played.
 - Until a trainee has handed in a list, their browser tab remembers their order, even while the night is taken back. Jobs that are added meanwhile come last.
 - A night can be revealed with any number of lists, even none. A trainee with no list isn't in the standings, but can see everything.
 - An instructor's screen may be on a projector, so it covers the actual sky until someone there peeks. The peek ends when the screen is left or reloaded, or the night changes stage. A draft whose sky is still blank starts uncovered.
-- Trainees with equal points share a place.
-- Only a draft can be deleted. A copy of a night keeps its jobs and forecast.
+- Trainees with equal points share a place. *Judgment* is the place by expected points, and only exactly equal ones share it.
+- *Luck* is the points earned minus the expected points. Both it and they have two decimals, and luck has a sign unless it's zero. It's blank until the playback reaches the night's end.
+- After the reveal, any list can be replayed under the forecast or an outlook. That's marked as what might have been, and changes neither the standings nor the list's luck.
+- A rehearsal and a might-have-been are worded as what would happen.
+- Only a draft can be deleted. A copy of a night keeps its jobs, forecast and outlooks.
 - A list that someone handed in before they were barred stays, and is played as usual.
 - A barred trainee can still see the night and rehearse. Their screen says why they can't hand in, has no button for it, and doesn't ask before they leave. "Still to come" leaves them out.
 - An admin is told of the bar, and confirms, before making a trainee an instructor or admin. That includes inviting them again with such a role.
