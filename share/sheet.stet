@@ -2,10 +2,13 @@
 // that follows each `where`.
 import ./hours { Span }
 import ./job { Job }
+import ./outlook { Outlook }
 import ./sky { Weather, is_written }
 
 // This is far more than a night has hours for, and about as many as anyone could rank.
 pub const max_jobs = 50
+
+pub const max_outlooks = 4
 
 pub type Title = Text
   where not it.is_blank() and it.char_count() <= 80, "Enter a title of up to 80 characters."
@@ -14,7 +17,19 @@ pub type Briefing = Text where it.char_count() <= 2_000, "Keep the briefing to 2
 
 pub data Outline { title: Title, briefing: Briefing, hours: Span }
 
-pub data Sheet { outline: Outline, jobs: List<Job> = [], forecast: Weather = Map() }
+pub data Sheet {
+  outline: Outline,
+  jobs: List<Job> = [],
+  forecast: Weather = Map(),
+  outlooks: List<Outlook> = [],
+}
+
+// In percent.
+pub fn Sheet.forecast_chance(self) -> Int {
+  claim result + @outlooks.sum(outlook => Int(outlook.chance)) == 100
+
+  100 - @outlooks.sum(outlook => Int(outlook.chance))
+}
 
 // Says what an instructor still has to write before the night can open.
 pub fn Sheet.missing_part(self, actual: Weather) -> Literal? {

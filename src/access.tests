@@ -3,10 +3,12 @@ import server/access_test { Customer }
 import server/scenarios { TestClient, anonymous }
 import server/two_worlds
 import ../share/job { JobDetails }
+import ../share/outlook { OutlookDetails }
 import ./account { joined, signed_in }
 import ./drafts { script_of }
 import ./lists { by_value, comet_first, desk_of, hand_in_by, handing_in }
 import ./main { play }
+import ./outlooks { draft_two_hours, outlooks_of }
 import ./people { invited }
 import ./stages { draft_first_light, open_first_light, reveal_by }
 import ./skies
@@ -150,6 +152,8 @@ fn hold_a_whole_night(instructor: TestClient) {
   job = copy script_of(instructor, id).sheet.jobs[0]
   revalued = Edit.of(job.details(), JobDetails { ..job.details(), value: 35 })
   _ = instructor.send(Server.jobs.change(id, job.id, revalued))
+  instructor.send(Server.outlooks.add(id, OutlookDetails { name: "Haze", chance: 30 }))
+  instructor.send(Server.outlooks.remove(id, Seen.of(outlooks_of(instructor, id)[0])))
   instructor.send(Server.stages.open(Seen.of(script_of(instructor, id))))
   hand_in_by(invited("zoe").0, id, by_value)
   reveal_by(instructor, id)
@@ -193,12 +197,13 @@ fn set_up_users(name: Str) -> Customer {
   ((clerk, _), (leaver, leaver_id)) =
     (invited("clerk-{name}", :instructor), invited("left-{name}", :instructor))
   hand_in_by(user, open_first_light(clerk), by_value)
+  _ = draft_two_hours(clerk)
   Customer {
     people: [user],
     staff: [copy admin, copy clerk],  // They may see every user's data.
     staff_only: [
-      "/_calls/drafts/*", "/_calls/jobs/*", "/_calls/people/*", "/_calls/skies/*",
-      "/_calls/stages/*",
+      "/_calls/drafts/*", "/_calls/jobs/*", "/_calls/outlooks/*", "/_calls/people/*",
+      "/_calls/skies/*", "/_calls/stages/*",
     ],
     refused: [(signed_out, "/_calls/account/my_name"), (clerk, only_for_admins)],
     leavers: [(leaver, admin.new_call(Server.people.set_disabled(leaver_id, true)))],

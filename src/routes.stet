@@ -7,6 +7,7 @@ import ./drafts
 import ./jobs
 import ./lists
 import ./nights
+import ./outlooks
 import ./people
 import ./reset
 import ./skies
@@ -27,6 +28,7 @@ pub fn add(edit router: backend.Router) {
   jobs.add_routes(edit router)
   lists.add_routes(edit router)
   nights.add_routes(edit router)
+  outlooks.add_routes(edit router)
   people.add_routes(edit router)
   reset.add_routes(edit router)
   skies.add_routes(edit router)

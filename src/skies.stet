@@ -1,12 +1,13 @@
-// Writing a draft's public forecast, and its sealed record of the actual sky.
+// Writing a draft's public forecast and outlooks, and its sealed record of the actual sky.
 import calls
 import server/backend { Staff, User }
 import ../share/hours { Hour }
 import ../share/sky { Sky }
 import ./access
+import ./outlooks
 import ./state { State, sealed }
 
-pub type Record = forecast | actual
+pub type Record = forecast | outlook(id: Text) | actual
 
 export mutation set_hour(
   staff: Staff,
@@ -24,6 +25,11 @@ export mutation set_hour(
   match record {
     :forecast => {
       night.sheet.forecast[hour] = sky
+      db.nights.put(night_id, night)
+    }
+    :outlook(id) => {
+      at = outlooks.position_of(night.sheet, id)
+      night.sheet.outlooks[at].weather[hour] = sky
       db.nights.put(night_id, night)
     }
     :actual => {

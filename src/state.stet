@@ -5,7 +5,8 @@ import server/members
 import server/private_rows { Private }
 import server/saved_state
 import server/store
-import ../share/sheet { Sheet, max_jobs }
+import ../share/outlook { reserved_names }
+import ../share/sheet { Sheet, max_jobs, max_outlooks }
 import ../share/sky { Weather }
 import ./roles { Role }
 
@@ -240,6 +241,20 @@ pub State is saved_state.Stored {
     })
 
     checks.guard_rule("a job's name is its own", names_differ)
+
+    few_outlooks = all_new_sheets(before, after, sheet => sheet.outlooks.size <= max_outlooks)
+    checks.guard_rule("a night has at most four outlooks", few_outlooks)
+
+    chance_is_left = all_new_sheets(before, after, sheet => sheet.forecast_chance() >= 1)
+    checks.guard_rule("the forecast has a chance of at least 1%", chance_is_left)
+
+    outlooks_differ = all_new_sheets(before, after, sheet => {
+      names = reserved_names + sheet.outlooks.map(outlook => Text(outlook.name))
+      are_distinct(sheet.outlooks.map(outlook => outlook.id))
+        and are_distinct(names.map(name => unicode.name_key(name)))
+    })
+
+    checks.guard_rule("an outlook's id and its name are its own", outlooks_differ)
     proved require if before.is_valid() and checks.have_passed() { after.is_valid() }
   }
 }
@@ -247,7 +262,7 @@ pub State is saved_state.Stored {
 // The invariants that every mutation is proved to keep. Ids and names are only guarded.
 spec fn State.is_valid(self) -> Bool {
   every id: Text {
-    if @nights.row(id) is some(night) { jobs_fit(night.sheet) }
+    if @nights.row(id) is some(night) { jobs_fit(night.sheet) and outlooks_fit(night.sheet) }
   }
 }
 
@@ -255,6 +270,10 @@ spec fn jobs_fit(sheet: Sheet) -> Bool {
   sheet.jobs.size <= 50 and every job in sheet.jobs {
     sheet.outline.hours.from <= job.window.from and job.window.to <= sheet.outline.hours.to
   }
+}
+
+spec fn outlooks_fit(sheet: Sheet) -> Bool {
+  sheet.outlooks.size <= 4 and sheet.outlooks.sum(outlook => Int(outlook.chance)) <= 99
 }
 
 pub proof fn new_state_is_valid() { claim State {}.is_valid() }

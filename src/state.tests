@@ -2,6 +2,7 @@
 // never do, so nothing else would notice if a rule were weakened or removed.
 import ../share/hours { Span }
 import ../share/job { Job }
+import ../share/outlook { Chance, Outlook }
 import ../share/scheduling { job_of, weather_of }
 import ../share/sheet { Outline }
 
@@ -69,6 +70,25 @@ test "only a draft's jobs and weather change" {
   expect allows(state_at(stage), "ines", db => db.nights.put("night", changed)) == (stage is :draft)
   expect allows(state_at(stage), "ines", db => db.skies.put("night", sealed(weather_of([:clear]))))
     == (stage is :draft)
+}
+
+test "only a draft's outlooks change" {
+  stage = each(Stage.all)
+  var before = state_at(stage), night = night_at(stage)
+  night.sheet.outlooks = [outlook_of("Haze", 30)]
+  before.nights.put("night", night)
+  match each(0..4) {
+    0 => night.sheet.outlooks.clear()
+    1 => night.sheet.outlooks.push(outlook_of("Cloud", 5))
+    2 => night.sheet.outlooks[0].chance = 31
+    else => night.sheet.outlooks[0].weather[0] = :overcast
+  }
+
+  expect allows(before, "ines", db => db.nights.put("night", night)) == (stage is :draft)
+  if stage is :open {
+    night.stage = :revealed
+    expect not allows(before, "ines", db => db.nights.put("night", night))
+  }
 }
 
 test "the sky can't be rewritten as part of the reveal" {
@@ -172,4 +192,31 @@ test "a job's id and its name are its own" {
 
   name = each("Comète", " COMÈTE ", "Come\u{300}te")
   expect not allows_jobs([comet, nova, Job { ..comet, id: "new", name }])
+}
+
+fn outlook_of(name: Str, chance: Chance) -> Outlook {
+  Outlook { id: name, name, chance, weather: weather_of([:hazy]) }
+}
+
+// Whether an instructor may save a draft that has these outlooks.
+fn allows_outlooks(outlooks: List<Outlook>) -> Bool {
+  var night = night_at(:draft)
+  night.sheet.outlooks = outlooks
+  allows(state_at(:draft), "ines", db => db.nights.put("night", night))
+}
+
+test "a night has at most four outlooks" {
+  count = each(0, 4, 5)
+  expect allows_outlooks(List.filled_by(count, i => outlook_of("{i}", 1))) == (count <= 4)
+}
+
+test "the forecast has a chance of at least 1%" {
+  chance = each(94, 95, 96)
+  expect allows_outlooks([outlook_of("Haze", chance), outlook_of("Cloud", 5)]) == (chance == 94)
+}
+
+test "an outlook's id and its name are its own" {
+  haze = outlook_of("Haze", 30)
+  expect not allows_outlooks([haze, Outlook { ..haze, name: "Cloud" }])
+  expect not allows_outlooks([haze, outlook_of(each(" HAZE ", "forecast", "Actual Sky "), 5)])
 }

@@ -72,8 +72,8 @@ view HourColumn(night_id: Str, record: Record, hour: Hour, saved: Sky?) {
       <label class.filled={@chosen is some(top) and sky.grade <= top.grade}>
         <input
           type="radio"
-          name="sky-{Int(record)}-{hour}"
-          aria-label="{clock(hour)} {record.name}: {sky.label}"
+          name="sky-{if record is :forecast { 0 } else { 1 }}-{hour}"
+          aria-label="{clock(hour)} {if record is :forecast { "forecast" } else { "actual" }}: {sky.label}"
           checked={@chosen == sky}
           on.change={Server.skies.set_hour(night_id, record, hour, sky)}
         />

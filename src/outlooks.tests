@@ -1,0 +1,214 @@
+import tasks
+import server/scenarios { TestClient }
+import ../share/hours { Span }
+import ../share/outlook { Chance }
+import ../share/scheduling { job_of }
+import ../share/sheet { Outline }
+import ../share/sky { Sky }
+import ./account { joined, signed_in }
+import ./drafts { script_of }
+import ./lists { desk_of, hand_in_by }
+import ./main { play }
+import ./skies { Record }
+import ./jobs
+import ./stages
+
+with scenarios
+
+const two_hours = Outline { title: "Two hours", briefing: "", hours: Span { from: 10, to: 12 } }
+
+// Drafts the night that the scenes about odds use, and returns its id.
+//
+//                       22        23
+//   Forecast 65%        pristine  pristine
+//   Haze     30%        pristine  hazy
+//   Cloud     5%        overcast  overcast
+//   Actual              pristine  pristine
+//   Quasar 90 pristine  x         x
+//   Comet  40 clear     x
+//   Survey 20 hazy      x         x
+pub fn draft_two_hours(instructor: TestClient) -> Text {
+  id = instructor.send(Server.drafts.create(two_hours))
+  listed = [
+    job_of("Quasar", 90, 10, 12, :pristine),
+    job_of("Comet", 40, 10, 11, :clear),
+    job_of("Survey", 20, 10, 12, :hazy),
+  ]
+  for job in listed { instructor.send(Server.jobs.add(id, job.details())) }
+
+  write_sky(instructor, id, :forecast, [:pristine, :pristine])
+  write_sky(instructor, id, :actual, [:pristine, :pristine])
+  add_by(instructor, id, "Haze", 30)
+  add_by(instructor, id, "Cloud", 5)
+  saved = outlooks_of(instructor, id)
+  write_sky(instructor, id, :outlook(saved[0].id), [:pristine, :hazy])
+  write_sky(instructor, id, :outlook(saved[1].id), [:overcast, :overcast])
+  id
+}
+
+pub fn open_by(instructor: TestClient, id: Str) {
+  instructor.send(Server.stages.open(Seen.of(script_of(instructor, id))))
+}
+
+pub fn open_two_hours(instructor: TestClient) -> Text {
+  id = draft_two_hours(instructor)
+  open_by(instructor, id)
+  id
+}
+
+// Writes the hours from 22:00 on.
+pub fn write_sky(instructor: TestClient, id: Str, record: Record, hourly: [Sky]) {
+  for i, sky in hourly {
+    instructor.send(Server.skies.set_hour(id, record, 10 + i, sky))
+  }
+}
+
+pub fn outlooks_of(instructor: TestClient, id: Str) -> List<Outlook> {
+  script_of(instructor, id).sheet.outlooks
+}
+
+fn add_by(instructor: TestClient, id: Str, name: Str, chance: Chance) {
+  instructor.send(Server.outlooks.add(id, OutlookDetails { name, chance }))
+}
+
+fn change_first(instructor: TestClient, id: Str, name: Str, chance: Chance) {
+  first = copy outlooks_of(instructor, id)[0]
+  change = Edit.of(first.details(), OutlookDetails { name, chance })
+  _ = instructor.send(Server.outlooks.change(id, first.id, change))
+}
+
+test "the forecast keeps a chance of at least 1%" {
+  play(() => {
+    ines = signed_in("admin")
+    id = draft_two_hours(ines)
+    reason = "The outlooks would total 100%. Leave the forecast at least 1%."
+    expect change_first(ines, id, "Haze", 95) fails e and e.message == reason
+    change_first(ines, id, "Haze", 94)
+    expect script_of(ines, id).sheet.forecast_chance() == 1
+    expect add_by(ines, id, "Fog", 1) fails e and e.message == reason
+  })
+}
+
+test "a request with a chance or a name that the form wouldn't send is refused" {
+  play(() => {
+    ines = signed_in("admin")
+    id = draft_two_hours(ines)
+    call = ines.new_call(Server.outlooks.add(id, OutlookDetails { name: "Fog", chance: 7 }))
+    adding = ines.with_header("idempotency-key", "k1")
+    body = each(
+      call.body.replace(":7", ":0"),
+      call.body.replace(":7", ":2.5"),
+      call.body.replace("Fog", " "),
+      call.body.replace("Fog", "é".repeat(41)),
+    )
+
+    expect adding.post("/_calls/outlooks/add", body).status() == 400
+    expect outlooks_of(ines, id).size == 2
+    add_by(ines, id, "é".repeat(40), 7)
+  })
+}
+
+test "an outlook's name isn't another's, or that of the forecast or the actual sky" {
+  play(() => {
+    ines = signed_in("admin")
+    id = draft_two_hours(ines)
+    taken = "Another outlook has that name."
+    expect add_by(ines, id, " haze ", 1) fails e and e.message == taken
+    expect change_first(ines, id, "CLOUD", 30) fails e and e.message == taken
+    expect add_by(ines, id, "forecast", 1) fails e
+      and e.message == "An outlook can't be named “Forecast”."
+    expect change_first(ines, id, " actual SKY", 30) fails e
+      and e.message == "An outlook can't be named “Actual sky”."
+
+    before = outlooks_of(ines, id)
+    change_first(ines, id, "HAZE", 30)
+    expect outlooks_of(ines, id) == [Outlook { ..before[0], name: "HAZE" }, before[1]]
+  })
+}
+
+test "a night has at most four outlooks" {
+  play(() => {
+    ines = signed_in("admin")
+    id = draft_two_hours(ines)
+    for name in ["Fog", "Smoke"] { add_by(ines, id, name, 1) }
+    expect add_by(ines, id, "Dust", 1) fails e
+      and e.message == "A night can have at most 4 outlooks."
+  })
+}
+
+test "when two outlooks race for the last of the chance, just one is added" {
+  play(() => {
+    simulate(only: [], () => {
+      ines = signed_in("admin")
+      id = draft_two_hours(ines)
+      replies = tasks.map_index(2, i => {
+        ines.post_call(Server.outlooks.add(id, OutlookDetails { name: "Fog {i}", chance: 40 }))
+      })
+
+      expect replies.count(reply => reply.contains("Leave the forecast at least 1%.")) == 1
+      expect script_of(ines, id).sheet.forecast_chance() == 25
+    })
+  })
+}
+
+test "only an instructor changes an outlook, and only in a draft" {
+  play(() => {
+    (ines, ann) = (signed_in("admin"), joined("ann"))
+    id = draft_two_hours(ines)
+    saved = outlooks_of(ines, id)
+    (haze, fog) = (saved[0], OutlookDetails { name: "Fog", chance: 1 })
+    is_open = each(false, true)
+    if is_open {
+      open_by(ines, id)
+      hand_in_by(ann, id, "Comet Quasar Survey")
+      expect desk_of(ann, id).sheet.outlooks == saved
+    }
+
+    sender = if is_open { ines } else { ann }
+    replies = [
+      sender.post_call(Server.outlooks.add(id, fog)),
+      sender.post_call(Server.outlooks.change(id, haze.id, Edit.of(haze.details(), fog))),
+      sender.post_call(Server.outlooks.remove(id, Seen.of(haze))),
+      sender.post_call(Server.skies.set_hour(id, :outlook(haze.id), 10, :clear)),
+    ]
+    for reply in replies {
+      expect if is_open { reply.contains("has been opened") } else { reply.status() == 403 }
+    }
+
+    expect outlooks_of(ines, id) == saved
+  })
+}
+
+test "a screen that's out of date can't undo another instructor's change to an outlook" {
+  play(() => {
+    ines = signed_in("admin")
+    id = draft_two_hours(ines)
+    stale = copy outlooks_of(ines, id)[0]
+    late = Server.outlooks.change(id, stale.id, Edit.of(stale.details(), OutlookDetails {
+      name: "Fog",
+      chance: 1,
+    }))
+
+    change_first(ines, id, "Haze", 40)
+    expect ines.send(late) fails e and e.code == "changed_elsewhere"
+    expect ines.send(Server.outlooks.remove(id, Seen.of(stale))) fails e
+      and e.code == "changed_elsewhere"
+
+    ines.send(Server.outlooks.remove(id, Seen.of(outlooks_of(ines, id)[0])))
+    gone = "That outlook has been removed."
+    expect ines.send(late) fails e and e.message == gone
+    expect write_sky(ines, id, :outlook(stale.id), [:clear]) fails e and e.message == gone
+    expect outlooks_of(ines, id).map(outlook => Text(outlook.name)) == ["Cloud"]
+  })
+}
+
+test "a copy keeps the outlooks, which then change separately" {
+  play(() => {
+    ines = signed_in("admin")
+    id = open_two_hours(ines)
+    (saved, copied) = (outlooks_of(ines, id), ines.send(Server.drafts.reuse(id)))
+    expect outlooks_of(ines, copied) == saved and script_of(ines, copied).actual.is_empty()
+    write_sky(ines, copied, :outlook(saved[0].id), [:clear])
+    expect outlooks_of(ines, id) == saved and outlooks_of(ines, copied) != saved
+  })
+}
