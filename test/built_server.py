@@ -2,8 +2,11 @@
 import contextlib
 import json
 import os
+import pathlib
 import re
 import subprocess
+import tarfile
+import tempfile
 import time
 import urllib.error
 import urllib.request
@@ -34,6 +37,12 @@ def new_client():
     return call
 
 
+def signed_in(name):
+    client = new_client()
+    client("account/sign_in", email=f"{name}@example.com", password=PASSWORD)
+    return client
+
+
 def wait_for(log, pattern):
     for _ in range(600):
         with open(log) as lines:
@@ -55,3 +64,13 @@ def running(folder):
         finally:
             server.terminate()
             server.wait()
+
+
+@contextlib.contextmanager
+def running_on(archive):
+    """Runs the server on a copy of what an earlier release saved, from test/data."""
+    with tempfile.TemporaryDirectory() as folder:
+        with tarfile.open(pathlib.Path(__file__).parent / "data" / archive) as saved:
+            saved.extractall(f"{folder}/data")
+        with running(folder):
+            yield

@@ -4,17 +4,7 @@
 Ines is its admin, and the sample night is open. Two trainees named Ann joined by themselves, and
 so did Bo, who is an instructor.
 """
-import pathlib
-import tarfile
-import tempfile
-
-from built_server import PASSWORD, Refusal, new_client, running
-
-
-def signed_in(name):
-    client = new_client()
-    client("account/sign_in", email=f"{name}@example.com", password=PASSWORD)
-    return client
+from built_server import Refusal, running_on, signed_in
 
 
 def hand_in(trainee, night):
@@ -51,8 +41,5 @@ def play():
     assert names == ["Ann", "Ann B"], names
 
 
-with tempfile.TemporaryDirectory() as folder:
-    with tarfile.open(pathlib.Path(__file__).parent / "data/before_invitations.tar.gz") as saved:
-        saved.extractall(f"{folder}/data")
-    with running(folder):
-        play()
+with running_on("before_invitations.tar.gz"):
+    play()
