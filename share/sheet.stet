@@ -32,15 +32,23 @@ pub fn Sheet.forecast_chance(self) -> Int {
 }
 
 // Says what an instructor still has to write before the night can open.
-pub fn Sheet.missing_part(self, actual: Weather) -> Literal? {
+pub fn Sheet.missing_part(self, actual: Weather) -> Text? {
   claim (result is none)
     == (@jobs.size > 0 and every hour in @outline.hours.from..@outline.hours.to {
-      @forecast.has(hour) and actual.has(hour)
+      @forecast.has(hour)
+        and actual.has(hour)
+        and every outlook in @outlooks { outlook.weather.has(hour) }
     })
 
   if @jobs.is_empty() { return "Add a job before you open the night." }
   if not is_written(@forecast, @outline.hours) {
     return "Give every hour a forecast before you open the night."
+  }
+
+  for outlook in @outlooks {
+    if not is_written(outlook.weather, @outline.hours) {
+      return "“{outlook.name}” lacks an hour. Give it a sky for every hour before you open the night."
+    }
   }
 
   if not is_written(actual, @outline.hours) {

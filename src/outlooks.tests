@@ -1,4 +1,5 @@
 import tasks
+import test_tabs { BrowserTab, css }
 import server/scenarios { TestClient }
 import ../share/hours { Span }
 import ../share/outlook { Chance }
@@ -210,5 +211,86 @@ test "a copy keeps the outlooks, which then change separately" {
     expect outlooks_of(ines, copied) == saved and script_of(ines, copied).actual.is_empty()
     write_sky(ines, copied, :outlook(saved[0].id), [:clear])
     expect outlooks_of(ines, id) == saved and outlooks_of(ines, copied) != saved
+  })
+}
+
+// ## Through the page
+
+fn save_form(tab: BrowserTab, name: Str, chance: Str) {
+  tab.type("Name", name)
+  tab.type("Chance in percent", chance)
+  tab.click("Save the outlook")
+}
+
+fn chances(tab: BrowserTab) -> List<Text> { tab.texts(css("h2:has(.odds), h3:has(.odds)")) }
+
+test "an instructor edits, adds and removes outlooks, and is told why one is refused"
+    with test_tabs {
+  play(() => {
+    ines = signed_in("admin")
+    tab = ines.open_tab("/nights/{draft_two_hours(ines)}")
+    expect chances(tab) == ["Forecast 65%", "Haze 30%", "Cloud 5%"]
+
+    tab.click("Edit the outlook Haze")
+    save_form(tab, "Haze", "95")
+    expect tab.is_visible("The outlooks would total 100%. Leave the forecast at least 1%.")
+    save_form(tab, "Haze", "0")
+    expect tab.is_visible("Enter a whole percent from 1 to 99.")
+    save_form(tab, "Haze", "2.5")
+    expect tab.is_visible("Enter a whole number.")
+    save_form(tab, "Haze", "94")
+    expect chances(tab) == ["Forecast 1%", "Haze 94%", "Cloud 5%"]
+
+    tab.click("Edit the outlook Haze")
+    save_form(tab, "Haze", "30")
+    tab.click("Add an outlook")
+    save_form(tab, " haze ", "1")
+    expect tab.is_visible("Another outlook has that name.")
+    save_form(tab, "Fog", "1")
+    expect chances(tab) == ["Forecast 64%", "Haze 30%", "Cloud 5%", "Fog 1%"]
+
+    for name in ["Cloud", "Fog"] {
+      tab.click("Remove the outlook {name}")
+      tab.click("Remove it")
+    }
+
+    expect chances(tab) == ["Forecast 70%", "Haze 30%"]
+  })
+}
+
+fn set_dawn(tab: BrowserTab, time: Str) {
+  tab.click("Edit details")
+  tab.type("Dawn", time)
+  tab.click("Save")
+}
+
+test "a lengthened night opens only when every outlook has every hour" with test_tabs {
+  play(() => {
+    (ines, lacks_an_hour) = (
+      signed_in("admin"),
+      "“Cloud” lacks an hour. Give it a sky for every hour before you open the night.",
+    )
+    id = draft_two_hours(ines)
+    tab = ines.open_tab("/nights/{id}")
+    set_dawn(tab, "01:00")
+    tab.click("Peek at the actual sky")
+    for record in ["forecast", "actual", "outlook Haze"] { tab.click("00:00 {record}: Clear") }
+    expect tab.is_visible(lacks_an_hour) and tab.is_disabled("Open to trainees")
+    expect open_by(ines, id) fails e and e.message == lacks_an_hour
+
+    // A new outlook starts as the forecast, and doesn't follow it.
+    tab.click("Add an outlook")
+    save_form(tab, "Fog", "1")
+    tab.click("00:00 forecast: Hazy")
+    expect outlooks_of(ines, id)[2].weather.values() == [Sky.pristine, Sky.pristine, Sky.clear]
+    expect tab.is_checked("00:00 outlook Fog: Clear") and tab.is_checked("00:00 forecast: Hazy")
+
+    // An hour that's cut off comes back.
+    set_dawn(tab, "00:00")
+    set_dawn(tab, "01:00")
+    expect tab.is_checked("00:00 outlook Haze: Clear")
+    set_dawn(tab, "00:00")
+    tab.click("Open to trainees")
+    expect script_of(ines, id).stage is :open
   })
 }

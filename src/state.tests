@@ -115,6 +115,16 @@ test "a night opens only when it's complete" {
   expect not allows(draft, "ines", db => db.nights.put("night", night_at(:open)))
 }
 
+test "a night opens only when each outlook has every hour" {
+  var draft = state_at(:draft), night = night_at(:draft)
+  is_written = each(true, false)
+  night.sheet.outlooks = [outlook_of("Haze", 30), outlook_of("Cloud", 5)]
+  if not is_written { night.sheet.outlooks[1].weather = Map() }
+  draft.nights.put("night", night)
+  night.stage = :open
+  expect allows(draft, "ines", db => db.nights.put("night", night)) == is_written
+}
+
 fn put_list(edit db: State, trainee_id: Str, order: List<Text>) {
   db.lists.put(("night", trainee_id), Private(trainee_id, Ranking { order }))
 }

@@ -4,3 +4,4 @@
 @media (width >= 48rem) { .bar { display: flex } }
 .bar i { flex: 1; border-radius: 2px; background: var(--accent) }
 .bar .open { background: var(--chart-1) }
+.odds { font-weight: 400; font-variant-numeric: tabular-nums; white-space: nowrap; opacity: 0.8 }

@@ -20,6 +20,9 @@ pub view NeedBadge(needs: Need) {
   </span>
 }
 
+// The chance of the forecast or an outlook, to follow its name.
+pub view Odds(chance: Int) { <span class="odds">"{chance}%"</span> }
+
 // Shows where in the night a window falls.
 pub view WindowBar(window: Span, hours: Span) {
   <span class="window">
