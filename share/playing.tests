@@ -32,7 +32,12 @@ pub fn suits(job: Job, hour: Int, weather: Weather) -> Bool {
 
 // A plain model, written from NOTES.md, which shares no code with the real one. It crosses each job
 // off the list as it's done, and returns what became of each hour, and the jobs that are left.
-fn play_by_hand(ranked: [Job], dusk: Int, until: Int, weather: Weather) -> (List<Use>, List<Job>) {
+pub fn play_by_hand(
+  ranked: [Job],
+  dusk: Int,
+  until: Int,
+  weather: Weather,
+) -> (List<Use>, List<Job>) {
   var hours_used = List<Use>(), left: List<Job> = ranked
   for hour in dusk..until {
     if left.find_where(job => suits(job, hour, weather)) is some(at) {

@@ -72,15 +72,16 @@ test "a screen that's out of date can't undo or delete another instructor's edit
   })
 }
 
-test "a copy of the sample has its jobs and its forecast, but not its actual sky" with test_tabs {
+test "a copy of the sample has its jobs, forecast and outlooks, but not its actual sky"
+    with test_tabs {
   play(() => {
     ines = signed_in("admin")
     tab = ines.open_tab("/")
     tab.click("Load a sample night")
     tab.click("Peek at the actual sky")
-    expect tab.count(css("tbody tr")) == 12 and tab.count(css("input:checked")) == 18
+    expect tab.count(css("tbody tr")) == 12 and tab.count(css("input:checked")) == 36
     tab.click("Make a copy")
-    expect tab.count(css("tbody tr")) == 12 and tab.count(css("input:checked")) == 9
+    expect tab.count(css("tbody tr")) == 12 and tab.count(css("input:checked")) == 27
     expect tab.is_checked("20:00 forecast: Hazy") and ines.send(Server.nights.list()).size == 2
   })
 }

@@ -2,6 +2,7 @@
 // simply goes by value loses jobs that a careful one saves.
 import ../share/hours { Hour, Span }
 import ../share/job { Job, JobName, Need, Points }
+import ../share/outlook { Chance, Outlook, OutlookName }
 import ../share/sheet { Outline, Sheet }
 import ../share/sky { Sky, Weather }
 
@@ -30,6 +31,14 @@ pub const night: Sheet = Sheet {
   forecast: from_dusk([
     :hazy, :clear, :clear, :pristine, :pristine, :pristine, :clear, :clear, :clear,
   ]),
+  outlooks: [
+    outlook("The front comes south", 30, [
+      :hazy, :clear, :clear, :pristine, :hazy, :overcast, :overcast, :hazy, :hazy,
+    ]),
+    outlook("Haze lingers", 15, [
+      :hazy, :hazy, :hazy, :clear, :clear, :pristine, :pristine, :clear, :clear,
+    ]),
+  ],
 }
 
 pub const actual: Weather =
@@ -39,6 +48,10 @@ fn request(name: JobName, value: Points, from: Hour, to: Hour, needs: Need) -> J
   require from < to
 
   Job { id: name, name, value, window: Span { from, to }, needs }
+}
+
+fn outlook(name: OutlookName, chance: Chance, skies: [Sky]) -> Outlook {
+  Outlook { id: name, name, chance, weather: from_dusk(skies) }
 }
 
 fn from_dusk(skies: [Sky]) -> Weather {
