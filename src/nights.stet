@@ -17,6 +17,7 @@ pub data ListedNight {
   title: Text,
   hours: Span,
   job_count: Int,
+  outlook_count: Int,
   stage: Stage,
   since: Moment,
   forecast: Weather,
@@ -32,6 +33,7 @@ export query list(user: User, db: State) -> List<ListedNight> {
     title: night.sheet.outline.title,
     hours: night.sheet.outline.hours,
     job_count: night.sheet.jobs.size,
+    outlook_count: night.sheet.outlooks.size,
     stage: night.stage,
     since: night.since,
     forecast: night.sheet.forecast,

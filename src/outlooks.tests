@@ -11,8 +11,8 @@ import ./drafts { script_of }
 import ./lists { desk_of, hand_in_by }
 import ./main { play }
 import ./skies { Record }
+import ./stages { open_first_light, reveal_by }
 import ./jobs
-import ./stages
 
 with scenarios
 
@@ -292,5 +292,34 @@ test "a lengthened night opens only when every outlook has every hour" with test
     set_dawn(tab, "00:00")
     tab.click("Open to trainees")
     expect script_of(ines, id).stage is :open
+  })
+}
+
+test "whoever can see the forecast sees the outlooks and their chances" with test_tabs {
+  play(() => {
+    (ines, ann) = (signed_in("admin"), joined("ann"))
+    id = open_two_hours(ines)
+    is_revealed = each(false, true)
+    if is_revealed { reveal_by(ines, id) }
+    for viewer in [ines, ann] {
+      tab = viewer.open_tab("/nights/{id}")
+      if is_revealed { tab.click("Timeline") }
+      rows = tab.texts(css("[role=group] > strong:has(.odds)"))
+      expect Set.of(rows) == Set.of([Text("Forecast 65%"), "Haze 30%", "Cloud 5%"])
+      expect tab.texts(css("[aria-label=Haze] small")) == ["Pristine", "Hazy"]
+      expect tab.texts(css("[aria-label=Cloud] small")) == ["Overcast", "Overcast"]
+    }
+  })
+}
+
+test "a night's card counts its outlooks, and with none its forecast is at 100%" with test_tabs {
+  play(() => {
+    ines = signed_in("admin")
+    (_, plain) = (open_two_hours(ines), open_first_light(ines))
+    tab = joined("ann").open_tab("/")
+    expect tab.texts(css("small:has(+ .forecast)"))
+      == ["Forecast · 0 outlooks", "Forecast · 2 outlooks"]
+    tab.visit("/nights/{plain}")
+    expect tab.texts(css("[role=group] > strong")) == ["Forecast 100%"]
   })
 }

@@ -1,9 +1,11 @@
 // The rows of a night's chart. Each has a label, and then a cell for each hour.
 import icons { Icon }
 import ../../share/hours { Span, clock }
+import ../../share/odds { scenarios }
+import ../../share/sheet { Sheet }
 import ../../share/sky { Weather }
 import ../../share/timeline { Fate, Mark, Timeline, Track }
-import ./marks { HourLabel, NeedBadge, SkyIcon }
+import ./marks { HourLabel, NeedBadge, Odds, SkyIcon }
 import ./night_log { describe }
 
 fn is_crowded(hours: Span) -> Bool { hours.to - hours.from > 11 }
@@ -23,9 +25,12 @@ pub view Chart(hours: Span, head: view(), children: view()) {
   </div>
 }
 
-pub view SkyRow(label: Str, hours: Span, weather: Weather, until: Int = 24) {
+pub view SkyRow(label: Str, hours: Span, weather: Weather, until: Int = 24, chance: Int? = none) {
   <div class="line" role="group" aria-label={label}>
-    <strong>{label}</strong>
+    <strong>
+      {label}
+      if chance is some(percent) { " " <Odds chance={percent}/> }
+    </strong>
     <div class="cells">
       for hour in hours.from..hours.to {
         if hour < until and weather.get(hour) is some(sky) {
@@ -40,6 +45,39 @@ pub view SkyRow(label: Str, hours: Span, weather: Weather, until: Int = 24) {
       }
     </div>
   </div>
+}
+
+pub view ForecastRow(sheet: Sheet) {
+  <SkyRow
+    label="Forecast"
+    hours={sheet.outline.hours}
+    weather={sheet.forecast}
+    chance={sheet.forecast_chance()}
+  />
+}
+
+// The forecast, and then each outlook.
+pub view ScenarioRows(sheet: Sheet) {
+  for scenario in scenarios(sheet) {
+    <SkyRow
+      label={scenario.name}
+      hours={sheet.outline.hours}
+      weather={scenario.weather}
+      chance={scenario.chance}
+    />
+  }
+}
+
+// These have a chart of their own, since five skies would leave no room below a chart's head.
+pub view Outlooks(sheet: Sheet) {
+  if sheet.outlooks.is_empty() { return }
+  <section aria-label="Forecast and outlooks">
+    <hgroup>
+      <h2>"Forecast and outlooks"</h2>
+      <p>"Each is shown with its chance. The actual sky needn't match any of them."</p>
+    </hgroup>
+    <Chart hours={sheet.outline.hours}><ScenarioRows sheet={sheet}/></Chart>
+  </section>
 }
 
 pub view TelescopeRow(timeline: Timeline) {

@@ -6,7 +6,7 @@ import widgets/dialog
 import ../../src/nights { Script, Trainee }
 import ../../src/people
 import ../../src/stages
-import ./chart { Chart, SkyRow }
+import ./chart { Chart, ScenarioRows, SkyRow }
 import ./jobs_table { JobsTable }
 import ./night_header { NightHeader, ReuseButton }
 import ./peek_button { PeekButton }
@@ -81,7 +81,7 @@ view SealedSky(script: Script) {
       <PeekButton is_peeking={edit @is_peeking}/>
     </header>
     <Chart hours={@hours}>
-      <SkyRow label="Forecast" hours={@hours} weather={script.sheet.forecast}/>
+      <ScenarioRows sheet={script.sheet}/>
       <SkyRow
         label="Actual sky"
         hours={@hours}

@@ -68,7 +68,9 @@ view NightCard(night: ListedNight) {
       <p>"{night.hours.label()} · {night.job_count.with_noun("job", "jobs")}"</p>
     </hgroup>
     <div>
-      <small class="muted">"Forecast"</small>
+      <small class="muted">
+        "Forecast · {night.outlook_count.with_noun("outlook", "outlooks")}"
+      </small>
       <div class="forecast">
         for hour in night.hours.from..night.hours.to {
           if night.forecast.get(hour) is some(sky) {

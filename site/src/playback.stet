@@ -4,7 +4,7 @@ import ../../share/hours { Hour, Span, clock }
 import ../../share/playing { play_list }
 import ../../share/timeline { Timeline }
 import ../../src/nights { Debrief }
-import ./chart { Chart, Legend, SkyRow, TelescopeRow, TrackRow }
+import ./chart { Chart, ForecastRow, Legend, Outlooks, SkyRow, TelescopeRow, TrackRow }
 import ./night_log { LostChances, NightLog }
 import ./replay { replay }
 
@@ -18,7 +18,7 @@ pub view Playback(debrief: Debrief, order: List<Text>, now: Hour) {
   <Totals timeline={@timeline} as_forecast={@as_forecast}/>
   <Chart hours={@hours}>
     view head() {
-      <SkyRow label="Forecast" hours={@hours} weather={debrief.sheet.forecast}/>
+      <ForecastRow sheet={debrief.sheet}/>
       <SkyRow label="Actual sky" hours={@hours} weather={debrief.actual} until={now}/>
     }
     <TelescopeRow timeline={@timeline}/>
@@ -31,6 +31,7 @@ pub view Playback(debrief: Debrief, order: List<Text>, now: Hour) {
     <NightLog timeline={@timeline}/>
     <LostChances timeline={@timeline}/>
   </div>
+  <Outlooks sheet={debrief.sheet}/>
 }
 
 pub view Controls(hours: Span, edit now: Hour, starts_playing: Bool) {

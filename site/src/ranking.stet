@@ -9,7 +9,7 @@ import ../../share/sky { Weather, shifted }
 import ../../share/timeline { Timeline }
 import ../../src/lists
 import ../../src/nights { Desk }
-import ./chart { Chart, Legend, SkyRow, TrackRow }
+import ./chart { Chart, ForecastRow, Legend, Outlooks, SkyRow, TrackRow }
 import ./night_header { NightHeader }
 
 // The skies that a list can be rehearsed under.
@@ -66,6 +66,7 @@ pub view Ranking(desk: Desk) {
       "You can't hand in a list for this night. You were an instructor or admin at some point after it was created, so you were allowed to see its actual sky."
     </p>
   }
+  <Outlooks sheet={desk.sheet}/>
   <section>
     <header>
       <hgroup>
@@ -80,7 +81,7 @@ pub view Ranking(desk: Desk) {
     </header>
     <Chart hours={@hours}>
       view head() {
-        <SkyRow label="Forecast" hours={@hours} weather={desk.sheet.forecast}/>
+        <ForecastRow sheet={desk.sheet}/>
         if @luck != :as_forecast {
           <SkyRow label={@luck.label} hours={@hours} weather={@weather}/>
         }
