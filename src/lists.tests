@@ -200,10 +200,18 @@ test "a rehearsal goes by the forecast, or by a sky that's a step from it" with 
     tab = ann.open_tab("/nights/{id}")
     expect tab.texts(css(".sky")) == ["Clear", "Clear", "Pristine", "Pristine", "Clear", "Hazy"]
     expect tab.is_visible("180 points from 4 jobs")
-    expect tab.texts(css(".fate")) == ["Done", "Done", "Outranked", "Done", "Done"]
+    expect tab.texts(css(".fate"))
+      == ["Would run", "Would run", "Would be outranked", "Would run", "Would run"]
+    expect tab.texts(css(".legend > span")) == [
+      "Would be observed",
+      "Would go to a higher job",
+      "Sky would be too poor",
+      "Would already be done",
+    ]
+    expect tab.name_of(css("li:first-child .mark-done")) == "22:00: Would be observed"
     tab.click("A step worse")
     expect tab.is_visible("60 points from 2 jobs")
-      and tab.count(css(".fate", text: "Weathered out")) == 3
+      and tab.count(css(".fate", text: "Would be weathered out")) == 3
     tab.click("A step better")
     expect tab.texts(css(".sky"))[9..] == ["Pristine", "Pristine", "Clear"]
   })

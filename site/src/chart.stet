@@ -8,6 +8,9 @@ import ../../share/timeline { Fate, Mark, Timeline, Track }
 import ./marks { HourLabel, NeedBadge, Odds, SkyIcon }
 import ./night_log { describe }
 
+// Whether a timeline tells what happened, or what would under some other sky.
+pub type Mood = did | would
+
 fn is_crowded(hours: Span) -> Bool { hours.to - hours.from > 11 }
 
 pub view Chart(hours: Span, head: view(), children: view()) {
@@ -105,7 +108,7 @@ pub view WorkStrip(timeline: Timeline) {
   </div>
 }
 
-pub view TrackRow(rank: Int, track: Track, hours: Span) {
+pub view TrackRow(rank: Int, track: Track, hours: Span, mood: Mood) {
   live job = track.job
 
   <div class="line track">
@@ -117,20 +120,22 @@ pub view TrackRow(rank: Int, track: Track, hours: Span) {
       </div>
       <div class="worth fate-{track.fate().name}">
         <strong>"{@job.value}"</strong>
-        <small class="fate">{fate_label(track.fate())}</small>
+        <small class="fate">{fate_label(track.fate(), mood)}</small>
       </div>
     </div>
     <div class="cells">
-      for i, mark in track.marks key i { <MarkCell mark={mark} when={clock(hours.from + i)}/> }
+      for i, mark in track.marks key i {
+        <MarkCell mark={mark} mood={mood} when={clock(hours.from + i)}/>
+      }
     </div>
   </div>
 }
 
-view MarkCell(mark: Mark, when: Str) {
+view MarkCell(mark: Mark, mood: Mood, when: Str) {
   if mark is :outside_window {
     <span></span>
   } else {
-    tip: Text = "{when}: {mark_label(mark)}"
+    tip: Text = "{when}: {mark_label(mark, mood)}"
     <span class="mark mark-{mark.name}" role="img" aria-label={tip} data-tip={tip}>
       <MarkIcon mark={mark}/>
     </span>
@@ -142,28 +147,36 @@ view MarkIcon(mark: Mark) {
   if mark is :passed_over { <Icon name={icons.chevrons_up}/> }
 }
 
-pub view Legend() {
+pub view Legend(mood: Mood) {
   <div class="legend">
     for mark in [Mark.done, Mark.passed_over, Mark.sky_too_poor, Mark.spare] {
       <span>
-        <span class="mark mark-{mark.name}"><MarkIcon mark={mark}/></span>{mark_label(mark)}
+        <span class="mark mark-{mark.name}"><MarkIcon mark={mark}/></span>{mark_label(mark, mood)}
       </span>
     }
   </div>
 }
 
-table mark_label(mark: Mark) -> Str {
-  :outside_window => "Outside its window"
-  :done           => "Observed"
-  :passed_over    => "Went to a higher job"
-  :sky_too_poor   => "Sky too poor"
-  :spare          => "Already done"
-  :to_come        => "Still to come"
+table mark_label(mark: Mark, mood: Mood) -> Str {
+  :outside_window | _      => "Outside its window"
+  :done           | :did   => "Observed"
+  :done           | :would => "Would be observed"
+  :passed_over    | :did   => "Went to a higher job"
+  :passed_over    | :would => "Would go to a higher job"
+  :sky_too_poor   | :did   => "Sky too poor"
+  :sky_too_poor   | :would => "Sky would be too poor"
+  :spare          | :did   => "Already done"
+  :spare          | :would => "Would already be done"
+  :to_come        | _      => "Still to come"
 }
 
-pub table fate_label(fate: Fate) -> Str {
-  :done          => "Done"
-  :waiting       => "Waiting"
-  :outranked     => "Outranked"
-  :weathered_out => "Weathered out"
+pub table fate_label(fate: Fate, mood: Mood) -> Str {
+  :done          | :did   => "Done"
+  :done          | :would => "Would run"
+  :waiting       | :did   => "Waiting"
+  :waiting       | :would => "Would be waiting"
+  :outranked     | :did   => "Outranked"
+  :outranked     | :would => "Would be outranked"
+  :weathered_out | :did   => "Weathered out"
+  :weathered_out | :would => "Would be weathered out"
 }

@@ -26,7 +26,7 @@ fn results(debrief: Debrief, now: Hour) -> List<JobResult> {
     value: track.job.value,
     average_rank: average_rank(debrief, track.job.id),
     done_by: timelines.count(timeline => timeline.slots.any(slot => slot.job() == track.job)),
-    in_hindsight: fate_label(track.fate()),
+    in_hindsight: fate_label(track.fate(), :did),
   })
 }
 

@@ -42,7 +42,7 @@ pub view LostChances(timeline: Timeline) {
             <small>{explain_loss(timeline, track)}</small>
           </div>
           <span class="badge" class.danger={track.fate() is :outranked}>
-            {fate_label(track.fate())}
+            {fate_label(track.fate(), :did)}
           </span>
         </li>
       }

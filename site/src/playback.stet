@@ -23,9 +23,9 @@ pub view Playback(debrief: Debrief, order: List<Text>, now: Hour) {
     }
     <TelescopeRow timeline={@timeline}/>
     for i, track in @timeline.tracks key track.job.id {
-      <TrackRow rank={i + 1} track={track} hours={@hours}/>
+      <TrackRow rank={i + 1} track={track} hours={@hours} mood={:did}/>
     }
-    <Legend/>
+    <Legend mood={:did}/>
   </Chart>
   <div class="columns">
     <NightLog timeline={@timeline}/>

@@ -94,10 +94,15 @@ pub view Ranking(desk: Desk) {
         on.move={move_job(value)}
       >
         view row(track) {
-          <TrackRow rank={(@order.find(track.job.id) else 0) + 1} track={track} hours={@hours}/>
+          <TrackRow
+            rank={(@order.find(track.job.id) else 0) + 1}
+            track={track}
+            hours={@hours}
+            mood={:would}
+          />
         }
       </Sortable>
-      <Legend/>
+      <Legend mood={:would}/>
     </Chart>
     <HandInBar desk={desk} order={@order} rehearsal={@rehearsal}/>
   </section>
@@ -111,7 +116,7 @@ view HandInBar(desk: Desk, order: List<Text>, rehearsal: Timeline) {
       <strong class="rehearsed">
         "{rehearsal.points().with_noun("point", "points")} from {rehearsal.jobs_done().with_noun("job", "jobs")}"
       </strong>
-      <small class="muted">"In rehearsal. The actual sky is sealed."</small>
+      <small class="muted">"What this list would earn. The actual sky is sealed."</small>
     </div>
     <span class="end" role="status">
       if desk.is_barred and desk.order is none {
