@@ -20,8 +20,9 @@
 .chart > .track { border-top: 1px solid #ffffff1a }
 .job { display: grid; grid-template-columns: 1.25rem 1fr auto; gap: 0.5rem; align-items: center }
 .job small { display: flex; flex-wrap: wrap; gap: 0 0.5rem; align-items: center; color: #b9bee3 }
+.chance { flex-basis: 100%; color: #eef0ff; font-variant-numeric: tabular-nums }
 .rank { color: #b9bee3; text-align: end; font-variant-numeric: tabular-nums }
-.worth { display: grid; justify-items: end }
+.worth { display: grid; justify-items: end; max-width: 5.75rem; text-align: end }
 .fate-done, .fate-done small { color: var(--work) }
 .fate-outranked small { color: var(--missed) }
 

@@ -108,7 +108,7 @@ pub view WorkStrip(timeline: Timeline) {
   </div>
 }
 
-pub view TrackRow(rank: Int, track: Track, hours: Span, mood: Mood) {
+pub view TrackRow(rank: Int, track: Track, hours: Span, mood: Mood, chance: Int? = none) {
   live job = track.job
 
   <div class="line track">
@@ -116,7 +116,10 @@ pub view TrackRow(rank: Int, track: Track, hours: Span, mood: Mood) {
       <span class="rank">"{rank}"</span>
       <div>
         <strong class="job-name">{@job.name}</strong>
-        <small><NeedBadge needs={@job.needs}/>{@job.window.label()}</small>
+        <small>
+          <NeedBadge needs={@job.needs}/>{@job.window.label()}
+          if chance is some(percent) { <span class="chance">"{percent}% chance of running"</span> }
+        </small>
       </div>
       <div class="worth fate-{track.fate().name}">
         <strong>"{@job.value}"</strong>

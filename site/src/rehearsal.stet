@@ -1,0 +1,127 @@
+// Where someone drags the jobs into order, and sees what that list would do under each sky.
+import extra/sortable { Move, Sortable }
+import ../../share/odds { chances_of_running, expected_points, scenarios }
+import ../../share/playing { play_list }
+import ../../share/sheet { Sheet }
+import ../../share/sky { Weather, shifted }
+import ./chart { Chart, ForecastRow, Legend, SkyRow, TrackRow }
+import ./marks { Odds }
+
+type SkyId = worse | forecast | better | outlook(id: Text)
+
+// A sky that a list can be rehearsed under. Only an outlook's label is followed by its chance.
+data SkyChoice { id: SkyId, label: Text, weather: Weather, chance: Int? = none }
+
+fn as_forecast(sheet: Sheet) -> SkyChoice {
+  SkyChoice { id: :forecast, label: "As forecast", weather: sheet.forecast }
+}
+
+fn sky_choices(sheet: Sheet) -> List<SkyChoice> {
+  var choices: List<SkyChoice> = [
+    SkyChoice { id: :worse, label: "A step worse", weather: shifted(sheet.forecast, -1) },
+    as_forecast(sheet),
+    SkyChoice { id: :better, label: "A step better", weather: shifted(sheet.forecast, 1) },
+  ]
+
+  for outlook in sheet.outlooks {
+    choices.push(SkyChoice {
+      id: :outlook(outlook.id),
+      label: outlook.name,
+      weather: outlook.weather,
+      chance: Int(outlook.chance),
+    })
+  }
+
+  choices
+}
+
+// `order` has every job's id. The children go in the bar below the list.
+pub view Rehearsal(sheet: Sheet, order: List<Text>, on.reorder: List<Text>, children: view()) {
+  var chosen = SkyId.forecast
+
+  live hours = sheet.outline.hours
+  live choices = sky_choices(sheet)
+  live sky = @choices.first_where(choice => choice.id == @chosen) else as_forecast(sheet)
+  live timeline = play_list(sheet, order, @sky.weather)
+  live chances = chances_of_running(sheet, order)
+
+  fn move_job(move: Move<Text>) {
+    var moved = copy order
+    move.apply(edit moved, id => id)
+    on.reorder(moved)
+  }
+
+  <section>
+    <header>
+      <hgroup>
+        <h2>"Drag the jobs into priority order"</h2>
+        <p>
+          "Each hour goes to your highest unfinished job whose window and sky are right. The actual sky is sealed."
+        </p>
+      </hgroup>
+      <div class="segmented" role="group" aria-label="The sky to rehearse under">
+        for i, choice in @choices key i {
+          <button aria-pressed={choice.id == @sky.id} on.click={@chosen = choice.id}>
+            {choice.label}
+            if choice.chance is some(chance) { " " <Odds chance={chance}/> }
+          </button>
+        }
+      </div>
+    </header>
+    <Chart hours={@hours}>
+      view head() {
+        <ForecastRow sheet={sheet}/>
+        if @sky.id is not :forecast {
+          <SkyRow label={@sky.label} hours={@hours} weather={@sky.weather} chance={@sky.chance}/>
+        }
+      }
+      <Sortable
+        items={@timeline.tracks}
+        id={track => track.job.id}
+        name={track => track.job.name}
+        label="Your list"
+        on.move={move_job(value)}
+      >
+        view row(track) {
+          at = order.find(track.job.id) else 0
+          <TrackRow
+            rank={at + 1}
+            track={track}
+            hours={@hours}
+            mood={:would}
+            chance={@chances.get(at)}
+          />
+        }
+      </Sortable>
+      <Legend mood={:would}/>
+    </Chart>
+    <div class="dock row">
+      <Prospects sheet={sheet} order={order}/>
+      <div class="outcome">
+        <strong class="rehearsed">
+          "{@timeline.points().with_noun("point", "points")} from {@timeline.jobs_done().with_noun("job", "jobs")}"
+        </strong>
+        <small class="muted">"{@sky.label}: what this list would earn."</small>
+      </div>
+      children()
+    </div>
+  </section>
+}
+
+// These don't depend on the sky that's chosen.
+view Prospects(sheet: Sheet, order: List<Text>) {
+  <dl class="prospects">
+    for scenario in scenarios(sheet) {
+      <div>
+        <dt>
+          <span data-tip={scenario.name}>{scenario.name}</span> " " <Odds chance={scenario.chance}/>
+        </dt>
+        <dd>"{play_list(sheet, order, scenario.weather).points()}"</dd>
+      </div>
+    }
+    <div class="expected">
+      <dt>"Expected"</dt>
+      <dd>"{expected_points(sheet, order)}"</dd>
+    </div>
+  </dl>
+}
