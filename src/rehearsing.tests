@@ -1,12 +1,14 @@
 // Rehearsing a list against the odds, on the night that's charted in outlooks.tests.
 import calls { Seen }
 import test_tabs { BrowserTab, css }
-import server/scenarios
+import server/scenarios { wait }
 import ./account { joined, signed_in }
+import ./drafts { script_of }
 import ./lists { move_up }
 import ./main { play }
-import ./outlooks { draft_two_hours, open_by, open_two_hours, outlooks_of }
+import ./outlooks { draft_two_hours, open_by, open_two_hours, outlooks_of, write_sky }
 import ./people { invited }
+import ./nights
 
 with scenarios
 
@@ -70,5 +72,108 @@ test "the chance of an outlook that was removed goes back to the forecast" with 
     tab = joined("ann").open_tab("/nights/{id}")
     move_up(tab, "Comet")
     expect tab.is_visible("Forecast 70%") and prospects(tab) == "130 60 109.00"
+  })
+}
+
+// ## An instructor's rehearsal
+
+fn skies_offered(tab: BrowserTab) -> Text { tab.texts(css(".segmented button")).join(", ") }
+
+const public_skies = "A step worse, As forecast, A step better, Haze 30%, Cloud 5%"
+
+test "an instructor rehearses under the actual sky only while she peeks" with test_tabs {
+  play(() => {
+    ines = signed_in("admin")
+    id = draft_two_hours(ines)
+    write_sky(ines, id, :actual, [:clear, :overcast])
+    if each(false, true) { open_by(ines, id) }
+    tab = ines.open_tab("/nights/{id}")
+    move_up(tab, "Comet")
+    expect prospects(tab) == "130 60 0 102.50" and skies_offered(tab) == public_skies
+
+    covered = tab.screen()
+    tab.click("Peek at the actual sky")
+    tab.click(css("button", text: "Actual sky"))
+    expect tab.is_visible("40 points from 1 job") and prospects(tab) == "130 60 0 102.50"
+    expect chances(tab) == "Comet 95%, Quasar 65%, Survey 30%"
+
+    tab.click("Peek at the actual sky")
+    expect tab.is_visible("130 points from 2 jobs") and tab.screen() == covered
+    tab.click("Peek at the actual sky")
+    expect tab.texts(css(".segmented [aria-pressed=true]")) == ["As forecast"]
+  })
+}
+
+test "a rehearsal under the actual sky ends with the peek, however that ends" with test_tabs {
+  play(() => {
+    ines = signed_in("admin")
+    id = draft_two_hours(ines)
+    write_sky(ines, id, :actual, [:clear, :overcast])
+    tab = ines.open_tab("/nights/{id}")
+    tab.click("Peek at the actual sky")
+    tab.click(css("button", text: "Actual sky"))
+    expect tab.is_visible("40 points from 1 job")
+    match each(0..3) {
+      0 => tab.reload()
+      1 => open_by(ines, id)
+      else => {
+        tab.click("Nights")
+        tab.back()
+      }
+    }
+
+    wait(1s)
+    expect tab.is_visible("110 points from 2 jobs") and skies_offered(tab) == public_skies
+  })
+}
+
+test "a tooltip about the actual sky doesn't outlast the peek" with test_tabs {
+  play(() => {
+    ines = signed_in("admin")
+    id = draft_two_hours(ines)
+    write_sky(ines, id, :actual, [:clear, :overcast])
+    tab = ines.open_tab("/nights/{id}")
+    tab.click("Peek at the actual sky")
+    tab.click(css("button", text: "Actual sky"))
+    tab.focus("Peek at the actual sky")
+    tab.hover(css("li:first-child [aria-label^='22:00']"))
+    wait(2s)
+    expect tab.texts(css("[role=tooltip]")) == ["22:00: Sky would be too poor"]
+    tab.press("enter")
+    wait(1s)
+    expect not tab.has_text(css("body"), "22:00: Sky would be too poor")
+  })
+}
+
+test "an instructor's rehearsal hands in nothing, so the night can be taken back" with test_tabs {
+  play(() => {
+    ines = signed_in("admin")
+    id = draft_two_hours(ines)
+    tab = ines.open_tab("/nights/{id}")
+    tab.click("Open to trainees")
+    move_up(tab, "Comet")
+    expect prospects(tab) == "130 60 0 102.50" and not tab.is_visible("Hand in this list")
+    expect ines.send(Server.nights.list())[0].progress == :collected(0)
+    tab.click("Back to draft")
+    expect script_of(ines, id).stage is :draft
+  })
+}
+
+test "a draft's rehearsal follows its edits, for as long as it's ready to open" with test_tabs {
+  play(() => {
+    ines = signed_in("admin")
+    tab = ines.open_tab("/nights/{draft_two_hours(ines)}")
+    tab.click(css("button", text: "Cloud 5%"))
+    tab.click("22:00 outlook Cloud: Clear")
+    expect prospects(tab) == "110 110 40 106.50" and tab.is_visible("40 points from 1 job")
+    tab.click("Remove the outlook Cloud")
+    tab.click("Remove it")
+    expect prospects(tab) == "110 110 110.00" and tab.is_visible("110 points from 2 jobs")
+
+    // A copy has no actual sky yet.
+    tab.click("Make a copy")
+    expect not tab.is_visible("Rehearse a list")
+    tab.click("Fill the blanks from the forecast")
+    expect tab.is_visible("Rehearse a list")
   })
 }

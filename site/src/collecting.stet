@@ -10,9 +10,11 @@ import ./chart { Chart, ScenarioRows, SkyRow }
 import ./jobs_table { JobsTable }
 import ./night_header { NightHeader, ReuseButton }
 import ./peek_button { PeekButton }
+import ./rehearsal { InstructorRehearsal }
 
 pub view Collecting(script: Script, handed_in: List<Trainee>, barred_ids: List<Text>) {
   live decision = calls.deciding_on(script)
+  var is_peeking = false
 
   action reveal_night() {
     skip if running
@@ -36,7 +38,8 @@ pub view Collecting(script: Script, handed_in: List<Trainee>, barred_ids: List<T
     </button>
   </NightHeader>
   <Roll handed_in={handed_in} barred_ids={barred_ids}/>
-  <SealedSky script={script}/>
+  <SealedSky script={script} is_peeking={edit @is_peeking}/>
+  <InstructorRehearsal script={script} is_peeking={@is_peeking}/>
   <section>
     <h2>"Jobs"</h2>
     <JobsTable script={script}/>
@@ -71,9 +74,8 @@ view Names(heading: Str, trainees: List<Trainee>) {
   </section>
 }
 
-view SealedSky(script: Script) {
+view SealedSky(script: Script, edit is_peeking: Bool) {
   live hours = script.sheet.outline.hours
-  var is_peeking = false
 
   <section>
     <header>

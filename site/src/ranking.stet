@@ -51,7 +51,12 @@ pub view Ranking(desk: Desk) {
     </p>
   }
   <Outlooks sheet={desk.sheet}/>
-  <Rehearsal sheet={desk.sheet} order={@order} on.reorder={reorder(value)}>
+  <Rehearsal
+    heading="Drag the jobs into priority order"
+    sheet={desk.sheet}
+    order={@order}
+    on.reorder={reorder(value)}
+  >
     <HandInControls desk={desk} order={@order}/>
   </Rehearsal>
 }

@@ -4,10 +4,11 @@ import ../../share/odds { chances_of_running, expected_points, scenarios }
 import ../../share/playing { play_list }
 import ../../share/sheet { Sheet }
 import ../../share/sky { Weather, shifted }
+import ../../src/nights { Script }
 import ./chart { Chart, ForecastRow, Legend, SkyRow, TrackRow }
 import ./marks { Odds }
 
-type SkyId = worse | forecast | better | outlook(id: Text)
+type SkyId = worse | forecast | better | outlook(id: Text) | actual
 
 // A sky that a list can be rehearsed under. Only an outlook's label is followed by its chance.
 data SkyChoice { id: SkyId, label: Text, weather: Weather, chance: Int? = none }
@@ -16,7 +17,7 @@ fn as_forecast(sheet: Sheet) -> SkyChoice {
   SkyChoice { id: :forecast, label: "As forecast", weather: sheet.forecast }
 }
 
-fn sky_choices(sheet: Sheet) -> List<SkyChoice> {
+fn sky_choices(sheet: Sheet, actual: Weather?) -> List<SkyChoice> {
   var choices: List<SkyChoice> = [
     SkyChoice { id: :worse, label: "A step worse", weather: shifted(sheet.forecast, -1) },
     as_forecast(sheet),
@@ -32,18 +33,54 @@ fn sky_choices(sheet: Sheet) -> List<SkyChoice> {
     })
   }
 
+  if actual is some(weather) {
+    choices.push(SkyChoice { id: :actual, label: "Actual sky", weather })
+  }
+
   choices
 }
 
-// `order` has every job's id. The children go in the bar below the list.
-pub view Rehearsal(sheet: Sheet, order: List<Text>, on.reorder: List<Text>, children: view()) {
+// An instructor's order is hers alone, and lasts as long as this view.
+pub view InstructorRehearsal(script: Script, is_peeking: Bool) {
+  var rearranged = List<Text>()
+
+  if script.sheet.missing_part(script.actual) is none {
+    <Rehearsal
+      heading="Rehearse a list"
+      sheet={script.sheet}
+      order={script.sheet.ranked(@rearranged).map(job => job.id)}
+      actual={if is_peeking { some(copy script.actual) } else { none }}
+      on.reorder={@rearranged = value}
+    >
+      <span class="status end">"This hands in nothing."</span>
+    </Rehearsal>
+  }
+}
+
+// `order` has every job's id. The actual sky can be chosen for as long as it's given. The children
+// go in the bar below the list.
+pub view Rehearsal(
+  heading: Str,
+  sheet: Sheet,
+  order: List<Text>,
+  actual: Weather? = none,
+  on.reorder: List<Text>,
+  children: view(),
+) {
   var chosen = SkyId.forecast
 
   live hours = sheet.outline.hours
-  live choices = sky_choices(sheet)
+  live choices = sky_choices(sheet, actual)
   live sky = @choices.first_where(choice => choice.id == @chosen) else as_forecast(sheet)
   live timeline = play_list(sheet, order, @sky.weather)
   live chances = chances_of_running(sheet, order)
+
+  // So that the next peek doesn't bring back a rehearsal under the actual sky by itself.
+  task forget_lost_choice {
+    run while @sky.id != @chosen
+
+    @chosen = :forecast
+  }
 
   fn move_job(move: Move<Text>) {
     var moved = copy order
@@ -54,7 +91,7 @@ pub view Rehearsal(sheet: Sheet, order: List<Text>, on.reorder: List<Text>, chil
   <section>
     <header>
       <hgroup>
-        <h2>"Drag the jobs into priority order"</h2>
+        <h2>{heading}</h2>
         <p>
           "Each hour goes to your highest unfinished job whose window and sky are right. The actual sky is sealed."
         </p>

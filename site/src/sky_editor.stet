@@ -8,9 +8,8 @@ import ./marks { HourLabel, Odds, SkyIcon }
 import ./outlook_forms { NewOutlookDialog, OutlookButtons }
 import ./peek_button { PeekButton }
 
-pub view SkyEditors(script: Script) {
+pub view SkyEditors(script: Script, edit is_peeking: Bool) {
   live has_blanks = script.sheet.forecast.any((hour, _) => not script.actual.has(hour))
-  var is_peeking = script.actual.is_empty()  // A blank sky has nothing to give away.
 
   <section>
     <hgroup>

@@ -10,6 +10,7 @@ import ./job_forms { NewJobDialog }
 import ./jobs_table { JobsTable }
 import ./night_header { NightHeader, ReuseButton }
 import ./outline_forms { OutlineDialog }
+import ./rehearsal { InstructorRehearsal }
 import ./sky_editor { SkyEditors }
 
 pub view Writing(script: Script) {
@@ -17,6 +18,7 @@ pub view Writing(script: Script) {
   live outline = script.sheet.outline
   live missing_part = script.sheet.missing_part(script.actual)
   var is_editing = false
+  var is_peeking = script.actual.is_empty()  // A blank sky has nothing to give away.
 
   action delete() {
     skip if running
@@ -51,7 +53,8 @@ pub view Writing(script: Script) {
     <OutlineDialog night_id={script.id} outline={@outline} on.close={@is_editing = false}/>
   }
   <JobsSection script={script}/>
-  <SkyEditors script={script}/>
+  <SkyEditors script={script} is_peeking={edit @is_peeking}/>
+  <InstructorRehearsal script={script} is_peeking={@is_peeking}/>
 }
 
 view JobsSection(script: Script) {
