@@ -47,3 +47,14 @@ pub fn chances_of_running(sheet: Sheet, order: [Text]) -> List<Int> {
     if timeline.slots.any(slot => slot.use == :observed(job)) { chance } else { 0 }
   }))
 }
+
+pub fn luck(earned: Int, expected: ExactPoints) -> ExactPoints {
+  claim result.units + expected.units == 100 * earned
+
+  ExactPoints.units(100 * earned) - expected
+}
+
+pub fn with_sign(points: ExactPoints) -> Text {
+  sign = if points > 0 { "+" } else if points < 0 { "−" } else { "" }
+  "{sign}{points.abs()}"
+}

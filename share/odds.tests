@@ -39,3 +39,11 @@ test "expected points and chances of running are the averages of 100 nights play
   expect chances_of_running(sheet, order) == runs
   expect "{expected_points(sheet, order)}" == "{total / 100}.{(total % 100).zero_pad(2)}"
 }
+
+fn luck_shown(earned: Int, expected: ExactPoints) -> Text { with_sign(luck(earned, expected)) }
+
+test "luck has two decimals, and a sign unless it's zero" {
+  expect luck_shown(130, 102.5) == "+27.50" and luck_shown(360, 470) == "−110.00"
+  expect luck_shown(1, 0.99) == "+0.01" and luck_shown(0, 0.01) == "−0.01"
+  expect luck_shown(40, 40) == "0.00"
+}

@@ -7,7 +7,7 @@
 .chart :global(li) { margin: 0 -0.5rem; padding: 0 0.5rem; gap: 0; border: 0; background: #1f2552 }
 
 /* The cells are measured against the chart, so they line up even where a row has a drag handle. */
-.line { display: grid; grid-template-columns: minmax(0, 1fr) 60cqw; gap: 0.25rem 1rem; align-items: center; width: 100% }
+.line { display: grid; grid-template-columns: minmax(0, 1fr) var(--hours-width, 60cqw); gap: 0.25rem 1rem; align-items: center; width: 100% }
 .cells { display: grid; grid-auto-flow: column; grid-auto-columns: minmax(0, 1fr); gap: 3px }
 .hours { font-size: 0.75rem; text-align: center; white-space: nowrap }
 

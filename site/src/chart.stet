@@ -11,7 +11,7 @@ import ./night_log { describe }
 // Whether a timeline tells what happened, or what would under some other sky.
 pub type Mood = did | would
 
-fn is_crowded(hours: Span) -> Bool { hours.to - hours.from > 11 }
+pub fn is_crowded(hours: Span) -> Bool { hours.to - hours.from > 11 }
 
 pub view Chart(hours: Span, head: view(), children: view()) {
   <div class="chart dark night-sky" class.crowded={is_crowded(hours)}>

@@ -1,0 +1,139 @@
+// Telling judgment from luck after the reveal, mostly on the night that's charted in
+// outlooks.tests.
+import calls { Edit, Seen }
+import test_tabs { BrowserTab, css }
+import server/scenarios { TestClient, kill, start }
+import ../share/outlook { OutlookDetails }
+import ./account { joined, signed_in }
+import ./lists { desk_of, hand_in_by }
+import ./main { play }
+import ./outlooks { draft_two_hours, open_by, open_two_hours, outlooks_of, write_sky }
+import ./stages { reveal_by }
+import ./drafts
+
+with scenarios
+
+// Returns Ann.
+fn hand_in_four_lists(id: Str) -> TestClient {
+  ann = joined("ann")
+  hand_in_by(ann, id, "Comet Quasar Survey")
+  hand_in_by(joined("bo"), id, "Quasar Comet Survey")
+  hand_in_by(joined("cy"), id, "Survey Quasar Comet")
+  hand_in_by(joined("di"), id, "Quasar Survey Comet")
+  ann
+}
+
+// Each row has the trainee, place, points, expected points, judgment and luck.
+fn standings(tab: BrowserTab) -> List<Text> {
+  tab.click("Standings")
+  tab.texts(css("tbody td:not(.night)")).chunks(6).map(row => row.join(" | "))
+}
+
+const under_a_pristine_sky: List<Text> = [
+  "ann | 1 | 130 | 102.50 | 3 | +27.50",
+  "bo | 2 | 110 | 104.50 | 1 | +5.50",
+  "cy | 2 | 110 | 77.50 | 4 | +32.50",
+  "di | 2 | 110 | 104.50 | 1 | +5.50",
+]
+
+// Returns the instructor's tab.
+fn reveal_four_lists() -> BrowserTab {
+  ines = signed_in("admin")
+  id = open_two_hours(ines)
+  _ = hand_in_four_lists(id)
+  reveal_by(ines, id)
+  ines.open_tab("/nights/{id}")
+}
+
+test "the standings give expected points and judgment, and luck once the night is over"
+    with test_tabs {
+  play(() => {
+    tab = reveal_four_lists()
+    expect standings(tab) == under_a_pristine_sky
+    expect tab.texts(css("th"))[..6]
+      == ["Trainee", "Place", "Points", "Expected", "Judgment", "Luck"]
+    tab.type("Time", "11")
+    expect standings(tab) == [
+      "bo | 1 | 90 | 104.50 | 1 | ",
+      "di | 1 | 90 | 104.50 | 1 | ",
+      "ann | 3 | 40 | 102.50 | 3 | ",
+      "cy | 4 | 20 | 77.50 | 4 | ",
+    ]
+
+    tab.type("Time", "12")
+    kill()
+    start([])
+    tab.reload()
+    expect standings(tab) == under_a_pristine_sky
+  })
+}
+
+fn sorted_by(tab: BrowserTab, heading: Str) -> Text {
+  tab.click(css("th button", text: heading))
+  tab.texts(css("tbody td:first-child")).join(" ")
+}
+
+test "the standings sort by the numbers in each new column" with test_tabs {
+  play(() => {
+    tab = reveal_four_lists()
+    expect sorted_by(tab, "Expected") == "cy ann bo di"
+    expect sorted_by(tab, "Judgment") == "bo di ann cy"
+    expect sorted_by(tab, "Luck") == "bo di ann cy"
+    expect sorted_by(tab, "Luck") == "cy ann bo di"
+  })
+}
+
+test "another actual sky changes points and luck, but not expected points or judgment"
+    with test_tabs {
+  play(() => {
+    ines = signed_in("admin")
+    id = ines.send(Server.drafts.reuse(open_two_hours(ines)))
+    write_sky(ines, id, :actual, [:clear, :overcast])
+    open_by(ines, id)
+    _ = hand_in_four_lists(id)
+    reveal_by(ines, id)
+    tab = ines.open_tab("/nights/{id}")
+    expect standings(tab) == [
+      "ann | 1 | 40 | 102.50 | 3 | −62.50",
+      "bo | 1 | 40 | 104.50 | 1 | −64.50",
+      "cy | 3 | 20 | 77.50 | 4 | −57.50",
+      "di | 3 | 20 | 104.50 | 1 | −84.50",
+    ]
+    expect sorted_by(tab, "Luck") == "di bo ann cy"
+  })
+}
+
+test "expected points that differ by less than a point don't share a place" with test_tabs {
+  play(() => {
+    ines = signed_in("admin")
+    id = draft_two_hours(ines)
+    haze = copy outlooks_of(ines, id)[0]
+    change = Edit.of(haze.details(), OutlookDetails { name: "Haze", chance: 27 })
+    _ = ines.send(Server.outlooks.change(id, haze.id, change))
+    open_by(ines, id)
+    _ = hand_in_four_lists(id)
+    reveal_by(ines, id)
+    expect standings(ines.open_tab("/nights/{id}"))[..2]
+      == ["ann | 1 | 130 | 104.60 | 1 | +25.40", "bo | 2 | 110 | 104.50 | 2 | +5.50"]
+  })
+}
+
+// An earlier release saved the sample with no outlooks, as test/data_before_outlooks.py shows.
+test "the sample's own order is unlucky, and more so with no outlooks" with test_tabs {
+  play(() => {
+    (ines, ann, has_outlooks) = (signed_in("admin"), joined("ann"), each(true, false))
+    id = ines.send(Server.drafts.load_sample())
+    if not has_outlooks {
+      for outlook in outlooks_of(ines, id) {
+        ines.send(Server.outlooks.remove(id, Seen.of(outlook)))
+      }
+    }
+
+    open_by(ines, id)
+    desk = desk_of(ann, id)
+    ann.send(Server.lists.hand_in(Seen.of(desk), desk.sheet.jobs.map(job => job.id)))
+    reveal_by(ines, id)
+    odds = if has_outlooks { "388.25 | 1 | −28.25" } else { "470.00 | 1 | −110.00" }
+    expect standings(ines.open_tab("/nights/{id}")) == ["ann | 1 | 360 | {odds}"]
+  })
+}
