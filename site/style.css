@@ -15,6 +15,10 @@ main { overflow-wrap: anywhere }
 .briefing { max-width: 48rem; white-space: pre-line }
 .pair { display: grid; grid-template-columns: 1fr 1fr; gap: 1rem }
 
+/* A choice of skies can have several long names. */
+.segmented { display: flex; flex-wrap: wrap; max-width: 100% }
+.segmented > button { flex: 0 1 auto; height: auto; max-width: 100%; white-space: normal }
+
 .night-sky { color: #eef0ff; background: #111636 }
 
 /* A screen's main controls stay in view below a long chart, and above a phone's navigation. */

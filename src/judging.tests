@@ -137,3 +137,64 @@ test "the sample's own order is unlucky, and more so with no outlooks" with test
     expect standings(ines.open_tab("/nights/{id}")) == ["ann | 1 | 360 | {odds}"]
   })
 }
+
+// ## A list's timeline
+
+// The points, jobs done, idle hours, chances lost, expected points and luck.
+fn figures(tab: BrowserTab) -> Text { tab.texts(css(".stats dt + dd")).join(" ") }
+
+test "a timeline gives its list's expected points, and its luck once the night is over"
+    with test_tabs {
+  play(() => {
+    tab = reveal_four_lists()
+    tab.click("ann")
+    expect figures(tab) == "130 2 0 1 102.50 +27.50"
+    tab.type("Time", "11")
+    expect figures(tab) == "40 1 0 0 102.50 "
+    tab.type("Time", "12")
+    tab.type("Whose list", "The best list, in hindsight")
+    expect figures(tab) == "130 2 0 1 102.50 +27.50"
+  })
+}
+
+test "a list is replayed under an outlook as what might have been" with test_tabs {
+  play(() => {
+    tab = reveal_four_lists()
+    tab.click("cy")
+    expect figures(tab) == "110 2 0 1 77.50 +32.50"
+    expect not tab.has_text(css("main"), "might have been")
+      and not tab.has_text(css("main"), "ould")
+
+    tab.click(css("button", text: "Haze 30%"))
+    expect tab.has_text(
+      css(".alert"),
+      "What might have been: this is what the list would do under “Haze”",
+    )
+    expect figures(tab) == "20 1 1 2 77.50 +32.50"
+    expect tab.texts(css(".stats dt"))[..4] == [
+      "Points it would earn",
+      "Jobs it would do",
+      "Hours it would idle",
+      "Chances it would lose",
+    ]
+    expect tab.texts(css(".fate")) == ["Would run", "Would be outranked", "Would be outranked"]
+    expect tab.texts(css("[aria-label='Night log'] div"))
+      == ["Survey", "Idle. Each waiting job would need a better sky."]
+    expect tab.texts(css("[aria-label='Chances lost'] small"))[0] == "22:00 would go to Survey."
+
+    tab.click(css("button", text: "Cloud 5%"))
+    expect figures(tab) == "0 0 2 3 77.50 +32.50"
+    expect tab.count(
+      css("li > div", text: "Idle. It would be overcast, so the dome would stay shut.")
+    ) == 2
+    expect tab.is_visible("It would need a hazy sky during 22:00–00:00.")
+
+    tab.click(css("button", text: "Forecast 65%"))
+    expect figures(tab) == "110 2 0 1 77.50 +32.50" and tab.has_text(css(".alert"), "“Forecast”")
+
+    tab.click(css("button", text: "Haze 30%"))
+    expect standings(tab) == under_a_pristine_sky
+    tab.click("cy")
+    expect figures(tab) == "110 2 0 1 77.50 +32.50" and tab.count(css(".alert")) == 0
+  })
+}

@@ -16,7 +16,7 @@ test "a new server has no nights, and doesn't tell a visitor even that" with tes
 }
 
 // The points, the jobs done, the idle hours and the chances lost.
-fn totals(tab: BrowserTab) -> Text { tab.texts(css(".stats dt + dd")).join(" ") }
+fn totals(tab: BrowserTab) -> Text { tab.texts(css(".stats > :not(.verdict) dt + dd")).join(" ") }
 
 // The answers here were worked out by hand, from the chart in stages.tests.
 test "a trainee's timeline shows work done, idle hours and chances lost" with test_tabs {
@@ -28,7 +28,7 @@ test "a trainee's timeline shows work done, idle hours and chances lost" with te
     tab = ann.open_tab("/nights/{id}")
 
     expect totals(tab) == "60 2 4 3"
-    expect tab.texts(css(".stats dd + dd")) == [
+    expect tab.texts(css(".stats > :not(.verdict) dd + dd")) == [
       "210 if the forecast had held",
       "of 5 on the list",
       "1 with the dome shut",

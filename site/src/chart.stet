@@ -11,6 +11,10 @@ import ./night_log { describe }
 // Whether a timeline tells what happened, or what would under some other sky.
 pub type Mood = did | would
 
+pub fn Mood.word(self, did: Str, would: Str) -> Text {
+  if self is :did { did } else { would }
+}
+
 pub fn is_crowded(hours: Span) -> Bool { hours.to - hours.from > 11 }
 
 pub view Chart(hours: Span, head: view(), children: view()) {
@@ -83,19 +87,19 @@ pub view Outlooks(sheet: Sheet) {
   </section>
 }
 
-pub view TelescopeRow(timeline: Timeline) {
+pub view TelescopeRow(timeline: Timeline, mood: Mood) {
   <div class="line telescope" role="group" aria-label="Telescope">
     <strong>"Telescope"</strong>
-    <WorkStrip timeline={timeline}/>
+    <WorkStrip timeline={timeline} mood={mood}/>
   </div>
 }
 
 // The points that each hour earned.
-pub view WorkStrip(timeline: Timeline) {
+pub view WorkStrip(timeline: Timeline, mood: Mood) {
   <div class="cells strip" class.crowded={is_crowded(timeline.hours)}>
     for i in 0..timeline.hours.to - timeline.hours.from {
       if timeline.slots.get(i) is some(slot) {
-        tip: Text = "{clock(slot.hour)}: {describe(slot)}"
+        tip: Text = "{clock(slot.hour)}: {describe(slot, mood)}"
         if slot.job() is some(job) {
           <span class="mark mark-done" data-tip={tip}>"{job.value}"</span>
         } else {

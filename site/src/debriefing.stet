@@ -1,8 +1,10 @@
 // A revealed night. One clock drives all of its views, so a class can watch the standings change.
 import widgets/tabs
 import ../../share/hours { Hour }
+import ../../share/odds { scenarios }
 import ../../src/nights { Debrief }
 import ./job_results { JobResults }
+import ./marks { Odds }
 import ./night_header { NightHeader, ReuseButton }
 import ./playback { Controls, Playback }
 import ./replay { best_list, name_of }
@@ -54,12 +56,31 @@ pub view Debriefing(debrief: Debrief, was_just_revealed: Bool) {
 view ChosenTimeline(debrief: Debrief, now: Hour, edit trainee_id: Text) {
   live chosen = debrief.entries.first_where(entry => entry.trainee.id == @trainee_id)
   live order = @chosen?.order else best_list(debrief)
+  var scenario_id: Text? = none  // None stands for the actual sky.
+  live choices = scenarios(debrief.sheet)
 
-  <select aria-label="Whose list" value={edit @trainee_id}>
-    for entry in debrief.entries key entry.trainee.id {
-      <option value={entry.trainee.id}>{name_of(entry)}</option>
-    }
-    <option value="">"The best list, in hindsight"</option>
-  </select>
-  <Playback debrief={debrief} order={@order} now={now}/>
+  <div class="row">
+    <select aria-label="Whose list" value={edit @trainee_id}>
+      for entry in debrief.entries key entry.trainee.id {
+        <option value={entry.trainee.id}>{name_of(entry)}</option>
+      }
+      <option value="">"The best list, in hindsight"</option>
+    </select>
+    <div class="segmented" role="group" aria-label="The sky to replay under">
+      <button aria-pressed={@scenario_id is none} on.click={@scenario_id = none}>
+        "Actual sky"
+      </button>
+      for choice in @choices {
+        <button aria-pressed={choice.id == @scenario_id} on.click={@scenario_id = choice.id}>
+          "{choice.name} " <Odds chance={choice.chance}/>
+        </button>
+      }
+    </div>
+  </div>
+  <Playback
+    debrief={debrief}
+    order={@order}
+    now={now}
+    scenario={@choices.first_where(choice => choice.id == @scenario_id)}
+  />
 }

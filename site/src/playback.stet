@@ -1,35 +1,55 @@
 // Plays one list through a revealed night, an hour at a time.
 import icons { Icon }
 import ../../share/hours { Hour, Span, clock }
+import ../../share/odds { Scenario, expected_points, with_sign }
 import ../../share/playing { play_list }
 import ../../share/timeline { Timeline }
 import ../../src/nights { Debrief }
-import ./chart { Chart, ForecastRow, Legend, Outlooks, SkyRow, TelescopeRow, TrackRow }
+import ./chart { Chart, ForecastRow, Legend, Mood, Outlooks, SkyRow, TelescopeRow, TrackRow }
 import ./night_log { LostChances, NightLog }
-import ./replay { replay }
+import ./replay { final_luck, replay }
 
 const time_per_hour = 1500ms
 
-pub view Playback(debrief: Debrief, order: List<Text>, now: Hour) {
+// Plays the list under the actual sky, or else under the scenario that's given.
+pub view Playback(debrief: Debrief, order: List<Text>, now: Hour, scenario: Scenario?) {
   live hours = debrief.sheet.outline.hours
-  live timeline = replay(debrief, order, until: now)
+  live mood = if scenario is none { Mood.did } else { Mood.would }
+  live timeline = play_list(debrief.sheet, order, scenario?.weather else debrief.actual, until: now)
   live as_forecast = play_list(debrief.sheet, order, debrief.sheet.forecast, until: now)
 
-  <Totals timeline={@timeline} as_forecast={@as_forecast}/>
+  if scenario is some(imagined) {
+    <p class="alert warning" role="status">
+      "What might have been: this is what the list would do under “{imagined.name}”, and not what happened. The standings don't change."
+    </p>
+  }
+  <dl class="stats">
+    <Totals timeline={@timeline} as_forecast={@as_forecast} mood={@mood}/>
+    <Verdict debrief={debrief} order={order} now={now}/>
+  </dl>
   <Chart hours={@hours}>
     view head() {
-      <ForecastRow sheet={debrief.sheet}/>
-      <SkyRow label="Actual sky" hours={@hours} weather={debrief.actual} until={now}/>
+      if scenario is some(imagined) {
+        <SkyRow
+          label="What might have been: {imagined.name}"
+          hours={@hours}
+          weather={imagined.weather}
+          chance={imagined.chance}
+        />
+      } else {
+        <ForecastRow sheet={debrief.sheet}/>
+        <SkyRow label="Actual sky" hours={@hours} weather={debrief.actual} until={now}/>
+      }
     }
-    <TelescopeRow timeline={@timeline}/>
+    <TelescopeRow timeline={@timeline} mood={@mood}/>
     for i, track in @timeline.tracks key track.job.id {
-      <TrackRow rank={i + 1} track={track} hours={@hours} mood={:did}/>
+      <TrackRow rank={i + 1} track={track} hours={@hours} mood={@mood}/>
     }
-    <Legend mood={:did}/>
+    <Legend mood={@mood}/>
   </Chart>
   <div class="columns">
-    <NightLog timeline={@timeline}/>
-    <LostChances timeline={@timeline}/>
+    <NightLog timeline={@timeline} mood={@mood}/>
+    <LostChances timeline={@timeline} mood={@mood}/>
   </div>
   <Outlooks sheet={debrief.sheet}/>
 }
@@ -75,30 +95,49 @@ pub view Controls(hours: Span, edit now: Hour, starts_playing: Bool) {
   </div>
 }
 
-view Totals(timeline: Timeline, as_forecast: Timeline) {
+view Totals(timeline: Timeline, as_forecast: Timeline, mood: Mood) {
   live lost = timeline.lost()
   live outranked = @lost.count(track => track.fate() is :outranked)
 
-  <dl class="stats">
-    <div>
-      <dt>"Points"</dt>
-      <dd>"{timeline.points()}"</dd>
-      <dd>"{as_forecast.points()} if the forecast had held"</dd>
-    </div>
-    <div>
-      <dt>"Jobs done"</dt>
-      <dd>"{timeline.jobs_done()}"</dd>
-      <dd>"of {timeline.tracks.size} on the list"</dd>
-    </div>
-    <div>
-      <dt>"Idle hours"</dt>
-      <dd>"{timeline.idle_hours()}"</dd>
-      <dd>"{timeline.slots.count(slot => slot.use is :dome_shut)} with the dome shut"</dd>
-    </div>
-    <div>
-      <dt>"Chances lost"</dt>
-      <dd>"{@lost.size}"</dd>
-      <dd>"{@outranked} outranked, {@lost.size - @outranked} weathered out"</dd>
-    </div>
-  </dl>
+  <div>
+    <dt>{mood.word("Points", "Points it would earn")}</dt>
+    <dd>"{timeline.points()}"</dd>
+    <dd>"{as_forecast.points()} if the forecast had held"</dd>
+  </div>
+  <div>
+    <dt>{mood.word("Jobs done", "Jobs it would do")}</dt>
+    <dd>"{timeline.jobs_done()}"</dd>
+    <dd>"of {timeline.tracks.size} on the list"</dd>
+  </div>
+  <div>
+    <dt>{mood.word("Idle hours", "Hours it would idle")}</dt>
+    <dd>"{timeline.idle_hours()}"</dd>
+    <dd>"{timeline.slots.count(slot => slot.use is :dome_shut)} with the dome shut"</dd>
+  </div>
+  <div>
+    <dt>{mood.word("Chances lost", "Chances it would lose")}</dt>
+    <dd>"{@lost.size}"</dd>
+    <dd>"{@outranked} outranked, {@lost.size - @outranked} weathered out"</dd>
+  </div>
+}
+
+// These are the figures in the standings, whichever sky is being played.
+view Verdict(debrief: Debrief, order: List<Text>, now: Hour) {
+  live expected = expected_points(debrief.sheet, order)
+  live luck = final_luck(debrief, now, replay(debrief, order).points(), @expected)
+
+  <div class="verdict">
+    <dt>"Expected"</dt>
+    <dd>"{@expected}"</dd>
+    <dd>"for the whole night"</dd>
+  </div>
+  <div class="verdict">
+    <dt>"Luck"</dt>
+    <dd>
+      if @luck is some(luck) { {with_sign(luck)} }
+    </dd>
+    <dd>
+      if @luck is none { "known at the night's end" } else { "under the actual sky" }
+    </dd>
+  </div>
 }

@@ -1,6 +1,3 @@
-.segmented { display: flex; flex-wrap: wrap; max-width: 100% }
-.segmented > button { flex: 0 1 auto; height: auto; max-width: 100%; white-space: normal }
-
 .dock { row-gap: 0.5rem }
 .dock small { display: block }
 .rehearsed { font-size: 1.15rem }

@@ -73,7 +73,7 @@ pub view Standings(debrief: Debrief, now: Hour, on.choose: Text) {
           "name" => <button class="link" on.click={on.choose(row.id)}>{row.name}</button>
           "expected" => "{row.expected}"
           "luck" => if row.luck is some(luck) { {with_sign(luck)} }
-          "night" => <WorkStrip timeline={replay(debrief, row.order, until: now)}/>
+          "night" => <WorkStrip timeline={replay(debrief, row.order, until: now)} mood={:did}/>
           else => "{@table.cell_text(row, field)}"
         }
       }
