@@ -2,12 +2,13 @@
 // outlooks.tests.
 import calls { Edit, Seen }
 import test_tabs { BrowserTab, css }
-import server/scenarios { TestClient, kill, start }
+import server/scenarios { TestClient, kill, start, wait }
 import ../share/outlook { OutlookDetails }
 import ./account { joined, signed_in }
-import ./lists { desk_of, hand_in_by }
+import ./lists { desk_of, hand_in_by, move_up }
 import ./main { play }
 import ./outlooks { draft_two_hours, open_by, open_two_hours, outlooks_of, write_sky }
+import ./people { invited }
 import ./stages { reveal_by }
 import ./drafts
 
@@ -196,5 +197,77 @@ test "a list is replayed under an outlook as what might have been" with test_tab
     expect standings(tab) == under_a_pristine_sky
     tab.click("cy")
     expect figures(tab) == "110 2 0 1 77.50 +32.50" and tab.count(css(".alert")) == 0
+  })
+}
+
+// ## An order that wasn't handed in
+
+const earlier_was_played =
+  "You hadn't handed in the order that was on your screen, so your earlier order was played."
+
+test "a trainee who moved a job after handing in is told that her earlier order was played"
+    with test_tabs {
+  play(() => {
+    ines = signed_in("admin")
+    id = open_two_hours(ines)
+    tab = hand_in_four_lists(id).open_tab("/nights/{id}")
+    move_up(tab, "Quasar")
+    if each(false, true) {
+      // She hands it in, but too late.
+      tab.set_network(:late_request(2s))
+      tab.click("Hand in this list")
+    }
+
+    reveal_by(ines, id)
+    wait(10s)
+    expect tab.is_visible(earlier_was_played)
+    expect tab.texts(css(".job-name")) == ["Comet", "Quasar", "Survey"]
+    expect standings(tab)[0] == "ann (you) | 1 | 130 | 102.50 | 3 | +27.50"
+    tab.click("Nights")
+    expect tab.address() == "/"
+  })
+}
+
+type Sequel = moves_it_back | hands_it_in | reply_is_late | replaces_it_elsewhere | is_promoted
+
+test "she isn't told so if that order was played, or is no longer on her screen" with test_tabs {
+  set_time_limit(2m)
+  play(() => {
+    (ines, (ann, ann_id)) = (signed_in("admin"), invited("ann"))
+    id = open_two_hours(ines)
+    hand_in_by(ann, id, "Comet Quasar Survey")
+    tab = ann.open_tab("/nights/{id}")
+    move_up(tab, "Quasar")
+    match each(Sequel.all) {
+      :moves_it_back => move_up(tab, "Comet")
+      :hands_it_in => tab.click("Hand in this list")
+      :reply_is_late => {
+        tab.set_network(:late_reply(5s))
+        tab.click("Hand in this list")
+      }
+      :replaces_it_elsewhere => {
+        tab.click("Hand in this list")
+        hand_in_by(ann, id, "Survey Quasar Comet")
+      }
+      :is_promoted => ines.send(Server.people.set_role(ann_id, :instructor))
+    }
+
+    wait(3s)
+    reveal_by(ines, id)
+    wait(15s)
+    expect tab.is_visible("Revealed") and not tab.is_visible(earlier_was_played)
+  })
+}
+
+test "a trainee who moved a job and never handed in is only told that she had no list"
+    with test_tabs {
+  play(() => {
+    ines = signed_in("admin")
+    id = open_two_hours(ines)
+    tab = joined("ann").open_tab("/nights/{id}")
+    move_up(tab, "Comet")
+    reveal_by(ines, id)
+    wait(1s)
+    expect tab.texts(css(".alert")) == ["You hadn't handed in a list when this night was revealed."]
   })
 }

@@ -16,7 +16,7 @@ table Pane  | label: Str {
   jobs      | "Jobs"
 }
 
-pub view Debriefing(debrief: Debrief, was_just_revealed: Bool) {
+pub view Debriefing(debrief: Debrief, was_just_revealed: Bool, last_arranged: List<Text>?) {
   live hours = debrief.sheet.outline.hours
   live own = debrief.entries.first_where(entry => entry.is_mine)
   var now: Hour = if was_just_revealed { @hours.from } else { @hours.to }
@@ -28,6 +28,11 @@ pub view Debriefing(debrief: Debrief, was_just_revealed: Bool) {
   </NightHeader>
   if @own is none and not debrief.is_instructor {
     <p class="alert">"You hadn't handed in a list when this night was revealed."</p>
+  }
+  if @own is some(entry) and last_arranged is some(order) and order != entry.order {
+    <p class="alert warning" role="status">
+      "You hadn't handed in the order that was on your screen, so your earlier order was played."
+    </p>
   }
   <tabs.Tabs
     id="debrief"

@@ -10,6 +10,16 @@ view NightScreen(id: Text) at "/nights/{id}" in Shell {
   live night = await Server.nights.get(id)
   var was_sealed_on_arrival = @night is not :revealed(_)
 
+  // The order on a trainee's screen, if they've rearranged it. It outlasts that screen, so that
+  // the reveal can say if another was played.
+  var last_arranged: List<Text>? = none
+
+  task forget_order_on_promotion {
+    run while @night is :writing(_) | :collecting(_)
+
+    @last_arranged = none
+  }
+
   <main class="flow">
     match @night {
       :writing(script) => <Writing script={script}/>
@@ -18,10 +28,11 @@ view NightScreen(id: Text) at "/nights/{id}" in Shell {
         handed_in={open.handed_in}
         barred_ids={open.barred_ids}
       />
-      :ranking(desk) => <Ranking desk={desk}/>
+      :ranking(desk) => <Ranking desk={desk} on.arrange={@last_arranged = value}/>
       :revealed(debrief) => <Debriefing
         debrief={debrief}
         was_just_revealed={@was_sealed_on_arrival}
+        last_arranged={@last_arranged}
       />
     }
   </main>

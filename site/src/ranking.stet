@@ -14,7 +14,8 @@ data RememberedOrder { job_ids: List<Text> = [] }
 
 RememberedOrder is Json
 
-pub view Ranking(desk: Desk) {
+// `on.arrange` gives the order on screen, or none while that just follows what's saved.
+pub view Ranking(desk: Desk, on.arrange: List<Text>?) {
   // Until a night has a list it can be taken back, which removes this view without asking. So the
   // tab remembers the order for a trainee who has yet to hand one in.
   live remembered = storage.slot("order {desk.id}", RememberedOrder {}, area: :session)
@@ -36,6 +37,12 @@ pub view Ranking(desk: Desk) {
       and Server.lists.hand_in.pending.is_empty()
 
     @rearranged = none
+  }
+
+  task report_order {
+    restart on @rearranged, @order
+
+    on.arrange(if @rearranged is none { none } else { some(@order) })
   }
 
   task keep_unsent_order {
