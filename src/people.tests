@@ -1,4 +1,4 @@
-import test_tabs { open_tab }
+import test_tabs { css, open_tab }
 import server/scenarios { TestClient, anonymous, checkpoint }
 import ./account { mailed_code, signed_in }
 import ./main { play }
@@ -55,5 +55,20 @@ test "an admin can disable another, even the first, but not themselves" with sce
     ann.send(Server.people.set_disabled(id_of(ann, "admin"), true))
     expect first.send(Server.people.list()) fails e and e.kind is :signed_out
     expect ann.send(Server.people.set_disabled(ann_id, true)) fails e and e.kind is :forbidden
+  })
+}
+
+test "on a phone, each person's buttons are together below their name" with scenarios, test_tabs {
+  play(() => {
+    _ = invited("ann")
+    tab = signed_in("admin").open_tab("/people")
+    tab.resize(each(320, 390), 800)
+    for row in ["li:first-child", "li:last-child"] {
+      name = tab.bounding_box(css("main {row} > div"))
+      buttons = tab.bounding_boxes(css("main {row} button"))
+      expect buttons[0].x == name.x and buttons.all(button => button.y >= name.y + name.height)
+    }
+
+    expect not tab.overflows_horizontally(css("main"))
   })
 }

@@ -68,38 +68,42 @@ view PersonRow(person: Person, is_admin: Bool) {
         if person.is_invited { ", invited" }
       </small>
     </div>
-    if person.may_rename {
-      <button aria-label="Rename {person.email}" on.click={@is_renaming = true}>"Rename"</button>
-      if @is_renaming {
-        <NameDialog person={person} on.close={@is_renaming = false}/>
+    <span class="row buttons">
+      if person.may_rename {
+        <button aria-label="Rename {person.email}" on.click={@is_renaming = true}>"Rename"</button>
       }
-    }
-    if person.may_change {
-      for role in Role.all.filter(it => is_admin and it != person.role) key role {
+      if person.may_change {
+        for role in Role.all.filter(it => is_admin and it != person.role) key role {
+          <button
+            aria-label="Make {person.email} {role.name}"
+            on.click={
+              if await agrees_to_role(person, role) {
+                await Server.people.set_role(person.id, role)
+              }
+            }
+          >
+            "Make {role.name}"
+          </button>
+        }
+        verb = if person.is_disabled { "Enable" } else { "Disable" }
         <button
-          aria-label="Make {person.email} {role.name}"
-          on.click={
-            if await agrees_to_role(person, role) { await Server.people.set_role(person.id, role) }
-          }
+          aria-label="{verb} {person.email}"
+          on.click={await Server.people.set_disabled(person.id, not person.is_disabled)}
         >
-          "Make {role.name}"
+          {verb}
         </button>
+        if person.is_invited {
+          <button
+            aria-label="Delete {person.email}"
+            on.click={await Server.people.withdraw(person.id)}
+          >
+            "Delete"
+          </button>
+        }
       }
-      verb = if person.is_disabled { "Enable" } else { "Disable" }
-      <button
-        aria-label="{verb} {person.email}"
-        on.click={await Server.people.set_disabled(person.id, not person.is_disabled)}
-      >
-        {verb}
-      </button>
-      if person.is_invited {
-        <button
-          aria-label="Delete {person.email}"
-          on.click={await Server.people.withdraw(person.id)}
-        >
-          "Delete"
-        </button>
-      }
+    </span>
+    if person.may_rename and @is_renaming {
+      <NameDialog person={person} on.close={@is_renaming = false}/>
     }
   </li>
 }
