@@ -17,6 +17,11 @@ def open_largest_night(instructor):
     for hour in range(24):
         instructor("skies/set_hour", night_id=night, record="forecast", hour=hour, sky="clear")
     instructor("skies/fill_from_forecast", night_id=night)
+    for number, chance in enumerate([24, 25, 25, 25]):
+        instructor("outlooks/add", night_id=night, details={"name": f"{number}{WIDE * 39}", "chance": chance})
+    for outlook in instructor("nights/get", id=night)["writing"]["sheet"]["outlooks"]:
+        for hour in range(24):
+            instructor("skies/set_hour", night_id=night, record={"outlook": outlook["id"]}, hour=hour, sky="overcast")
     instructor("stages/open", seen=instructor("nights/get", id=night)["writing"])
     return night
 
@@ -33,7 +38,7 @@ def play(log):
     trainee("lists/hand_in", seen=desk, order=[job["id"] for job in reversed(desk["sheet"]["jobs"])])
     instructor("stages/reveal_night", seen=instructor("nights/get", id=night)["collecting"]["script"])
 
-    # The 24 most valuable jobs each get an hour.
+    # The 24 most valuable jobs each get an hour, however bleak the outlooks were.
     progress = trainee("nights/list")[0]["progress"]
     assert progress == {"earned": sum(range(976, 1000))}, progress
 
