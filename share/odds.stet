@@ -1,8 +1,14 @@
 // Weighs a list by the chances on its night's sheet. The actual sky isn't on a sheet, so nothing
 // here can depend on it.
+part weighing
+
+import ./hours { Hour }
+import ./job { Job }
+import ./outlook { Outlook }
 import ./playing { play_list }
 import ./sheet { Sheet }
 import ./sky { Weather }
+import ./timeline { is_done_in }
 
 // Chances are whole percents, so two decimals hold any weighted sum of points exactly.
 pub type ExactPoints = Decimal(2)
@@ -13,6 +19,12 @@ pub data Scenario { key id: Text, name: Text, chance: Int, weather: Weather }
 // The forecast comes first.
 pub fn scenarios(sheet: Sheet) -> List<Scenario> {
   claim result.sum(scenario => scenario.chance) == 100
+  claim result.size == sheet.outlooks.size + 1
+  claim result[0].chance == sheet.forecast_chance() and identical(result[0].weather, sheet.forecast)
+  claim every i in 0..sheet.outlooks.size {
+    result[i + 1].chance == sheet.outlooks[i].chance
+      and identical(result[i + 1].weather, sheet.outlooks[i].weather)
+  }
 
   forecast: List<Scenario> = [
     Scenario { id: "", name: "Forecast", chance: sheet.forecast_chance(), weather: sheet.forecast },
@@ -41,11 +53,34 @@ pub fn expected_points(sheet: Sheet, order: [Text]) -> ExactPoints {
 
 // In percent, for each job in the list's order.
 pub fn chances_of_running(sheet: Sheet, order: [Text]) -> List<Int> {
-  plays =
-    scenarios(sheet).map(scenario => (scenario.chance, play_list(sheet, order, scenario.weather)))
-  sheet.ranked(order).map(job => plays.sum(((chance, timeline)) => {
-    if timeline.slots.any(slot => slot.use == :observed(job)) { chance } else { 0 }
-  }))
+  spec ranked = sheet.ranked(order)
+  claim result.size == ranked.size
+  claim every rank in 0..ranked.size {
+    result[rank] == chance_of_running(sheet, sheet.outlooks, order, ranked[rank])
+  }
+
+  (jobs, all) = (sheet.ranked(order), scenarios(sheet))
+  var chances = List.filled(jobs.size, 0)
+  for i, scenario in all {
+    invariant chances.size == jobs.size
+    invariant every rank in 0..jobs.size {
+      chances[rank] == chance_among(all[..i], sheet, order, jobs[rank])
+    }
+
+    slots = play_list(sheet, order, scenario.weather).slots
+    chances = List.filled_by(jobs.size, rank => {
+      chances[rank]
+        + if slots.any(slot => slot.use == :observed(jobs[rank])) { scenario.chance } else { 0 }
+    })
+  }
+
+  prove every rank in 0..jobs.size {
+    chances[rank] == chance_of_running(sheet, sheet.outlooks, order, jobs[rank])
+  } by {
+    chances_add_up(sheet, order, jobs[rank], sheet.outlooks.size)
+  }
+
+  chances
 }
 
 pub fn luck(earned: Int, expected: ExactPoints) -> ExactPoints {

@@ -130,6 +130,16 @@ export query get(user: User, db: State, id: Text) -> NightView {
     succeeds and result is :revealed(shown) and shows_what_was_saved(shown, db, id)
   }
 
+  // A list is rehearsed on the saved sheet too, so it expects the same before the reveal as after.
+  claim if succeeds {
+    db.nights.row(id)?.sheet == match result {
+      :writing(shown) => shown.sheet
+      :collecting(shown) => shown.script.sheet
+      :ranking(shown) => shown.sheet
+      :revealed(shown) => shown.sheet
+    }
+  }
+
   match access.night(db, user, id).stage {
     :draft => :writing(script(db, user, id))
     :revealed => :revealed(debrief(db, user, id))
