@@ -52,7 +52,7 @@ Who may see and do what:
 - A night's card counts its outlooks. The sample has two, and a night that an earlier release saved has none.
 - A job's *chance of running* is the total chance of the skies, among the forecast and the outlooks, under which the list gets it done.
 - A rehearsal shows the points under the forecast and each outlook, the expected points and each job's chance of running, which follow each move as it's dropped. "A step worse" and "A step better" shift the forecast alone, and count toward none of those.
-- An instructor can rehearse an open night, or a draft that's ready to open. That hands in nothing, and her order isn't kept once she leaves the screen or the night changes stage. She can choose the actual sky only while she peeks. When the peek ends, a rehearsal under it goes back to the forecast, in the same order.
+- An instructor can rehearse an open night, or a draft that's ready to open. That hands in nothing, and her order isn't kept once she leaves the screen or the night changes stage. She can choose the actual sky only while she peeks. When the peek ends, a rehearsal under it goes back to the forecast. If she moved a job under it, the order goes back to what it was before that move, since it could hint at the sky.
 - A corrected name shows everywhere, in revealed nights too.
 - An admin who is added at start-up is named "Admin", or if that's taken, the first of "Admin 2", "Admin 3" and so on that's free.
 - A job has a value from 1 to 999. A list's points are the values of the jobs that it got done.

@@ -104,6 +104,25 @@ test "an instructor rehearses under the actual sky only while she peeks" with te
   })
 }
 
+test "an order that was worked out under the actual sky doesn't outlast the peek" with test_tabs {
+  play(() => {
+    ines = signed_in("admin")
+    tab = ines.open_tab("/nights/{open_two_hours(ines)}")
+    tab.click("Peek at the actual sky")
+    move_up(tab, "Comet")
+    tab.click(css("button", text: "Actual sky"))
+    for _ in 0..2 { move_up(tab, "Survey") }
+    if each(false, true) { tab.click("As forecast") }
+    expect tab.texts(css(".job-name")) == ["Survey", "Comet", "Quasar"]
+
+    tab.click("Peek at the actual sky")
+    expect tab.texts(css(".job-name")) == ["Comet", "Quasar", "Survey"]
+    expect prospects(tab) == "130 60 0 102.50"
+    move_up(tab, "Quasar")
+    expect prospects(tab) == "110 110 0 104.50"
+  })
+}
+
 test "a rehearsal under the actual sky ends with the peek, however that ends" with test_tabs {
   play(() => {
     ines = signed_in("admin")

@@ -68,6 +68,7 @@ pub view Rehearsal(
   children: view(),
 ) {
   var chosen = SkyId.forecast
+  var order_before_actual: List<Text>? = none
 
   live hours = sheet.outline.hours
   live choices = sky_choices(sheet, actual)
@@ -82,7 +83,15 @@ pub view Rehearsal(
     @chosen = :forecast
   }
 
+  // An order that was worked out under the actual sky would hint at it on a projector.
+  task undo_moves_under_actual {
+    run while actual is none and @order_before_actual is not none
+
+    if @order_before_actual.take() is some(earlier) { on.reorder(earlier) }
+  }
+
   fn move_job(move: Move<Text>) {
+    if @sky.id is :actual and @order_before_actual is none { @order_before_actual = order }
     var moved = copy order
     move.apply(edit moved, id => id)
     on.reorder(moved)
@@ -138,7 +147,10 @@ pub view Rehearsal(
         <strong class="rehearsed">
           "{@timeline.points().with_noun("point", "points")} from {@timeline.jobs_done().with_noun("job", "jobs")}"
         </strong>
-        <small class="muted">"{@sky.label}: what this list would earn."</small>
+        <small class="muted">
+          "{@sky.label}: what this list would earn."
+          if @sky.id is :actual { " Moves under it are undone when the peek ends." }
+        </small>
       </div>
       children()
     </div>
