@@ -61,7 +61,7 @@ Who may see and do what:
 - A night can be revealed with any number of lists, even none. A trainee with no list isn't in the standings, but can see everything.
 - An instructor's screen may be on a projector, so it covers the actual sky until someone there peeks. The peek ends when the screen is left or reloaded, or the night changes stage. A draft whose sky is still blank starts uncovered.
 - Trainees with equal points share a place. *Judgment* is the place by expected points, and only exactly equal ones share it.
-- *Luck* is the points earned minus the expected points. Both it and they have two decimals, and luck has a sign unless it's zero. It's blank until the playback reaches the night's end.
+- *Luck* is the points earned minus the expected points. It has a sign unless it's zero, and is blank until the playback reaches the night's end. Luck and expected points are shown with two decimals.
 - After the reveal, any list can be replayed under the forecast or an outlook. That's marked as what might have been, and changes neither the standings nor the list's luck.
 - A rehearsal and a might-have-been are worded as what would happen.
 - Only a draft can be deleted. A copy of a night keeps its jobs, forecast and outlooks.

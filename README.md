@@ -2,9 +2,9 @@
 
 Trainee telescope operators rank observing jobs before they know the weather, and then watch their priorities play out.
 
-1. **An instructor writes a night:** its jobs, a public forecast, and a sealed record of the actual sky.
-2. **Trainees drag the jobs into order.** They can rehearse a list under the forecast, or under a sky that's a step better or worse, before they hand it in.
-3. **The instructor reveals the night,** and it plays hour by hour on everyone's screen. A timeline shows the work done, why each idle hour was idle, and how each chance was lost. There are standings too, and the best list in hindsight.
+1. **An instructor writes a night:** its jobs, a public forecast, up to four other outlooks with their chances, and a sealed record of the actual sky.
+2. **Trainees drag the jobs into order.** Before they hand a list in, they can rehearse it under the forecast, an outlook, or a sky that's a step better or worse, and see its expected points and each job's chance of running. An instructor can rehearse too.
+3. **The instructor reveals the night,** and it plays hour by hour on everyone's screen. A timeline shows the work done, why each idle hour was idle, and how each chance was lost. The standings tell judgment from luck, and any list can be replayed as what might have been. There's also the best list in hindsight.
 
 ## Starting it
 
@@ -25,10 +25,16 @@ Proved, about playing a night:
 - A trainee whose screen is up to date can hand in any order of an open night's jobs, unless they're barred from it, and it's saved as it was sent. A request that arrives after a newer list is refused.
 - After the reveal, anyone who is signed in is sent the saved jobs, the saved sky and every saved list.
 
+Proved, about the odds:
+- A list's expected points are exactly its points under the forecast and each outlook, weighted by chances that total 100. They're worked out from the public sheet and the list alone, and lie between what the harshest and the kindest of those skies would give.
+- A job's chance of running is the total chance of those skies under which the list gets it done.
+- A night's screen is sent the saved jobs, forecast, outlooks and chances at every stage, so a list expects the same after the reveal as in rehearsal. That the page passes them on to those sums is only tested.
+- Outlooks never change what a list earns.
+
 Proved, of every mutation:
 - None changes a list after the reveal, or undoes a reveal. Only its own trainee changes a list, so no instructor's change of a role or a name does. A saved list has each of its night's jobs exactly once.
-- Only an instructor changes a night. Its jobs and weather change only in a draft, it opens only when it's complete, and it's never a draft again once it has a list.
-- A night has at most 50 jobs, and their windows lie within it.
+- Only an instructor changes a night. Its jobs, weather, outlooks and chances change only in a draft, it opens only when it's complete, with every hour of every outlook, and it's never a draft again once it has a list.
+- A night has at most 50 jobs, and their windows lie within it. It has at most four outlooks, and they leave the forecast at least 1%.
 - A new night starts with a blank actual sky, unless the server has no other night.
 - Nobody who is barred from a night hands in or replaces a list for it, and a bar lasts as long as its night.
 - Nobody is given a name that someone else has.
@@ -42,6 +48,7 @@ Proved, about secrets:
 
 Checked at each save, and not proved:
 - That a job's id and its name are its own. The proofs about playing a night rest on the ids.
+- That an outlook's id and its name are its own, and that the name isn't "Forecast" or "Actual sky".
 - That only an instructor changes a name.
 
 Only tested:
@@ -50,10 +57,10 @@ Only tested:
 - The counts of jobs done and idle hours, and the lists of lost chances, against a plain model on 300 random nights.
 - That the barred are exactly those who have been instructors since the night was created. Random walks of roles, copies, stages and restarts are compared with a plain model.
 - That only an instructor can invite, whose names each may correct, and that adding an admin at start-up finds a free name.
-- That data from the last release that let anyone join still opens, repeated names and all.
+- That data from the last release that let anyone join still opens, repeated names and all, and so does data from the last one that had no outlooks.
 - That an instructor's valid requests succeed and save what she asked for, and that a late one can't open, take back, reveal or delete a night that has since changed stage.
-- That trainees are sent an open night's jobs and forecast as they were saved, and that each revealed list has the right name and is marked as yours only if it is.
-- The whole page. That includes the standings, playing the right list under the right sky, keeping an order that isn't handed in yet, covering the actual sky on an instructor's screen, what a barred trainee is shown, and warning an admin before a promotion.
+- That each revealed list has the right name and is marked as yours only if it is.
+- The whole page. That includes the standings with their judgment and luck, playing the right list under the right sky, keeping an order that isn't handed in yet and saying if it wasn't played, covering the actual sky on an instructor's screen and in her rehearsal, what a barred trainee is shown, and warning an admin before a promotion.
 - Races, lost replies, crashes and restarts.
 
 Where all of that stops:
@@ -68,11 +75,11 @@ Where all of that stops:
 
 NOTES.md has the rules, and says who is barred from a night.
 
-- share/ has the night's logic, which both sides use. Start at scheduling.stet, and then playing.stet.
+- share/ has the night's logic, which both sides use. Start at scheduling.stet, and then playing.stet and odds.stet.
 - src/ is the server. state.stet has the saved data and its rules, access.stet says who may see what, and privacy.stet proves that the queries keep to that.
 - site/ is the page. night_screen.stet picks a night's screen for its stage.
 
-The page uses Stet's look, extra/sortable, extra/data_table, and the dialog, toasts, tabs and tooltips widgets. The night's chart and the sky editor are drawn by hand and not with extra/data_table, since they're pictures along a time axis, and the chart's rows are dragged, which a table's can't be. Choices are plain selects and not widgets/menus, since their options need no markup.
+The page uses Stet's look, extra/sortable, extra/data_table, and the dialog, toasts, tabs and tooltips widgets. The night's chart and the sky editor are drawn by hand and not with extra/data_table, since they're pictures along a time axis, and the chart's rows are dragged, which a table's can't be. Choices are plain selects, or the look's segmented buttons for a sky, and not widgets/menus, since their options need no markup.
 
 ## Putting it online
 Stet's pages are experimental.
