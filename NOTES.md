@@ -1,7 +1,7 @@
 # Notes
 
 ## Open questions
-None.
+- **Is it all right that only a revealed night can be copied with its sky?** The ticket puts that button beside "Make a copy", which drafts and open nights have too. But trainees see outlooks, so opening such a copy would show them a sky that's still sealed, against rule 3. For now the button is there at every stage, and until the reveal it makes no copy and says why. Allowing it sooner would take covering that outlook on an instructor's screen, and keeping the copy shut until the original is revealed.
 
 ## Rules that always hold
 Who may see and do what:
@@ -9,7 +9,7 @@ Who may see and do what:
 | | Visitor | Trainee | Instructor or admin |
 |-|-|-|-|
 | See a draft | no | no | yes |
-| Write, open and reveal a night | no | no | yes |
+| Write, copy, open and reveal a night | no | no | yes |
 | See an open night's jobs, forecast, outlooks and chances | no | yes | yes |
 | See the actual sky | no | after the reveal | yes |
 | Hand in a list, or replace it | no | their own, until the reveal, unless they're barred | no |
@@ -24,7 +24,7 @@ Who may see and do what:
 4. After the reveal no list is added, changed or removed, and the reveal can't be undone.
 5. Only a trainee hands in a list, and nobody else can change it.
 6. A list has each of its night's jobs exactly once.
-7. Only an instructor writes, opens or reveals a night.
+7. Only an instructor writes, copies, opens or reveals a night.
 8. A night opens only when it has a job, and its forecast, each outlook and its actual sky have every hour.
 9. The jobs, the forecast, the outlooks with their chances, and the actual sky can only change in a draft, and a night that has a list is never a draft again. So nobody can rewrite the weather to suit the lists.
 10. A night has at most 50 jobs. Each has an id and a name of its own, and a window that lies within the night.
@@ -37,6 +37,8 @@ Who may see and do what:
 17. A night has at most four outlooks. Each has an id and a name of its own, which isn't "Forecast" or "Actual sky". Each has a chance of at least 1%, and so has the forecast, which gets what's left of 100.
 18. A list's *expected points* are exactly its points under the forecast and under each outlook, each weighted by its chance, and added up. They never depend on the actual sky, and are the same after the reveal as in rehearsal.
 19. Outlooks never change what a list earns.
+20. When a night is copied with its sky, any list would earn under the new outlook exactly what it earns in the original, until the copy is edited.
+21. Making a copy, or changing it, never changes the original, its lists or its standings.
 
 ## Other rules
 - Instructors share every night. Any of them may see its sealed sky, reveal it, or delete it while it's a draft.
@@ -48,10 +50,11 @@ Who may see and do what:
 - Shortening a night keeps the weather of the hours that are cut off, in its outlooks too. It isn't played, and comes back if the night is lengthened.
 - A window of 22:00–00:00 has the hours that begin at 22:00 and 23:00.
 - Two jobs' names, two outlooks' or two people's are the same if they differ only in case, or in the spaces around them.
-- An outlook has a name of 1 to 40 characters, which aren't all spaces, and a chance that's a whole percent. A new one starts with the forecast's skies, and then changes separately. The actual sky needn't match any of them.
+- An outlook has a name of 1 to 40 characters, which aren't all spaces, and a chance that's a whole percent. One that's added by hand starts with the forecast's skies, and then changes separately. The actual sky needn't match any of them.
 - A night's card counts its outlooks. The sample has two, and a night that an earlier release saved has none.
 - A job's *chance of running* is the total chance of the skies, among the forecast and the outlooks, under which the list gets it done.
 - A rehearsal shows the points under the forecast and each outlook, the expected points and each job's chance of running, which follow each move as it's dropped. "A step worse" and "A step better" shift the forecast alone, and count toward none of those.
+- A trainee's list comes before the chart of the forecast and outlooks, which a link at the top of the screen leads to. In a window of 1366 by 768, the sample's first two jobs, the expected points and the button to hand in show without scrolling.
 - An instructor can rehearse an open night, or a draft that's ready to open. That hands in nothing, and her order isn't kept once she leaves the screen or the night changes stage. She can choose the actual sky only while she peeks. When the peek ends, a rehearsal under it goes back to the forecast. If she moved a job under it, the order goes back to what it was before that move, since it could hint at the sky.
 - A corrected name shows everywhere, in revealed nights too.
 - An admin who is added at start-up is named "Admin", or if that's taken, the first of "Admin 2", "Admin 3" and so on that's free.
@@ -63,8 +66,11 @@ Who may see and do what:
 - Trainees with equal points share a place. *Judgment* is the place by expected points, and only exactly equal ones share it.
 - *Luck* is the points earned minus the expected points. It has a sign unless it's zero, and is blank until the playback reaches the night's end. Luck and expected points are shown with two decimals.
 - After the reveal, any list can be replayed under the forecast or an outlook. That's marked as what might have been, and changes neither the standings nor the list's luck.
+- Points are written with no comma, as in "1998 points".
 - A rehearsal and a might-have-been are worded as what would happen.
 - Only a draft can be deleted. A copy of a night keeps its jobs, forecast and outlooks.
+- "Copy with its sky as an outlook" makes the same draft, with one more outlook after the others. That has the original's actual sky, including any hours that were cut off, and from then on is an ordinary outlook. It's named "Last time", or if that's taken, the first of "Last time 2", "Last time 3" and so on that's free. Its chance is 10%, or if the forecast has 10% or less, all but 1% of the forecast's.
+- No such copy is made, and the instructor is told why, if the original isn't revealed, has four outlooks, or has a forecast of only 1%.
 - A list that someone handed in before they were barred stays, and is played as usual.
 - A barred trainee can still see the night and rehearse. Their screen says why they can't hand in, has no button for it, and doesn't ask before they leave. "Still to come" leaves them out.
 - An admin is told of the bar, and confirms, before making a trainee an instructor or admin. That includes inviting them again with such a role.
