@@ -101,6 +101,17 @@ pub fn actual_sky(db: State, user: User, night_id: Str) -> Weather {
   stored.read(private_rows.read_as(stored.owner))?.weather else never
 }
 
+// An actual sky that may go where trainees will see it, as in an outlook.
+pub fn revealed_sky(db: State, user: User, night_id: Str) -> Weather {
+  if night(db, user, night_id).stage != :revealed {
+    fail calls.invalid(
+      "Reveal this night first. Trainees see outlooks, and its actual sky is still sealed."
+    )
+  }
+
+  actual_sky(db, user, night_id)
+}
+
 // Returns none if that trainee has no list, or if the user may not see it yet.
 pub fn list(db: State, user: User, night_id: Str, trainee_id: Str) -> Ranking? {
   spec is_allowed = trainee_id == user.id or db.nights.row(night_id)?.stage == :revealed

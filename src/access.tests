@@ -8,7 +8,7 @@ import ./account { joined, signed_in }
 import ./drafts { script_of }
 import ./lists { by_value, comet_first, desk_of, hand_in_by, handing_in }
 import ./main { play }
-import ./outlooks { draft_two_hours, outlooks_of }
+import ./outlooks { draft_two_hours, open_by, outlooks_of }
 import ./people { invited }
 import ./stages { draft_first_light, open_first_light, reveal_by }
 import ./skies
@@ -66,6 +66,14 @@ test "nothing that a trainee reads or does depends on the sealed sky" with scena
     guess.actual[12] = :pristine
     _ = ann.post_call(Server.stages.take_back(Seen.of(guess)))
     _ = ann.post_call(Server.stages.reveal_night(Seen.of(guess)))
+
+    // Ines tries to run the night again, with this one's sky as an outlook.
+    _ = ines.post_call(Server.drafts.reuse_with_sky(id))
+    for night in ines.send(Server.nights.list()).filter(night => night.stage is :draft) {
+      ines.send(Server.skies.fill_from_forecast(night.id))
+      open_by(ines, night.id)
+    }
+
     hold_a_whole_night(ines)
   })
 }
@@ -157,6 +165,7 @@ fn hold_a_whole_night(instructor: TestClient) {
   instructor.send(Server.stages.open(Seen.of(script_of(instructor, id))))
   hand_in_by(invited("zoe").0, id, by_value)
   reveal_by(instructor, id)
+  _ = instructor.send(Server.drafts.reuse_with_sky(id))
 }
 
 test "before the reveal, an instructor's screen doesn't depend on what's in a list" with scenarios {

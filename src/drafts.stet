@@ -5,10 +5,11 @@ import ../share/sheet { Outline, Sheet }
 import ../share/sky { Weather }
 import ./access
 import ./nights { Script }
+import ./outlooks
 import ./sample
 import ./state { Night, State, sealed }
 
-// Each of these three returns the new draft's id.
+// Each of these four returns the new draft's id.
 export mutation create(_staff: Staff, edit db: State, edit tx: Tx, outline: Outline) -> Text {
   add_draft(edit db, edit tx, Sheet { outline }, Map())
 }
@@ -24,6 +25,14 @@ export mutation load_sample(staff: Staff, edit db: State, edit tx: Tx) -> Text {
 export mutation reuse(staff: Staff, edit db: State, edit tx: Tx, id: Text) -> Text {
   original = access.night(db, User.of_staff(staff), id)
   add_draft(edit db, edit tx, original.sheet, Map())
+}
+
+// Makes the same draft, with the original's actual sky as one more outlook.
+export mutation reuse_with_sky(staff: Staff, edit db: State, edit tx: Tx, id: Text) -> Text {
+  user = User.of_staff(staff)
+  actual = access.revealed_sky(db, user, id)
+  sheet = outlooks.with_last_time(access.night(db, user, id).sheet, tx.new_id(), actual)
+  add_draft(edit db, edit tx, sheet, Map())
 }
 
 fn add_draft(edit db: State, edit tx: Tx, sheet: Sheet, actual: Weather) -> Text {

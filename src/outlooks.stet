@@ -2,10 +2,14 @@
 import calls { Edit, Seen }
 import unicode
 import server/backend { Staff, Tx }
-import ../share/outlook { Outlook, OutlookDetails, reserved_names }
+import ../share/outlook { Outlook, OutlookDetails, OutlookName, reserved_names }
 import ../share/sheet { Sheet, max_outlooks }
+import ../share/sky { Weather }
 import ./access
 import ./state { State }
+
+// In percent, if the forecast can spare it.
+const last_time_chance = 10
 
 export mutation add(
   staff: Staff,
@@ -50,6 +54,35 @@ export mutation remove(staff: Staff, edit db: State, night_id: Text, seen: Seen<
   seen.check_unchanged(night.sheet.outlooks[at])
   _ = night.sheet.outlooks.remove(at)
   db.nights.put(night_id, night)
+}
+
+// The sheet for a copy of a night, with the sky that the night had as one more outlook.
+pub fn with_last_time(sheet: Sheet, outlook_id: Str, weather: Weather) -> Sheet {
+  if sheet.outlooks.size >= max_outlooks {
+    fail calls.invalid(
+      "This night already has {max_outlooks} outlooks, so a copy has no room for another."
+    )
+  }
+
+  spare = sheet.forecast_chance() - 1
+  if spare < 1 {
+    fail calls.invalid("This night's forecast has only 1%, so it has none to give another outlook.")
+  }
+
+  details = OutlookDetails { name: free_name(sheet), chance: min(last_time_chance, spare) }
+  Sheet { ..sheet, outlooks: sheet.outlooks + [Outlook(outlook_id, details, weather)] }
+}
+
+// The first of "Last time", "Last time 2" and so on that no outlook has.
+fn free_name(sheet: Sheet) -> OutlookName {
+  taken = sheet.outlooks.map(outlook => unicode.name_key(outlook.name))
+  var name: OutlookName = "Last time", number = 1
+  while taken.has(unicode.name_key(name)) {
+    number += 1
+    name = "Last time {number}"
+  }
+
+  name
 }
 
 pub fn position_of(sheet: Sheet, outlook_id: Str) -> Size {

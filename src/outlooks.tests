@@ -68,11 +68,11 @@ pub fn outlooks_of(instructor: TestClient, id: Str) -> List<Outlook> {
   script_of(instructor, id).sheet.outlooks
 }
 
-fn add_by(instructor: TestClient, id: Str, name: Str, chance: Chance) {
+pub fn add_by(instructor: TestClient, id: Str, name: Str, chance: Chance) {
   instructor.send(Server.outlooks.add(id, OutlookDetails { name, chance }))
 }
 
-fn change_first(instructor: TestClient, id: Str, name: Str, chance: Chance) {
+pub fn change_first(instructor: TestClient, id: Str, name: Str, chance: Chance) {
   first = copy outlooks_of(instructor, id)[0]
   change = Edit.of(first.details(), OutlookDetails { name, chance })
   _ = instructor.send(Server.outlooks.change(id, first.id, change))

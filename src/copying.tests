@@ -1,0 +1,208 @@
+// Copying a night with its sky as an outlook, mostly from the night that's charted in
+// outlooks.tests, but with an actual sky of clear, overcast.
+import calls { Edit, Seen }
+import tasks
+import server/scenarios { TestClient, kill, start }
+import ../share/outlook { Chance, OutlookDetails }
+import ../share/sheet { Sheet }
+import ./account { joined, signed_in }
+import ./drafts { script_of }
+import ./lists { hand_in_by }
+import ./main { play }
+import ./outlooks { add_by, change_first, draft_two_hours, open_by, outlooks_of, write_sky }
+import ./people { invited }
+import ./stages { reveal_by }
+import ./nights
+
+with scenarios
+
+fn draft_original(instructor: TestClient) -> Text {
+  id = draft_two_hours(instructor)
+  write_sky(instructor, id, :actual, [:clear, :overcast])
+  id
+}
+
+fn hold(instructor: TestClient, trainee: TestClient, id: Str) {
+  open_by(instructor, id)
+  hand_in_by(trainee, id, "Comet Quasar Survey")
+  reveal_by(instructor, id)
+}
+
+fn hold_original(instructor: TestClient, trainee: TestClient) -> Text {
+  id = draft_original(instructor)
+  hold(instructor, trainee, id)
+  id
+}
+
+fn copy_with_sky(instructor: TestClient, id: Str) -> Text {
+  instructor.send(Server.drafts.reuse_with_sky(id))
+}
+
+fn odds_of(instructor: TestClient, id: Str) -> Text {
+  sheet = script_of(instructor, id).sheet
+  listed = sheet.outlooks.map(outlook => Text(", {outlook.name} {outlook.chance}%"))
+  "Forecast {sheet.forecast_chance()}%{listed.join("")}"
+}
+
+fn last_outlook(instructor: TestClient, id: Str) -> Text {
+  sheet = script_of(instructor, id).sheet
+  weather = sheet.outlooks[sheet.outlooks.size - 1].weather
+  var skies = List<Text>()
+  for hour in sheet.outline.hours.from..sheet.outline.hours.to {
+    skies.push(weather.get(hour)?.name else "blank")
+  }
+
+  skies.join(" ")
+}
+
+fn expect_refusal(instructor: TestClient, id: Str, reason: Str) {
+  before = instructor.send(Server.nights.list())
+  expect copy_with_sky(instructor, id) fails e and e.message == reason
+  expect instructor.send(Server.nights.list()) == before
+}
+
+const still_sealed =
+  "Reveal this night first. Trainees see outlooks, and its actual sky is still sealed."
+
+const no_room = "This night already has 4 outlooks, so a copy has no room for another."
+const no_chance = "This night's forecast has only 1%, so it has none to give another outlook."
+
+test "a copy with its sky is the plain copy with one more outlook, and a restart keeps it" {
+  play(() => {
+    (ines, ann) = (signed_in("admin"), joined("ann"))
+    id = hold_original(ines, ann)
+    (copied, plain) = (copy_with_sky(ines, id), ines.send(Server.drafts.reuse(id)))
+    kill()
+    start([])
+    expect odds_of(ines, copied) == "Forecast 55%, Haze 30%, Cloud 5%, Last time 10%"
+    expect last_outlook(ines, copied) == "clear overcast"
+    expect odds_of(ines, plain) == "Forecast 65%, Haze 30%, Cloud 5%"
+
+    script = script_of(ines, copied)
+    expect Sheet { ..script.sheet, outlooks: script.sheet.outlooks[..2] }
+      == script_of(ines, plain).sheet
+    expect script.stage is :draft and script.actual.is_empty()
+    expect ines.send(Server.nights.list()).first_where(night => night.id == copied)?.progress
+      == :collected(0)
+    expect open_by(ines, copied) fails e
+      and e.message == "Give every hour an actual sky before you open the night."
+  })
+}
+
+test "a trainee can't copy a night with its sky" {
+  play(() => {
+    (ines, ann) = (signed_in("admin"), joined("ann"))
+    expect copy_with_sky(ann, hold_original(ines, ann)) fails e and e.kind is :forbidden
+    expect ines.send(Server.nights.list()).size == 1
+  })
+}
+
+test "a sky that's still sealed doesn't become an outlook, which trainees would see" {
+  play(() => {
+    ines = signed_in("admin")
+    id = draft_original(ines)
+    expect_refusal(ines, id, still_sealed)
+    open_by(ines, id)
+    expect_refusal(ines, id, still_sealed)
+    ines.send(Server.stages.take_back(Seen.of(script_of(ines, id))))
+    expect_refusal(ines, id, still_sealed)
+    expect_refusal(ines, ines.send(Server.drafts.reuse(id)), still_sealed)
+  })
+}
+
+test "each run adds an outlook, until the night has four" {
+  play(() => {
+    (ines, ann) = (signed_in("admin"), joined("ann"))
+    second = copy_with_sky(ines, hold_original(ines, ann))
+    write_sky(ines, second, :actual, [:hazy, :hazy])
+    hold(ines, ann, second)
+
+    third = copy_with_sky(ines, second)
+    four_outlooks = "Forecast 45%, Haze 30%, Cloud 5%, Last time 10%, Last time 2 10%"
+    expect odds_of(ines, third) == four_outlooks and last_outlook(ines, third) == "hazy hazy"
+    write_sky(ines, third, :actual, [:clear, :clear])
+    hold(ines, ann, third)
+
+    expect_refusal(ines, third, no_room)
+    expect odds_of(ines, ines.send(Server.drafts.reuse(third))) == four_outlooks
+  })
+}
+
+test "the new outlook leaves the forecast at least 1%" {
+  play(() => {
+    (ines, ann) = (signed_in("admin"), joined("ann"))
+    cases: List<(Chance, Text?)> = [
+      (83, "Forecast 2%, Haze 83%, Cloud 5%, Last time 10%"),
+      (84, "Forecast 1%, Haze 84%, Cloud 5%, Last time 10%"),
+      (85, "Forecast 1%, Haze 85%, Cloud 5%, Last time 9%"),
+      (89, "Forecast 1%, Haze 89%, Cloud 5%, Last time 5%"),
+      (93, "Forecast 1%, Haze 93%, Cloud 5%, Last time 1%"),
+      (94, none),
+    ]
+    for (haze, odds) in cases {
+      id = draft_original(ines)
+      change_first(ines, id, "Haze", haze)
+      hold(ines, ann, id)
+      if odds is none {
+        expect_refusal(ines, id, no_chance)
+      } else {
+        expect odds_of(ines, copy_with_sky(ines, id)) == odds
+      }
+    }
+  })
+}
+
+test "the new outlook gets the first name that's free, whatever the case or the spaces" {
+  play(() => {
+    (ines, ann) = (signed_in("admin"), joined("ann"))
+    cases = [
+      (["Haze", "LAST TIME", "Fog"], "Last time 2"),
+      (["Last time 2", "Last time 3", "Lasttime"], "Last time"),
+      (["Last time 3", " last time ", "Fog"], "Last time 2"),
+      (["Last time 3", "last TIME 2", "Last time"], "Last time 4"),
+    ]
+    for (names, free) in cases {
+      id = draft_original(ines)
+      for outlook in outlooks_of(ines, id) {
+        ines.send(Server.outlooks.remove(id, Seen.of(outlook)))
+      }
+
+      for name in names { add_by(ines, id, name, 5) }
+      hold(ines, ann, id)
+      expect outlooks_of(ines, copy_with_sky(ines, id))[3].name == free
+    }
+  })
+}
+
+test "an instructor who joined after the reveal can copy a night with its sky" {
+  play(() => {
+    id = hold_original(signed_in("admin"), joined("ann"))
+    (bo, _) = invited("bo", :instructor)
+    expect last_outlook(bo, copy_with_sky(bo, id)) == "clear overcast"
+  })
+}
+
+test "copies that race the reveal are each whole or refused" {
+  play(() => {
+    simulate(only: [], () => {
+      ines = signed_in("admin")
+      id = draft_original(ines)
+      open_by(ines, id)
+      seen = Seen.of(script_of(ines, id))
+      replies = tasks.map_index(3, i => {
+        if i == 1 {
+          ines.post_call(Server.stages.reveal_night(seen))
+        } else {
+          ines.post_call(Server.drafts.reuse_with_sky(id))
+        }
+      })
+
+      copies = ines.send(Server.nights.list()).filter(night => night.stage is :draft)
+      expect copies.size + replies.count(reply => reply.contains(still_sealed)) == 2
+      for copied in copies {
+        expect odds_of(ines, copied.id) == "Forecast 55%, Haze 30%, Cloud 5%, Last time 10%"
+        expect last_outlook(ines, copied.id) == "clear overcast"
+      }
+    })
+  })
+}
