@@ -105,7 +105,7 @@ pub fn actual_sky(db: State, user: User, night_id: Str) -> Weather {
 pub fn revealed_sky(db: State, user: User, night_id: Str) -> Weather {
   if night(db, user, night_id).stage != :revealed {
     fail calls.invalid(
-      "Reveal this night first. Trainees see outlooks, and its actual sky is still sealed."
+      "Trainees see outlooks, so this night's sky can't become one until it has been revealed."
     )
   }
 

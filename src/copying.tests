@@ -1,16 +1,21 @@
 // Copying a night with its sky as an outlook, mostly from the night that's charted in
 // outlooks.tests, but with an actual sky of clear, overcast.
-import calls { Edit, Seen }
+import calls { Seen }
 import tasks
-import server/scenarios { TestClient, kill, start }
-import ../share/outlook { Chance, OutlookDetails }
+import test_tabs { css }
+import server/scenarios { TestClient, kill, start, wait }
+import ../share/outlook { Chance }
 import ../share/sheet { Sheet }
 import ./account { joined, signed_in }
 import ./drafts { script_of }
-import ./lists { hand_in_by }
+import ./judging { standings }
+import ./lists { hand_in_by, move_up }
 import ./main { play }
-import ./outlooks { add_by, change_first, draft_two_hours, open_by, outlooks_of, write_sky }
+import ./outlooks {
+  add_by, chances, change_first, draft_two_hours, open_by, outlooks_of, save_form, write_sky,
+}
 import ./people { invited }
+import ./rehearsing { prospects }
 import ./stages { reveal_by }
 import ./nights
 
@@ -62,7 +67,7 @@ fn expect_refusal(instructor: TestClient, id: Str, reason: Str) {
 }
 
 const still_sealed =
-  "Reveal this night first. Trainees see outlooks, and its actual sky is still sealed."
+  "Trainees see outlooks, so this night's sky can't become one until it has been revealed."
 
 const no_room = "This night already has 4 outlooks, so a copy has no room for another."
 const no_chance = "This night's forecast has only 1%, so it has none to give another outlook."
@@ -204,5 +209,118 @@ test "copies that race the reveal are each whole or refused" {
         expect last_outlook(ines, copied.id) == "clear overcast"
       }
     })
+  })
+}
+
+// ## Through the page
+
+const with_sky = "Copy with its sky as an outlook"
+
+test "an instructor is taken to the copy, and a trainee has neither button" with test_tabs {
+  play(() => {
+    (ines, ann) = (signed_in("admin"), joined("ann"))
+    id = hold_original(ines, ann)
+    anns_tab = ann.open_tab("/nights/{id}")
+    expect anns_tab.is_visible("Revealed")
+    expect not anns_tab.is_visible("Make a copy") and not anns_tab.is_visible(with_sky)
+
+    tab = ines.open_tab("/nights/{id}")
+    tab.set_network(each(:ok, :lost_reply(1)))
+    tab.click(with_sky)
+    wait(10s)
+    listed = ines.send(Server.nights.list())
+    expect listed.size == 2 and tab.address() == "/nights/{listed[0].id}"
+    expect chances(tab) == ["Forecast 55%", "Haze 30%", "Cloud 5%", "Last time 10%"]
+    expect tab.is_checked("22:00 outlook Last time: Clear")
+      and tab.is_checked("23:00 outlook Last time: Overcast")
+    expect tab.is_visible("Draft") and tab.is_disabled("Open to trainees")
+
+    tab.back()
+    tab.click("Make a copy")
+    expect chances(tab) == ["Forecast 65%", "Haze 30%", "Cloud 5%"]
+  })
+}
+
+test "an instructor is told why no copy was made" with test_tabs {
+  play(() => {
+    (ines, reason) = (signed_in("admin"), each(still_sealed, no_room, no_chance))
+    id = draft_original(ines)
+    if reason == no_chance { change_first(ines, id, "Haze", 94) }
+    if reason == no_room {
+      for name in ["Fog", "Smoke"] { add_by(ines, id, name, 1) }
+    }
+
+    open_by(ines, id)
+    if reason != still_sealed { reveal_by(ines, id) }
+    tab = ines.open_tab("/nights/{id}")
+    tab.click(with_sky)
+    expect tab.is_visible(reason) and tab.address() == "/nights/{id}"
+    expect ines.send(Server.nights.list()).size == 1
+  })
+}
+
+test "a trainee rehearses under last time's sky, and it counts toward her luck" with test_tabs {
+  play(() => {
+    (ines, ann) = (signed_in("admin"), joined("ann"))
+    second = copy_with_sky(ines, hold_original(ines, ann))
+    write_sky(ines, second, :actual, [:hazy, :hazy])
+    open_by(ines, second)
+    tab = ann.open_tab("/nights/{second}")
+    move_up(tab, "Comet")
+    expect prospects(tab) == "130 60 0 40 93.50"
+    tab.click("Hand in this list")
+    reveal_by(ines, second)
+    wait(10s)
+    expect standings(tab) == ["ann (you) | 1 | 20 | 93.50 | 1 | −73.50"]
+
+    third = copy_with_sky(ines, second)
+    write_sky(ines, third, :actual, [:clear, :clear])
+    open_by(ines, third)
+    tab.visit("/nights/{third}")
+    move_up(tab, "Comet")
+    expect prospects(tab) == "130 60 0 40 20 82.50"
+  })
+}
+
+test "the new outlook is edited and removed like any other, and the original stays as it was"
+    with test_tabs {
+  play(() => {
+    (ines, ann) = (signed_in("admin"), joined("ann"))
+    id = hold_original(ines, ann)
+    original = ann.send(Server.nights.get(id))
+    tab = ines.open_tab("/nights/{copy_with_sky(ines, id)}")
+    expect ann.send(Server.nights.get(id)) == original
+
+    tab.click("Edit the outlook Last time")
+    save_form(tab, "Cloud at 23:00", "20")
+    tab.click("22:00 outlook Cloud at 23:00: Hazy")
+    expect chances(tab) == ["Forecast 45%", "Haze 30%", "Cloud 5%", "Cloud at 23:00 20%"]
+    expect tab.is_checked("22:00 outlook Cloud at 23:00: Hazy")
+    expect ann.send(Server.nights.get(id)) == original
+
+    tab.click("Remove the outlook Cloud at 23:00")
+    tab.click("Remove it")
+    expect chances(tab) == ["Forecast 65%", "Haze 30%", "Cloud 5%"]
+    expect ann.send(Server.nights.get(id)) == original
+
+    anns_tab = ann.open_tab("/nights/{id}")
+    expect standings(anns_tab) == ["ann (you) | 1 | 40 | 102.50 | 1 | −62.50"]
+    expect anns_tab.texts(css("[aria-label='Actual sky'] small")) == ["Clear", "Overcast"]
+  })
+}
+
+test "the sample is copied with its sky" with test_tabs {
+  play(() => {
+    ines = signed_in("admin")
+    id = ines.send(Server.drafts.load_sample())
+    open_by(ines, id)
+    reveal_by(ines, id)
+    copied = copy_with_sky(ines, id)
+    expect last_outlook(ines, copied)
+      == "hazy clear pristine pristine overcast hazy clear clear hazy"
+
+    tab = ines.open_tab("/nights/{copied}")
+    tab.click("Fill the blanks from the forecast")
+    expect chances(tab)[0] == "Forecast 45%" and prospects(tab) == "470 255 355 360 377.25"
   })
 }

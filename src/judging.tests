@@ -25,7 +25,7 @@ fn hand_in_four_lists(id: Str) -> TestClient {
 }
 
 // Each row has the trainee, place, points, expected points, judgment and luck.
-fn standings(tab: BrowserTab) -> List<Text> {
+pub fn standings(tab: BrowserTab) -> List<Text> {
   tab.click("Standings")
   tab.texts(css("tbody td:not(.night)")).chunks(6).map(row => row.join(" | "))
 }

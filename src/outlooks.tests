@@ -216,13 +216,13 @@ test "a copy keeps the outlooks, which then change separately" {
 
 // ## Through the page
 
-fn save_form(tab: BrowserTab, name: Str, chance: Str) {
+pub fn save_form(tab: BrowserTab, name: Str, chance: Str) {
   tab.type("Name", name)
   tab.type("Chance in percent", chance)
   tab.click("Save the outlook")
 }
 
-fn chances(tab: BrowserTab) -> List<Text> { tab.texts(css("h2:has(.odds), h3:has(.odds)")) }
+pub fn chances(tab: BrowserTab) -> List<Text> { tab.texts(css("h2:has(.odds), h3:has(.odds)")) }
 
 test "an instructor edits, adds and removes outlooks, and is told why one is refused"
     with test_tabs {

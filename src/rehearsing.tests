@@ -13,7 +13,7 @@ import ./nights
 with scenarios
 
 // The points under the forecast and each outlook, and then the expected points.
-fn prospects(tab: BrowserTab) -> Text { tab.texts(css(".prospects dd")).join(" ") }
+pub fn prospects(tab: BrowserTab) -> Text { tab.texts(css(".prospects dd")).join(" ") }
 
 fn chances(tab: BrowserTab) -> Text {
   percents = tab.texts(css(".chance"))

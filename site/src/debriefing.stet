@@ -5,7 +5,7 @@ import ../../share/odds { scenarios }
 import ../../src/nights { Debrief }
 import ./job_results { JobResults }
 import ./marks { Odds }
-import ./night_header { NightHeader, ReuseButton }
+import ./night_header { NightHeader, ReuseButtons }
 import ./playback { Controls, Playback }
 import ./replay { best_list, name_of }
 import ./standings { Standings }
@@ -24,7 +24,7 @@ pub view Debriefing(debrief: Debrief, was_just_revealed: Bool, last_arranged: Li
   var trainee_id: Text = @own?.trainee.id else ""
 
   <NightHeader outline={debrief.sheet.outline} stage={:revealed}>
-    if debrief.is_instructor { <ReuseButton night_id={debrief.id}/> }
+    if debrief.is_instructor { <ReuseButtons night_id={debrief.id}/> }
   </NightHeader>
   if @own is none and not debrief.is_instructor {
     <p class="alert">"You hadn't handed in a list when this night was revealed."</p>

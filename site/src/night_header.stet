@@ -25,7 +25,7 @@ pub view NightHeader(outline: Outline, stage: Stage, children: view()) {
   if not outline.briefing.is_blank() { <p class="briefing">{outline.briefing}</p> }
 }
 
-pub view ReuseButton(night_id: Str) {
+pub view ReuseButtons(night_id: Str) {
   <button
     class="ghost"
     on.click={
@@ -35,5 +35,15 @@ pub view ReuseButton(night_id: Str) {
     }
   >
     <Icon name={icons.copy_plus}/>"Make a copy"
+  </button>
+  <button
+    class="ghost"
+    on.click={
+      id = await Server.drafts.reuse_with_sky(night_id)
+      toasts.show("This is a new draft. Its last outlook is the original's sky. Its actual sky is blank.")
+      router.push("/nights/{id}")
+    }
+  >
+    <Icon name={icons.cloud_moon}/>"Copy with its sky as an outlook"
   </button>
 }
