@@ -8,6 +8,13 @@ pub type JobName = Text
 
 pub type Points = Int where 1 <= it <= 999, "Enter a value from 1 to 999."
 
+// `with_noun` would put a comma in 1998, and the screens write points without one.
+pub fn points_label(points: Int) -> Text {
+  if points == 1 { "1 point" } else { "{points} points" }
+}
+
+expect [0, 1, 1998].map(points_label) == ["0 points", "1 point", "1998 points"]
+
 pub type Need = Sky where it != :overcast, "The dome stays shut while it's overcast."
 
 // `needs` is the worst sky that will do.

@@ -4,13 +4,15 @@ import calls { Edit, Seen }
 import test_tabs { BrowserTab, css }
 import server/scenarios { TestClient, kill, start, wait }
 import ../share/outlook { OutlookDetails }
+import ../share/scheduling { job_of }
 import ./account { joined, signed_in }
 import ./lists { desk_of, hand_in_by, move_up }
 import ./main { play }
-import ./outlooks { draft_two_hours, open_by, open_two_hours, outlooks_of, write_sky }
+import ./outlooks { draft_two_hours, open_by, open_two_hours, outlooks_of, two_hours, write_sky }
 import ./people { invited }
 import ./stages { reveal_by }
 import ./drafts
+import ./jobs
 
 with scenarios
 
@@ -136,6 +138,33 @@ test "the sample's own order is unlucky, and more so with no outlooks" with test
     reveal_by(ines, id)
     odds = if has_outlooks { "388.25 | 1 | −28.25" } else { "470.00 | 1 | −110.00" }
     expect standings(ines.open_tab("/nights/{id}")) == ["ann | 1 | 360 | {odds}"]
+  })
+}
+
+test "points are written without a comma on every screen" with test_tabs {
+  play(() => {
+    ines = signed_in("admin")
+    id = ines.send(Server.drafts.create(two_hours))
+    for name in ["Comet", "Nova"] {
+      ines.send(Server.jobs.add(id, job_of(name, 999, 10, 12).details()))
+    }
+
+    write_sky(ines, id, :forecast, [:clear, :clear])
+    write_sky(ines, id, :actual, [:clear, :clear])
+    open_by(ines, id)
+    tab = joined("ann").open_tab("/nights/{id}")
+    expect tab.is_visible("1998 points from 2 jobs")
+    expect tab.texts(css(".prospects dd")) == ["1998", "1998.00"]
+    tab.click("Hand in this list")
+
+    reveal_by(ines, id)
+    wait(10s)
+    expect figures(tab) == "1998 2 0 0 1998.00 0.00"
+    expect tab.is_visible("1998 if the forecast had held")
+    expect standings(tab) == ["ann (you) | 1 | 1998 | 1998.00 | 1 | 0.00"]
+    expect tab.is_visible("Knowing the weather, the best list earns 1998 points.")
+    tab.click("Nights")
+    expect tab.is_visible("You earned 1998 points")
   })
 }
 

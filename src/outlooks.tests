@@ -16,7 +16,7 @@ import ./jobs
 
 with scenarios
 
-const two_hours = Outline { title: "Two hours", briefing: "", hours: Span { from: 10, to: 12 } }
+pub const two_hours = Outline { title: "Two hours", briefing: "", hours: Span { from: 10, to: 12 } }
 
 // Drafts the night that the scenes about odds use, and returns its id.
 //

@@ -2,6 +2,7 @@
 import icons { Icon }
 import router
 import widgets/relative_time { RelativeTime }
+import ../../share/job { points_label }
 import ../../src/account
 import ../../src/drafts
 import ../../src/nights { ListedNight, Stage }
@@ -100,7 +101,7 @@ view ProgressNote(night: ListedNight) {
     (_, :barred) => <span class="status">"You can only rehearse"</span>
     (_, :handed_in) => <span class="status success">"Your list is in"</span>
     (_, :earned(points)) => <span class="status success">
-      "You earned {points.with_noun("point", "points")}"
+      "You earned {points_label(points)}"
     </span>
     (_, :collected(lists)) => <span class="status primary">
       "{lists.with_noun("list", "lists")} handed in"

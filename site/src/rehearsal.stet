@@ -1,5 +1,6 @@
 // Where someone drags the jobs into order, and sees what that list would do under each sky.
 import extra/sortable { Move, Sortable }
+import ../../share/job { points_label }
 import ../../share/odds { chances_of_running, expected_points, scenarios }
 import ../../share/playing { play_list }
 import ../../share/sheet { Sheet }
@@ -145,7 +146,7 @@ pub view Rehearsal(
       <Prospects sheet={sheet} order={order}/>
       <div class="outcome">
         <strong class="rehearsed">
-          "{@timeline.points().with_noun("point", "points")} from {@timeline.jobs_done().with_noun("job", "jobs")}"
+          "{points_label(@timeline.points())} from {@timeline.jobs_done().with_noun("job", "jobs")}"
         </strong>
         <small class="muted">
           "{@sky.label}: what this list would earn."

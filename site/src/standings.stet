@@ -2,6 +2,7 @@
 import fields
 import extra/data_table
 import ../../share/hours { Hour }
+import ../../share/job { points_label }
 import ../../share/odds { ExactPoints, expected_points, with_sign }
 import ../../src/nights { Debrief }
 import ./chart { Chart, SkyRow, WorkStrip, is_crowded }
@@ -82,7 +83,7 @@ pub view Standings(debrief: Debrief, now: Hour, on.choose: Text) {
   if @table.page_count > 1 { <data_table.Footer table={@table}/> }
   <p>
     "Knowing the weather, the best list earns "
-    <strong>{@best.with_noun("point", "points")}</strong> "."
+    <strong>{points_label(@best)}</strong> "."
   </p>
   <p class="muted">
     "Expected points weigh a list by the chances of the forecast and each outlook. Judgment is the place by those, and luck is what the list earned beyond them."
