@@ -321,5 +321,6 @@ test "a night's card counts its outlooks, and with none its forecast is at 100%"
       == ["Forecast · 0 outlooks", "Forecast · 2 outlooks"]
     tab.visit("/nights/{plain}")
     expect tab.texts(css("[role=group] > strong")) == ["Forecast 100%"]
+    expect not tab.is_visible("Compare the forecast and outlooks")
   })
 }

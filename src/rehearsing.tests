@@ -8,6 +8,7 @@ import ./lists { move_up }
 import ./main { play }
 import ./outlooks { draft_two_hours, open_by, open_two_hours, outlooks_of, write_sky }
 import ./people { invited }
+import ./drafts
 import ./nights
 
 with scenarios
@@ -72,6 +73,51 @@ test "the chance of an outlook that was removed goes back to the forecast" with 
     tab = joined("ann").open_tab("/nights/{id}")
     move_up(tab, "Comet")
     expect tab.is_visible("Forecast 70%") and prospects(tab) == "130 60 109.00"
+  })
+}
+
+// ## On a laptop
+
+// Whether all of the target shows, below the top bar and above the height that's given.
+fn shows_above(tab: BrowserTab, target: Str, bottom: F64) -> Bool {
+  (bar, box) = (tab.bounding_box(css(".shell > header")), tab.bounding_box(target))
+  bar.y + bar.height <= box.y and box.y + box.height <= bottom
+}
+
+const compare = "Compare the forecast and outlooks"
+
+test "a trainee sees the top of the sample's list at once, and its outlooks with one click"
+    with test_tabs {
+  play(() => {
+    ines = signed_in("admin")
+    id = ines.send(Server.drafts.load_sample())
+    open_by(ines, id)
+    tab = joined("ann").open_tab("/")
+    tab.resize(1366, 768)
+    tab.click("A front from the west")
+    dock = tab.bounding_box(css(".dock"))
+    for rank in 1..=2 {
+      expect shows_above(tab, css(".chart li:nth-child({rank})"), dock.y)
+    }
+
+    for target in [css(".expected"), "Hand in this list", compare] {
+      expect shows_above(tab, target, 768)
+    }
+
+    // The link works each time, and doesn't count as leaving an order that isn't handed in.
+    for first in ["Variable star survey", "Comet low in the west"] {
+      move_up(tab, first)
+      tab.click(compare)
+      wait(1s)
+      for sky in ["Forecast", "The front comes south", "Haze lingers"] {
+        row = css("#outlooks [aria-label='{sky}']")
+        expect shows_above(tab, row, 768)
+        expect not tab.bounding_box(row).overlaps(tab.bounding_box(css(".dock")))
+        expect tab.count(css("#outlooks [aria-label='{sky}'] [role=img]")) == 9
+      }
+
+      expect tab.texts(css(".job-name"))[0] == first and tab.browser_messages().is_empty()
+    }
   })
 }
 

@@ -78,7 +78,7 @@ pub view ScenarioRows(sheet: Sheet) {
 // These have a chart of their own, since five skies would leave no room below a chart's head.
 pub view Outlooks(sheet: Sheet) {
   if sheet.outlooks.is_empty() { return }
-  <section aria-label="Forecast and outlooks">
+  <section id="outlooks" aria-label="Forecast and outlooks">
     <hgroup>
       <h2>"Forecast and outlooks"</h2>
       <p>"Each is shown with its chance. The actual sky needn't match any of them."</p>

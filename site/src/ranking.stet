@@ -51,13 +51,16 @@ pub view Ranking(desk: Desk, on.arrange: List<Text>?) {
     await router.ask_before_leaving("You haven't handed in this order. Leave anyway?")
   }
 
-  <NightHeader outline={desk.sheet.outline} stage={:open}/>
+  <NightHeader outline={desk.sheet.outline} stage={:open}>
+    if not desk.sheet.outlooks.is_empty() {
+      <a class="button" href="#outlooks"><Icon name={icons.arrow_down}/>"Compare the forecast and outlooks"</a>
+    }
+  </NightHeader>
   if desk.is_barred {
     <p class="alert warning">
       "You can't hand in a list for this night. You were an instructor or admin at some point after it was created, so you were allowed to see its actual sky."
     </p>
   }
-  <Outlooks sheet={desk.sheet}/>
   <Rehearsal
     heading="Drag the jobs into priority order"
     sheet={desk.sheet}
@@ -66,6 +69,7 @@ pub view Ranking(desk: Desk, on.arrange: List<Text>?) {
   >
     <HandInControls desk={desk} order={@order}/>
   </Rehearsal>
+  <Outlooks sheet={desk.sheet}/>
 }
 
 view HandInControls(desk: Desk, order: List<Text>) {
