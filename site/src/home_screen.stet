@@ -100,9 +100,7 @@ view ProgressNote(night: ListedNight) {
     (:revealed, :no_list) => <span class="status">"You had no list"</span>
     (_, :barred) => <span class="status">"You can only rehearse"</span>
     (_, :handed_in) => <span class="status success">"Your list is in"</span>
-    (_, :earned(points)) => <span class="status success">
-      "You earned {points_label(points)}"
-    </span>
+    (_, :earned(points)) => <span class="status success">"You earned {points_label(points)}"</span>
     (_, :collected(lists)) => <span class="status primary">
       "{lists.with_noun("list", "lists")} handed in"
     </span>

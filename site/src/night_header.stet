@@ -40,7 +40,9 @@ pub view ReuseButtons(night_id: Str) {
     class="ghost"
     on.click={
       id = await Server.drafts.reuse_with_sky(night_id)
-      toasts.show("This is a new draft. Its last outlook is the original's sky. Its actual sky is blank.")
+      toasts.show(
+        "This is a new draft. Its last outlook is the original's sky. Its actual sky is blank."
+      )
       router.push("/nights/{id}")
     }
   >

@@ -53,7 +53,9 @@ pub view Ranking(desk: Desk, on.arrange: List<Text>?) {
 
   <NightHeader outline={desk.sheet.outline} stage={:open}>
     if not desk.sheet.outlooks.is_empty() {
-      <a class="button" href="#outlooks"><Icon name={icons.arrow_down}/>"Compare the forecast and outlooks"</a>
+      <a class="button" href="#outlooks">
+        <Icon name={icons.arrow_down}/>"Compare the forecast and outlooks"
+      </a>
     }
   </NightHeader>
   if desk.is_barred {
