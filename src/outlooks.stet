@@ -58,6 +58,11 @@ export mutation remove(staff: Staff, edit db: State, night_id: Text, seen: Seen<
 
 // The sheet for a copy of a night, with the sky that the night had as one more outlook.
 pub fn with_last_time(sheet: Sheet, outlook_id: Str, weather: Weather) -> Sheet {
+  claim succeeds == (sheet.outlooks.size < 4 and sheet.forecast_chance() > 1)
+  claim if succeeds {
+    follows_on(result, sheet) and identical(result.outlooks.last()?.weather, some(weather))
+  }
+
   if sheet.outlooks.size >= max_outlooks {
     fail calls.invalid(
       "This night already has {max_outlooks} outlooks, so a copy has no room for another."
@@ -71,6 +76,22 @@ pub fn with_last_time(sheet: Sheet, outlook_id: Str, weather: Weather) -> Sheet 
 
   details = OutlookDetails { name: free_name(sheet), chance: min(last_time_chance, spare) }
   Sheet { ..sheet, outlooks: sheet.outlooks + [Outlook(outlook_id, details, weather)] }
+}
+
+// Whether `copied` is the original with one more outlook, under a name of its own, whose chance is
+// what the forecast has lost: 10%, or else all but 1%.
+pub spec fn follows_on(copied: Sheet, original: Sheet) -> Bool {
+  added = copied.outlooks.last() else return false
+  had = original.forecast_chance()
+  identical(copied.outline, original.outline)
+    and identical(copied.jobs, original.jobs)
+    and identical(copied.forecast, original.forecast)
+    and identical(copied.outlooks[..copied.outlooks.size - 1], original.outlooks[..])
+    and copied.forecast_chance() == (if had > 10 { had - 10 } else { 1 })
+    and added.chance == had - copied.forecast_chance()
+    and every other in original.outlooks {
+      unicode.name_key(other.name) != unicode.name_key(added.name)
+    }
 }
 
 // The first of "Last time", "Last time 2" and so on that no outlook has.

@@ -75,8 +75,19 @@ pub fn State.missing_bars(self, accounts: members.Members) -> List<(Text, List<T
 }
 
 pub fn State.bar_staff(edit self, accounts: members.Members) {
+  claim identical(self, State { ..old self, barred: @barred })
+  claim @keeps_bars_of(old self)
+
   for (night_id, missing) in @missing_bars(accounts) {
+    invariant @keeps_bars_of(old self)
+
     @barred.put(night_id, (@barred.get(night_id) else []) + missing)
+  }
+}
+
+spec fn State.keeps_bars_of(self, earlier: State) -> Bool {
+  every night_id: Text {
+    every user_id in earlier.barred.row(night_id) else [] { @bars(night_id, user_id) }
   }
 }
 
