@@ -1,8 +1,8 @@
 #!/usr/bin/env python3
-"""Takes the largest night that the app allows through the built server, from draft to reveal."""
+"""Takes the largest night that the app allows through the built server, from draft to reveal and copy."""
 import tempfile
 
-from built_server import PASSWORD, new_client, running, wait_for
+from built_server import PASSWORD, Refusal, new_client, running, wait_for
 
 WIDE = "\N{TELESCOPE}"  # Limits count characters, and this one takes four bytes.
 ALL_DAY = {"from": 0, "to": 24}
@@ -26,6 +26,30 @@ def open_largest_night(instructor):
     return night
 
 
+def copy_with_sky(instructor, night):
+    try:
+        instructor("drafts/reuse_with_sky", id=night)
+    except Refusal as refusal:
+        assert "already has 4 outlooks" in str(refusal), refusal
+    else:
+        raise SystemExit("A night with four outlooks was copied with its sky.")
+
+    # With three outlooks, it's the largest night that can be.
+    rerun = instructor("drafts/reuse", id=night)
+    outlooks = instructor("nights/get", id=rerun)["writing"]["sheet"]["outlooks"]
+    instructor("outlooks/remove", night_id=rerun, seen=outlooks.pop())
+    instructor("skies/set_hour", night_id=rerun, record="actual", hour=23, sky="hazy")
+    instructor("skies/fill_from_forecast", night_id=rerun)
+    instructor("stages/open", seen=instructor("nights/get", id=rerun)["writing"])
+    original = instructor("nights/get", id=rerun)["collecting"]["script"]
+    instructor("stages/reveal_night", seen=original)
+
+    copied = instructor("nights/get", id=instructor("drafts/reuse_with_sky", id=rerun))["writing"]
+    added = copied["sheet"]["outlooks"].pop()
+    assert (added["name"], added["chance"], added["weather"]) == ("Last time", 10, original["actual"]), added
+    assert copied["sheet"] == original["sheet"] and not copied["actual"]
+
+
 def play(log):
     instructor, trainee = new_client(), new_client()
     instructor("account/sign_in", email="ines@example.com", password=PASSWORD)
@@ -41,6 +65,7 @@ def play(log):
     # The 24 most valuable jobs each get an hour, however bleak the outlooks were.
     progress = trainee("nights/list")[0]["progress"]
     assert progress == {"earned": sum(range(976, 1000))}, progress
+    copy_with_sky(instructor, night)
 
 
 with tempfile.TemporaryDirectory() as folder, running(folder) as log:
