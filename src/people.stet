@@ -5,6 +5,7 @@
 // Nothing here sets a password or an address, since whoever can do that can sign in as anyone, and
 // read what's private to them. People choose their own passwords, by a link that's mailed to them.
 import calls { Edit }
+import unicode
 import server/backend { After, Staff, Tx }
 import server/members
 import server/password_reset
@@ -39,6 +40,10 @@ pub fn bar_staff_from_earlier_nights() {
 
 // The first of "Admin", "Admin 2" and so on that nobody has.
 fn free_admin_name(db: State) -> UserName {
+  claim every id: Text {
+    if db.names.row(id) is some(other) { unicode.name_key(other) != unicode.name_key(result) }
+  }
+
   var name: UserName = "Admin", number = 1
   while not db.people_named(name).is_empty() {
     number += 1
