@@ -5,6 +5,7 @@ Trainee telescope operators rank observing jobs before they know the weather, an
 1. **An instructor writes a night:** its jobs, a public forecast, up to four other outlooks with their chances, and a sealed record of the actual sky.
 2. **Trainees drag the jobs into order.** Before they hand a list in, they can rehearse it under the forecast, an outlook, or a sky that's a step better or worse, and see its expected points and each job's chance of running. An instructor can rehearse too.
 3. **The instructor reveals the night,** and it plays hour by hour on everyone's screen. A timeline shows the work done, why each idle hour was idle, and how each chance was lost. The standings tell judgment from luck, and any list can be replayed as what might have been. There's also the best list in hindsight.
+4. **She can run it again,** from a copy with a blank actual sky. Once a night is revealed, "Copy with its sky as an outlook" also gives the copy that night's sky, as an outlook named "Last time".
 
 ## Starting it
 
@@ -30,6 +31,12 @@ Proved, about the odds:
 - A job's chance of running is the total chance of those skies under which the list gets it done.
 - A night's screen is sent the saved jobs, forecast, outlooks and chances at every stage, so a list expects the same after the reveal as in rehearsal. That the page passes them on to those sums is only tested.
 - Outlooks never change what a list earns.
+
+Proved, about copies:
+- Making either kind of copy adds one draft with a blank actual sky, and leaves every other night, its sky and all lists as they were. No later change touches a revealed night, its sky or its lists either, so that covers every original that was copied with its sky.
+- An instructor can copy a night with its sky exactly when it's revealed, has fewer than four outlooks and has a forecast of over 1%. So that never puts a sealed sky in an outlook.
+- That copy has the original's details, jobs, forecast and outlooks, and then one more outlook, with the original's actual sky and a name that no other has. It takes 10% from the forecast, or all but 1% if the forecast has 10% or less. Which name it gets is only tested.
+- In the copy as it's made, any list would earn under that outlook exactly what it earns in the original.
 
 Proved, of every mutation:
 - None changes a list after the reveal, or undoes a reveal. Only its own trainee changes a list, so no instructor's change of a role or a name does. A saved list has each of its night's jobs exactly once.
@@ -59,8 +66,9 @@ Only tested:
 - That only an instructor can invite, whose names each may correct, and that adding an admin at start-up finds a free name.
 - That data from the last release that let anyone join still opens, repeated names and all, and so does data from the last one that had no outlooks.
 - That an instructor's valid requests succeed and save what she asked for, and that a late one can't open, take back, reveal or delete a night that has since changed stage.
+- That editing a plain copy leaves its original alone, while that's still a draft or open.
 - That each revealed list has the right name and is marked as yours only if it is.
-- The whole page. That includes the standings with their judgment and luck, playing the right list under the right sky, keeping an order that isn't handed in yet and saying if it wasn't played, covering the actual sky on an instructor's screen and in her rehearsal, what a barred trainee is shown, and warning an admin before a promotion.
+- The whole page. That includes the standings with their judgment and luck, playing the right list under the right sky, keeping an order that isn't handed in yet and saying if it wasn't played, covering the actual sky on an instructor's screen and in her rehearsal, what a barred trainee is shown, how much of the sample's list fits on a laptop, and warning an admin before a promotion.
 - Races, lost replies, crashes and restarts.
 
 Where all of that stops:
