@@ -1,5 +1,24 @@
 # Reviews
 
+## 2027-01-08, a review of 690f9c8
+
+I read all of the code and its claims. I found no fault in the points, the odds or the copies, and no way for a trainee to get the server to give away a sky or a list. I found two small bugs in the page.
+
+- **On the built server** I played 128 random nights against a model of my own, with six lists racing each reveal. Each was then copied with its sky until that was refused, which gave 88 copies with the right name, chance and skies. A visitor, a trainee and a sealed night were refused, and a kill changed no revealed night. I also tried odd names, and a trainee's address as ADMIN_EMAIL.
+- **In the page** I tried two trainees sharing a tab, late and lost clicks and lists, Back and reload with a dialog open or a sky edited elsewhere, a demotion during a peek, and standings of 60. A trainee's open screen was sent nothing when another handed in or a draft's sky changed. I looked at the sample and the largest night on a laptop and a phone.
+
+### Bugs, worst first
+
+1. **The warning that another order was played is out of sight.** In a window of 1366 by 768, a trainee opens the sample and hands in her list. She then moves "Gamma-ray burst afterglow" up a place and doesn't hand that in, and the night is revealed. NOTES.md says that she's told that her earlier order was played. But her screen stayed scrolled down, and the warning was 466 pixels above the top of the window. The whole night played with nothing in view to say so, and the warning only shows if she scrolls up or changes tab. Only the sample's first few jobs can be moved without scrolling.
+2. **An order that was worked out under the actual sky can outlast the peek.** In the sample's draft, an instructor peeks, rehearses under "Actual sky" and moves "Lensed quasar" to the top. In "Edit details" she changes Dawn to 06:00. She ends the peek, and changes Dawn back to 05:00. NOTES.md and the screen both say that her moves are undone when the peek ends, since they could hint at the sky. The sky was covered, but the quasar was still first. The same happened on another night when she wrote the added hour's skies and then ended the peek.
+
+### For the owner to decide
+- **Should a blank draft stay uncovered while someone else writes its sky?** An instructor pressed "Copy with its sky as an outlook", as she might on the projector after a reveal, and left that screen open. Another wrote the copy's actual sky on his own device. All nine hours showed on her screen, where nobody had pressed Peek, and were there three hours later. NOTES.md allows this, since a blank draft starts uncovered, but it's the likeliest way that I found for a class to see a sealed sky.
+- **Should a late request be able to undo a change to an account?** One admin's "Enable" was held up for 20 seconds. Meanwhile another enabled that trainee and disabled her again. The late request left her enabled. Rule 12 only covers lists and stages.
+- **Should names that look the same count as the same?** "Ann Lee" with one space and with two were both accepted, and the standings showed two rows that read "Ann Lee". A no-break space or a soft hyphen gets past the check too. Likewise an outlook can be named "Actual sky" with two spaces, or "As forecast", and trainees then get a button with that label. Only staff can type these.
+- **Are the two ways around a bar still acceptable?** README.md names both, and both work. An instructor invited a second address, which handed in a list. And one who had read the sample's sky and deleted that draft was made a trainee, and handed in a list when the sample was loaded again with the same sky.
+- **Should the list fit a shorter window?** At 1366 by 768 two jobs show, as the ticket asks. At 1366 by 650, which is about what a browser leaves of such a laptop's screen, only one does.
+
 ## 2027-01-08, an independent review of 1d3bd51
 
 I read all of the code and its claims, and found no fault in how a list is played, and no way for a trainee to get the server to give away a sky or a list.
