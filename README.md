@@ -17,40 +17,44 @@ Open http://127.0.0.1:8081, sign in with those, and press "Load a sample night".
 
 ## What's proved and what's tested
 
-An admin counts as an instructor here.
+An admin counts as an instructor here. Someone is *barred* from a night if they've been an instructor at any time since it was created.
+
+The proofs cover the server, and the code that plays a list and works out its odds. That a screen gives that code the right list and sky, and shows its answers, is only tested.
 
 Proved, about playing a night:
 - In the timeline of a saved list, each hour goes to the unfinished job that's highest on that list and whose window and sky needs are met, and otherwise stays idle. No job is done twice, outside its window or under a worse sky than it needs. The points are the values of the jobs that were done.
 - Each idle hour's reason is true: it was overcast, or else every waiting job needed a better sky, or no job was waiting.
 - A job is only lost once its window has closed without its being done. It's *outranked* if some hour suited it, and then every such hour went to a job above it. It's *weathered out* if none did.
-- A trainee whose screen is up to date can hand in any order of an open night's jobs, unless they're barred from it, and it's saved as it was sent. A request that arrives after a newer list is refused.
+- A trainee whose screen is up to date can hand in any order of an open night's jobs, unless they're barred from it, and it's saved as it was sent. A request that arrives late can't replace a newer list.
 - After the reveal, anyone who is signed in is sent the saved jobs, the saved sky and every saved list.
 
 Proved, about the odds:
-- A list's expected points are exactly its points under the forecast and each outlook, weighted by chances that total 100. They're worked out from the public sheet and the list alone, and lie between what the harshest and the kindest of those skies would give.
+- A list's expected points are exactly its points under the forecast and each outlook, weighted by chances that total 100. They don't depend on the actual sky, and lie between what the harshest and the kindest of those skies would give.
 - A job's chance of running is the total chance of those skies under which the list gets it done.
-- A night's screen is sent the saved jobs, forecast, outlooks and chances at every stage, so a list expects the same after the reveal as in rehearsal. That the page passes them on to those sums is only tested.
+- A night's screen is sent the saved jobs, forecast, outlooks and chances at every stage, so a list expects the same after the reveal as in rehearsal.
 - Outlooks never change what a list earns.
 
 Proved, about copies:
-- Making either kind of copy adds one draft with a blank actual sky, and leaves every other night, its sky and all lists as they were. No later change touches a revealed night, its sky or its lists either, so that covers every original that was copied with its sky.
-- An instructor can copy a night with its sky exactly when it's revealed, has fewer than four outlooks and has a forecast of over 1%. So that never puts a sealed sky in an outlook.
+- Making either kind of copy adds one draft with a blank actual sky, and leaves every other night, its sky and all lists as they were.
+- Nothing changes a revealed night, its sky or its lists, so editing its copy can't.
+- An instructor can copy a night with its sky exactly when it's revealed, has fewer than four outlooks and has a forecast of over 1%. So a copy never turns a sealed sky into an outlook.
 - That copy has the original's details, jobs, forecast and outlooks, and then one more outlook, with the original's actual sky and a name that no other has. It takes 10% from the forecast, or all but 1% if the forecast has 10% or less. Which name it gets is only tested.
 - In the copy as it's made, any list would earn under that outlook exactly what it earns in the original.
 
-Proved, of every mutation:
-- None changes a list after the reveal, or undoes a reveal. Only its own trainee changes a list, so no instructor's change of a role or a name does. A saved list has each of its night's jobs exactly once.
-- Only an instructor changes a night. Its jobs, weather, outlooks and chances change only in a draft, it opens only when it's complete, with every hour of every outlook, and it's never a draft again once it has a list.
+Proved, of every request that saves something:
+- None changes a list after the reveal, or undoes a reveal. Only its own trainee changes a list, so changing a role or a name doesn't. A saved list has each of its night's jobs exactly once.
+- Only an instructor changes a night. Its jobs, weather, outlooks and chances change only in a draft, and it's never a draft again once it has a list.
+- A night opens only when it has a job, and its forecast, each outlook and its actual sky have every hour.
 - A night has at most 50 jobs, and their windows lie within it. It has at most four outlooks, and they leave the forecast at least 1%.
 - A new night starts with a blank actual sky, unless the server has no other night.
-- Nobody who is barred from a night hands in or replaces a list for it, and a bar lasts as long as its night.
+- Nobody who is barred from a night hands in or replaces a list for it, and a bar lasts as long as its night. That the right people are barred is only tested.
 - Nobody is given a name that someone else has.
 
 Proved, about secrets:
-- Until the reveal, a night's actual sky is only read for an instructor who is barred from that night. So whoever could read it can never hand in a list for it afterward.
+- Until the reveal, the server only reads a night's actual sky for an instructor who is barred from that night. So no account that could read it can hand in a list for it afterward.
 - When a trainee asks for a night or the list of nights, the answer or refusal says nothing of any draft, or of who else is barred. Until the reveal, it also says nothing of the actual sky, others' lists or who has handed in.
 - When an instructor asks, it says nothing of what's in others' lists until the reveal.
-- The compiler checks that queries and mutations can only read, list or count rows through src/access.stet, apart from src/people.stet's looking up names and missing bars. Only two functions in src/access.stet, and the rules that guard each save, can look inside a sky or a list.
+- The compiler checks that queries and mutations can only read, list or count saved data through src/access.stet. The exception is src/people.stet, which looks up who has a name and who has yet to be barred. Only two functions in src/access.stet, and the rules that guard each save, can look inside a sky or a list.
 - The compiler also checks that the only calls that add an account are in the invitation and at start-up. That goes by a list of the library's ways to add one, in package.stet.
 
 Checked at each save, and not proved:
@@ -66,17 +70,20 @@ Only tested:
 - That only an instructor can invite, whose names each may correct, and that adding an admin at start-up finds a free name.
 - That data from the last release that let anyone join still opens, repeated names and all, and so does data from the last one that had no outlooks.
 - That an instructor's valid requests succeed and save what she asked for, and that a late one can't open, take back, reveal or delete a night that has since changed stage.
-- That editing a plain copy leaves its original alone, while that's still a draft or open.
+- That "Make a copy" keeps the original's jobs, forecast and outlooks, and that editing the copy leaves an unrevealed original alone.
 - That each revealed list has the right name and is marked as yours only if it is.
-- The whole page. That includes the standings with their judgment and luck, playing the right list under the right sky, keeping an order that isn't handed in yet and saying if it wasn't played, covering the actual sky on an instructor's screen and in her rehearsal, what a barred trainee is shown, how much of the sample's list fits on a laptop, and warning an admin before a promotion.
+- The whole page. That includes the standings with their judgment and luck, what a barred trainee is shown, how much of the sample's list fits on a laptop, and warning an admin before a promotion.
+- That the page keeps an order that isn't handed in yet, and says if it wasn't played.
+- That an instructor's screen and her rehearsal cover the actual sky. If she goes to a draft while its sky is blank, it stays uncovered, even as someone writes that sky on another device.
 - Races, lost replies, crashes and restarts.
 
 Where all of that stops:
 - The proofs trust Stet's store and its sign-in, and say nothing of a call that panics. They don't cover how long a reply takes, which can hint at how many drafts there are.
-- Only roles that are held from the release that brought bars onward count, since older data doesn't say who used to be an instructor. Someone who was made a trainee again before that upgrade isn't barred from anything.
+- Data from before the release that brought bars doesn't say who used to be an instructor. So someone who was made a trainee again before that upgrade isn't barred from anything.
 - A bar is on one account and one night. Nothing stops an instructor from telling someone the sky, inviting a second address of their own, or writing the same sky twice.
 - The sample's actual sky is in src/sample.stet, so it's no secret from someone who has read the source, played it on another server, or seen it in a draft that was deleted before the sample was loaded again.
 - Accounts that people created for themselves before joining needed an invitation still work, so look through the People screen and disable any stranger. Names that were repeated then stay so until they're corrected.
+- Names are compared without their case or the spaces around them. Two that just look alike are allowed, such as "Ann Lee" with one space and with two.
 - A request has the role that its sender had when it began. So one that's under way as an instructor is demoted may still list the drafts, though it can't read the sky of a night that they aren't barred from.
 
 ## Finding your way
