@@ -1,5 +1,24 @@
 # Reviews
 
+## 2027-01-08, a second review of the same code, at 64ec358
+
+I read the server and the page, and then looked where the review below didn't: the built page in a real Chromium, accounts and mail, the data folder, and a large class. I found two small bugs, both on a trainee's screen, and no wrong figure or leak. That review's two bugs are still open, and I didn't repeat them.
+
+- **In Chromium** I moved jobs by mouse, finger and keyboard, and tried double clicks, nine windows over plain HTTP, dark mode, short windows, odd numbers in the forms, and two instructors editing one job. I ended a session and killed the server under an unsent order, and pressed Back from another site, after a sign-out, and on a dead or slow network.
+- **Accounts and mail:** I tried odd addresses, repeated, expired and disabled invitations, an instructor inviting an invited admin again, two admins demoting each other at once, and a demoted admin or an invitee as ADMIN_EMAIL. A relay that refused, deferred or hung on one address held up no other, and mail that was waiting outlasted a kill.
+- **The data folder:** a second server, a log that was cut in half, and a missing folder under DATA_THERE were each refused. A linked folder worked, and a request that was repeated after a kill was done once.
+- **A class of 200** handed in at once for a night of 50 jobs, 24 hours and four outlooks, on a server with 100 other nights. It played at full speed, and every figure in the standings agreed with my own model.
+- **Not tried:** the Dockerfile and out/backup, since the toolchain here lacks the tools that make them.
+
+### Bugs, worst first
+
+1. **In a short window, no job can be seen or moved.** A trainee opens the sample in a window of 683 by 325, which is about what a laptop of 1366 by 768 has at 200% zoom, or 667 by 331, like a small phone on its side. She should be able to scroll to each job, since ranking them is what she's there for. But the forecast stays at the top and the points stay at the bottom, and together they fill the window. At no scroll position did any of the 12 jobs' names or handles show, though she could still hand the list in unseen. At 740 by 360 the jobs pass through a gap of 10 pixels, and choosing "Haze lingers" closes that too. Upright phones were fine.
+2. **Moves that are made after Back can be thrown away without a word.** A trainee hands in the sample on her laptop and goes to "Nights". She hands in another order from her phone. Within five minutes the laptop loses its network, and she presses Back and drags "Lensed quasar" above "Supernova spectrum". The screen says "This isn't the order that you handed in." Her order should stay, as it does if she never left that screen, or she should be asked, as NOTES.md says. When the network came back, the phone's order replaced hers with no notice, and the screen said "Handed in." The same happened when replies took five seconds, and when the phone's list was her first. If the night was revealed while she was on "Nights", her move went too, and she wasn't told that her earlier order was played.
+
+### For the owner to decide
+- **Should a peek end with the session?** An instructor peeked at an open night, and then changed her password on another device, so the first screen showed only the sign-in form. When she signed in there ten minutes later, the actual sky was on it at once. NOTES.md doesn't list that among the things that end a peek, but nothing on the form warns her, and she may have plugged in the projector meanwhile.
+- **Should staff be told that an invitation wasn't delivered?** The relay refused one address, and couldn't take another that had an accent in it. Both invitations succeeded, and only the server's log said that it had given up on them. Those people can't join, and the People screen has no way to tell them from someone who hasn't read their mail.
+
 ## 2027-01-08, a review of 690f9c8
 
 I read all of the code and its claims. I found no fault in the points, the odds or the copies, and no way for a trainee to get the server to give away a sky or a list. I found two small bugs in the page.
