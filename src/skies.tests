@@ -2,10 +2,15 @@ import calls { Seen }
 import random
 import test_tabs { BrowserTab, css }
 import server/scenarios { TestClient, wait }
+import ../share/hours { clock }
+import ../share/scheduling { job_of }
 import ./account { signed_in }
 import ./drafts { first_light, script_of }
 import ./main { play }
-import ./stages { draft_first_light, open_first_light }
+import ./outlooks { open_by }
+import ./people { invited }
+import ./stages { draft_first_light, open_first_light, reveal_by }
+import ./jobs
 
 with scenarios
 
@@ -79,6 +84,65 @@ test "taking a night back doesn't uncover its sky on another screen" with test_t
     expect projector.is_visible("Draft") and not projector.is_visible("00:00 actual: Overcast")
     projector.click("Peek at the actual sky")
     expect projector.is_checked("00:00 actual: Overcast")
+  })
+}
+
+const actual_hours = "input[name^='sky-actual']"
+
+// Takes the tab from the revealed sample to a new draft that lacks only its actual sky.
+fn start_draft(tab: BrowserTab, instructor: TestClient, button: Str) -> Text {
+  if button != "New night" {
+    tab.click(button)
+    return tab.address().replace("/nights/", "")
+  }
+
+  tab.click("Nights")
+  tab.click(button)
+  tab.type("Title", "From nothing")
+  tab.click("Start the draft")
+  id = tab.address().replace("/nights/", "")
+  instructor.send(Server.jobs.add(id, job_of("Comet", 30, 8, 17).details()))
+  for hour in 8..17 {
+    instructor.send(Server.skies.set_hour(id, :forecast, hour, :clear))
+  }
+
+  id
+}
+
+test "a new draft stays covered while another instructor writes its sky" with test_tabs {
+  play(() => {
+    (ines, (bo, _)) = (signed_in("admin"), invited("bo", :instructor))
+    sample_id = ines.send(Server.drafts.load_sample())
+    open_by(ines, sample_id)
+    reveal_by(ines, sample_id)
+    tab = ines.open_tab("/nights/{sample_id}")
+    id = start_draft(tab, ines, each("Copy with its sky as an outlook", "Make a copy", "New night"))
+    for hour in 8..17 { bo.send(Server.skies.set_hour(id, :actual, hour, :hazy)) }
+    wait(2s)
+    expect tab.is_visible("Rehearse a list") and tab.count(css(actual_hours)) == 0
+    expect tab.count(css("button", text: "Actual sky")) == 0
+
+    tab.click("Peek at the actual sky")
+    expect tab.count(css("{actual_hours}[aria-label$=Hazy]:checked")) == 9
+    expect tab.count(css("button", text: "Actual sky")) == 1
+  })
+}
+
+test "a copy's sky can be filled in unseen, or written during one peek" with test_tabs {
+  play(() => {
+    ines = signed_in("admin")
+    tab = ines.open_tab("/nights/{ines.send(Server.drafts.load_sample())}")
+    tab.click("Make a copy")
+    tab.click("Fill the blanks from the forecast")
+    expect tab.count(css(actual_hours)) == 0
+    tab.click("Open to trainees")
+    expect tab.is_visible("Open for lists")
+
+    tab.click("Make a copy")
+    tab.click("Peek at the actual sky")
+    for hour in 8..17 { tab.click("{clock(hour)} actual: Hazy") }
+    expect tab.count(css("{actual_hours}[aria-label$=Hazy]:checked")) == 9
+    expect tab.is_enabled("Open to trainees")
   })
 }
 
