@@ -7,7 +7,7 @@ import ../share/scheduling { job_of }
 import ./account { signed_in }
 import ./drafts { first_light, script_of }
 import ./main { play }
-import ./outlooks { open_by }
+import ./outlooks { draft_two_hours, open_by }
 import ./people { invited }
 import ./stages { draft_first_light, open_first_light, reveal_by }
 import ./jobs
@@ -89,18 +89,20 @@ test "taking a night back doesn't uncover its sky on another screen" with test_t
 
 const actual_hours = "input[name^='sky-actual']"
 
+fn night_on(tab: BrowserTab) -> Text { tab.address().replace("/nights/", "") }
+
 // Takes the tab from the revealed sample to a new draft that lacks only its actual sky.
 fn start_draft(tab: BrowserTab, instructor: TestClient, button: Str) -> Text {
   if button != "New night" {
     tab.click(button)
-    return tab.address().replace("/nights/", "")
+    return night_on(tab)
   }
 
   tab.click("Nights")
   tab.click(button)
   tab.type("Title", "From nothing")
   tab.click("Start the draft")
-  id = tab.address().replace("/nights/", "")
+  id = night_on(tab)
   instructor.send(Server.jobs.add(id, job_of("Comet", 30, 8, 17).details()))
   for hour in 8..17 {
     instructor.send(Server.skies.set_hour(id, :forecast, hour, :clear))
@@ -188,6 +190,45 @@ test "an instructor's screen depends on the sealed sky just while they peek" wit
       for i, id in ids { take_step(step, tabs[i], ines, id) }
       is_peeking = step is :peek and not is_peeking
       expect (tabs[0].screen().replace(ids[0], ids[1]) != tabs[1].screen()) == is_peeking
+    }
+  })
+}
+
+type DraftStep = peek | reload | make_a_copy | write_an_hour_elsewhere | fill_the_blanks
+
+// The same comparison, for drafts whose skies are blank at first and written as the screen watches.
+test "a draft's screen depends on the sealed sky just during a peek, whenever that was written"
+    with test_tabs {
+  set_time_limit(5m)
+  play(() => {
+    (ines, (bo, _)) = (signed_in("admin"), invited("bo", :instructor))
+    original = draft_two_hours(ines)
+    tabs = List.filled_by(2, _ => {
+      ines.open_tab("/nights/{ines.send(Server.drafts.reuse(original))}")
+    })
+
+    var rng = random.new(each(0..6)), is_peeking = false, do_skies_differ = false
+    for _ in 0..12 {
+      (step, hour) = (DraftStep.all[rng.below(DraftStep.all.size)], 10 + rng.below(2))
+      for i, tab in tabs {
+        match step {
+          :peek => tab.click("Peek at the actual sky")
+          :reload => tab.reload()
+          :make_a_copy => tab.click("Make a copy")
+          :write_an_hour_elsewhere => {
+            bo.send(Server.skies.set_hour(night_on(tab), :actual, hour, Sky.all[i]))
+          }
+          :fill_the_blanks => bo.send(Server.skies.fill_from_forecast(night_on(tab)))
+        }
+      }
+
+      if step is :peek { is_peeking = not is_peeking }
+      if step is :reload | :make_a_copy { is_peeking = false }
+      if step is :make_a_copy { do_skies_differ = false }
+      if step is :write_an_hour_elsewhere { do_skies_differ = true }
+      wait(1s)
+      screens = tabs.map(tab => tab.screen().replace(night_on(tab), ""))
+      expect (screens[0] != screens[1]) == (is_peeking and do_skies_differ)
     }
   })
 }
