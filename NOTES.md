@@ -39,6 +39,7 @@ Who may see and do what:
 19. Outlooks never change what a list earns.
 20. When a night is copied with its sky, any list would earn under the new outlook exactly what it earns in the original, until the copy is edited.
 21. Making a copy, or changing it, never changes the original, its lists or its standings.
+22. A screen shows a sealed sky, or an order that was worked out under it, only during a peek that someone began on that screen.
 
 ## Other rules
 - Instructors share every night. Any of them may see its sealed sky, reveal it, or delete it while it's a draft.
@@ -62,7 +63,7 @@ Who may see and do what:
 - Only the order that was last handed in counts. It can be replaced but not withdrawn. The page asks before an order that hasn't been handed in is left. A trainee who has such an order on screen at the reveal is told that their earlier one was played.
 - Until a trainee has handed in a list, their browser tab remembers their order, even while the night is taken back. Jobs that are added meanwhile come last.
 - A night can be revealed with any number of lists, even none. A trainee with no list isn't in the standings, but can see everything.
-- An instructor's screen may be on a projector, so it covers the actual sky until someone there peeks. The peek ends when the screen is left or reloaded, or the night changes stage. A draft whose sky is still blank starts uncovered.
+- An instructor's screen may be on a projector, so it covers the actual sky until someone there peeks. The peek ends when the screen is left or reloaded, or the night changes stage. Every draft starts covered, even if its sky is blank.
 - Trainees with equal points share a place. *Judgment* is the place by expected points, and only exactly equal ones share it.
 - *Luck* is the points earned minus the expected points. It has a sign unless it's zero, and is blank until the playback reaches the night's end. Luck and expected points are shown with two decimals.
 - After the reveal, any list can be replayed under the forecast or an outlook. That's marked as what might have been, and changes neither the standings nor the list's luck.

@@ -81,6 +81,7 @@ test "a copy of the sample has its jobs, forecast and outlooks, but not its actu
     tab.click("Peek at the actual sky")
     expect tab.count(css("tbody tr")) == 12 and tab.count(css("input:checked")) == 36
     tab.click("Make a copy")
+    tab.click("Peek at the actual sky")
     expect tab.count(css("tbody tr")) == 12 and tab.count(css("input:checked")) == 27
     expect tab.is_checked("20:00 forecast: Hazy") and ines.send(Server.nights.list()).size == 2
   })

@@ -21,6 +21,7 @@ test "an instructor writes a forecast and a surprise, and fills in the rest" wit
     tab = ines.open_tab("/nights/{id}")
     tab.click("22:00 forecast: Hazy")
     tab.click("23:00 forecast: Pristine")
+    tab.click("Peek at the actual sky")
     tab.click("23:00 actual: Overcast")
     tab.click("Fill the blanks from the forecast")
 

@@ -18,7 +18,7 @@ pub view Writing(script: Script) {
   live outline = script.sheet.outline
   live missing_part = script.sheet.missing_part(script.actual)
   var is_editing = false
-  var is_peeking = script.actual.is_empty()  // A blank sky has nothing to give away.
+  var is_peeking = false  // Even a blank sky is covered, since it may be written elsewhere.
 
   action delete() {
     skip if running
