@@ -258,7 +258,7 @@ test "an instructor edits, adds and removes outlooks, and is told why one is ref
   })
 }
 
-fn set_dawn(tab: BrowserTab, time: Str) {
+pub fn set_dawn(tab: BrowserTab, time: Str) {
   tab.click("Edit details")
   tab.type("Dawn", time)
   tab.click("Save")

@@ -6,10 +6,11 @@ import ./account { joined, signed_in }
 import ./drafts { script_of }
 import ./lists { move_up }
 import ./main { play }
-import ./outlooks { draft_two_hours, open_by, open_two_hours, outlooks_of, write_sky }
+import ./outlooks { draft_two_hours, open_by, open_two_hours, outlooks_of, set_dawn, write_sky }
 import ./people { invited }
 import ./drafts
 import ./nights
+import ./sample
 
 with scenarios
 
@@ -166,6 +167,31 @@ test "an order that was worked out under the actual sky doesn't outlast the peek
     expect prospects(tab) == "130 60 0 102.50"
     move_up(tab, "Quasar")
     expect prospects(tab) == "110 110 0 104.50"
+  })
+}
+
+test "moves under the actual sky are undone even if the draft wasn't ready to open meanwhile"
+    with test_tabs {
+  play(() => {
+    ines = signed_in("admin")
+    tab = ines.open_tab("/nights/{ines.send(Server.drafts.load_sample())}")
+    tab.click("Peek at the actual sky")
+    tab.click(css("button", text: "Actual sky"))
+    for _ in 0..4 { move_up(tab, "Lensed quasar") }
+    expect tab.texts(css(".job-name"))[0] == "Lensed quasar"
+
+    set_dawn(tab, "06:00")
+    if each(true, false) {
+      tab.click("Peek at the actual sky")
+      set_dawn(tab, "05:00")
+    } else {
+      records = ["forecast", "outlook The front comes south", "outlook Haze lingers", "actual"]
+      for record in records { tab.click("05:00 {record}: Clear") }
+      tab.click("Peek at the actual sky")
+    }
+
+    expect tab.texts(css(".job-name")) == sample.night.jobs.map(job => Text(job.name))
+    expect tab.texts(css(".prospects dd"))[0] == "470"
   })
 }
 
