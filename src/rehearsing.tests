@@ -1,12 +1,17 @@
 // Rehearsing a list against the odds, on the night that's charted in outlooks.tests.
-import calls { Seen }
+import calls { Edit, Seen }
+import random
 import test_tabs { BrowserTab, css }
 import server/scenarios { wait }
+import ../share/hours { Span }
+import ../share/sheet { Outline }
 import ./account { joined, signed_in }
 import ./drafts { script_of }
 import ./lists { move_up }
 import ./main { play }
-import ./outlooks { draft_two_hours, open_by, open_two_hours, outlooks_of, set_dawn, write_sky }
+import ./outlooks {
+  draft_two_hours, open_by, open_two_hours, outlooks_of, set_dawn, two_hours, write_sky,
+}
 import ./people { invited }
 import ./drafts
 import ./nights
@@ -192,6 +197,51 @@ test "moves under the actual sky are undone even if the draft wasn't ready to op
 
     expect tab.texts(css(".job-name")) == sample.night.jobs.map(job => Text(job.name))
     expect tab.texts(css(".prospects dd"))[0] == "470"
+  })
+}
+
+type RehearsalStep = peek | move_under_forecast | move_under_actual | lengthen_or_shorten_elsewhere
+
+test "whatever happens to a draft, its covered rehearsal has no move that the actual sky led to"
+    with test_tabs {
+  set_time_limit(5m)
+  play(() => {
+    ines = signed_in("admin")
+    id = draft_two_hours(ines)
+    three_hours = Outline { ..two_hours, hours: Span { from: 10, to: 13 } }
+    tab = ines.open_tab("/nights/{id}")
+
+    var rng = random.new(each(0..6)), is_peeking = false, is_ready = true, has_used_actual = false
+    var order: List<Text> = ["Quasar", "Comet", "Survey"]
+    var harmless_order = copy order
+    for _ in 0..30 {
+      step = RehearsalStep.all[rng.below(RehearsalStep.all.size)]
+      match step {
+        :peek => {
+          tab.click("Peek at the actual sky")
+          (is_peeking, has_used_actual) = (not is_peeking, false)
+          order = copy harmless_order
+        }
+        :move_under_forecast | :move_under_actual => {
+          is_under_actual = step is :move_under_actual
+          if not is_ready or (is_under_actual and not is_peeking) { continue }
+          tab.click(css("button", text: if is_under_actual { "Actual sky" } else { "As forecast" }))
+          at = 1 + rng.below(2)
+          move_up(tab, order[at])
+          order.swap(at - 1, at)
+          if is_under_actual { has_used_actual = true }
+          if not has_used_actual { harmless_order = copy order }
+        }
+        :lengthen_or_shorten_elsewhere => {
+          (from, to) = if is_ready { (two_hours, three_hours) } else { (three_hours, two_hours) }
+          _ = ines.send(Server.drafts.set_outline(id, Edit.of(from, to)))
+          is_ready = not is_ready
+        }
+      }
+
+      wait(1s)
+      expect tab.texts(css(".job-name")) == if is_ready { copy order } else { [] }
+    }
   })
 }
 
