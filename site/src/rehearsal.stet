@@ -45,31 +45,43 @@ fn sky_choices(sheet: Sheet, actual: Weather?) -> List<SkyChoice> {
 pub view InstructorRehearsal(script: Script, is_peeking: Bool) {
   var rearranged = List<Text>()
 
+  // From her first move under the actual sky, her order would hint at it on a projector. So that
+  // order is kept apart, and is only shown during the peek.
+  var secret_order: List<Text>? = none
+  live order = if is_peeking { @secret_order else @rearranged } else { @rearranged }
+
+  task forget_secret_order {
+    run while not is_peeking and @secret_order is not none
+
+    @secret_order = none
+  }
+
   if script.sheet.missing_part(script.actual) is none {
     <Rehearsal
       heading="Rehearse a list"
       sheet={script.sheet}
-      order={script.sheet.ranked(@rearranged).map(job => job.id)}
+      order={script.sheet.ranked(@order).map(job => job.id)}
       actual={if is_peeking { some(copy script.actual) } else { none }}
-      on.reorder={@rearranged = value}
+      on.reorder={if @secret_order is none { @rearranged = value } else { @secret_order = value }}
+      on.reorder_under_actual={@secret_order = value}
     >
       <span class="status end">"This hands in nothing."</span>
     </Rehearsal>
   }
 }
 
-// `order` has every job's id. The actual sky can be chosen for as long as it's given. The children
-// go in the bar below the list.
+// `order` has every job's id. The actual sky can be chosen for as long as it's given, and a move
+// under it goes to a handler of its own. The children go in the bar below the list.
 pub view Rehearsal(
   heading: Str,
   sheet: Sheet,
   order: List<Text>,
   actual: Weather? = none,
   on.reorder: List<Text>,
+  on.reorder_under_actual: List<Text>,
   children: view(),
 ) {
   var chosen = SkyId.forecast
-  var order_before_actual: List<Text>? = none
 
   live hours = sheet.outline.hours
   live choices = sky_choices(sheet, actual)
@@ -84,18 +96,10 @@ pub view Rehearsal(
     @chosen = :forecast
   }
 
-  // An order that was worked out under the actual sky would hint at it on a projector.
-  task undo_moves_under_actual {
-    run while actual is none and @order_before_actual is not none
-
-    if @order_before_actual.take() is some(earlier) { on.reorder(earlier) }
-  }
-
   fn move_job(move: Move<Text>) {
-    if @sky.id is :actual and @order_before_actual is none { @order_before_actual = order }
     var moved = copy order
     move.apply(edit moved, id => id)
-    on.reorder(moved)
+    if @sky.id is :actual { on.reorder_under_actual(moved) } else { on.reorder(moved) }
   }
 
   <section>
