@@ -166,8 +166,10 @@ test "an order that was worked out under the actual sky doesn't outlast the peek
     for _ in 0..2 { move_up(tab, "Survey") }
     if each(false, true) { tab.click("As forecast") }
     expect tab.texts(css(".job-name")) == ["Survey", "Comet", "Quasar"]
+    expect tab.screen().contains("Dropped Survey")  // This is for a screen reader.
 
     tab.click("Peek at the actual sky")
+    expect not tab.screen().contains("Dropped Survey")
     expect tab.texts(css(".job-name")) == ["Comet", "Quasar", "Survey"]
     expect prospects(tab) == "130 60 0 102.50"
     move_up(tab, "Quasar")
