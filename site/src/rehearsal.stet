@@ -48,12 +48,14 @@ pub view InstructorRehearsal(script: Script, is_peeking: Bool) {
   // From her first move under the actual sky, her order would hint at it on a projector. So that
   // order is kept apart, and is only shown during the peek.
   var secret_order: List<Text>? = none
+  var orders_forgotten = 0
   live order = if is_peeking { @secret_order else @rearranged } else { @rearranged }
 
   task forget_secret_order {
     run while not is_peeking and @secret_order is not none
 
     @secret_order = none
+    @orders_forgotten += 1
   }
 
   if script.sheet.missing_part(script.actual) is none {
@@ -62,6 +64,7 @@ pub view InstructorRehearsal(script: Script, is_peeking: Bool) {
       sheet={script.sheet}
       order={script.sheet.ranked(@order).map(job => job.id)}
       actual={if is_peeking { some(copy script.actual) } else { none }}
+      list_key={@orders_forgotten}
       on.reorder={if @secret_order is none { @rearranged = value } else { @secret_order = value }}
       on.reorder_under_actual={@secret_order = value}
     >
@@ -77,6 +80,7 @@ pub view Rehearsal(
   sheet: Sheet,
   order: List<Text>,
   actual: Weather? = none,
+  list_key: Int = 0,  // A new key clears the last move from what the list tells a screen reader.
   on.reorder: List<Text>,
   on.reorder_under_actual: List<Text>,
   children: view(),
@@ -127,6 +131,7 @@ pub view Rehearsal(
         }
       }
       <Sortable
+        key={list_key}
         items={@timeline.tracks}
         id={track => track.job.id}
         name={track => track.job.name}
