@@ -1,11 +1,15 @@
 // What can be seen in windows of different sizes, mostly with the sample.
+import calls { Seen }
 import test_tabs { BoundingBox, BrowserTab, css }
 import server/scenarios { TestClient, wait }
+import ../share/scheduling { job_of }
 import ./account { joined, signed_in }
+import ./lists { desk_of }
 import ./main { play }
-import ./outlooks { open_by }
+import ./outlooks { add_by, draft_two_hours, open_by }
 import ./stages { reveal_by }
 import ./drafts
+import ./jobs
 
 with scenarios
 
@@ -13,6 +17,11 @@ pub fn open_sample(instructor: TestClient) -> Text {
   id = instructor.send(Server.drafts.load_sample())
   open_by(instructor, id)
   id
+}
+
+pub fn hand_in_first_order(trainee: TestClient, id: Str) {
+  desk = desk_of(trainee, id)
+  trainee.send(Server.lists.hand_in(Seen.of(desk), desk.sheet.jobs.map(job => job.id)))
 }
 
 // Whatever may stay put while the page scrolls under it.
@@ -37,7 +46,9 @@ fn scroll_to(tab: BrowserTab, target: Str) {
   }
 }
 
-fn row_of(name: Str) -> Text { css(".chart li, .chart > .track", showing: name) }
+const rows = ".chart li, .chart > .track"
+
+fn row_of(name: Str) -> Text { css(rows, showing: name) }
 
 fn expect_each_job_to_show(tab: BrowserTab, count: Int, height: Int) {
   names = tab.texts(css(".job-name"))
@@ -80,5 +91,70 @@ test "in a short window, a trainee can see and move each job, and then see her t
     wait(15s)
     expect_each_job_to_show(tab, 12, height)
     expect tab.texts(css(".stats dt + dd"))[0] == "360"
+  })
+}
+
+// Opens the night of two hours, with names that take as much room as names can.
+fn open_wordy_night(instructor: TestClient) -> Text {
+  id = draft_two_hours(instructor)
+  for number in 1..=3 {
+    job = job_of("{number}{"W".repeat(59)}", 999, 10, 12, :clear)
+    instructor.send(Server.jobs.add(id, job.details()))
+  }
+
+  for number in 1..=2 { add_by(instructor, id, "{number}{"W".repeat(39)}", 10) }
+  open_by(instructor, id)
+  id
+}
+
+type Viewer = trainee | instructor | trainee_after_the_reveal
+
+// The tallest job is the hardest to fit, and the last choice of sky leaves it the least room.
+test "the tallest job can be scrolled wholly into view, in any window that's 320 pixels or more"
+    with test_tabs {
+  set_time_limit(5m)
+  play(() => {
+    (ines, ann, viewer) = (signed_in("admin"), joined("ann"), each(Viewer.all))
+    id = if each(false, true) { open_wordy_night(ines) } else { open_sample(ines) }
+    hand_in_first_order(ann, id)
+    if viewer is :trainee_after_the_reveal { reveal_by(ines, id) }
+    tab = if viewer is :instructor {
+      ines.open_tab("/nights/{id}")
+    } else {
+      ann.open_tab("/nights/{id}")
+    }
+
+    if viewer is :instructor { tab.click("Peek at the actual sky") }
+    if viewer is not :trainee_after_the_reveal { tab.click(css(".segmented > :last-child")) }
+
+    names = tab.texts(css(".job-name"))
+    for width in [320, 390, 667, 768, 1024] {
+      for height in [320, 400, 480, 560, 664, 768] {
+        tab.resize(width, height)
+        wait(100ms)
+        heights = tab.bounding_boxes(css(rows)).map(box => box.height)
+        tallest = row_of(names[heights.find(heights.max() else 0.0) else 0])
+        scroll_to(tab, tallest)
+        expect is_in_view(tab, tallest, height)
+      }
+    }
+  })
+}
+
+test "on a laptop or an upright phone, the sky and the points stay in view beside any job"
+    with test_tabs {
+  play(() => {
+    tab = joined("ann").open_tab("/nights/{open_sample(signed_in("admin"))}")
+    tab.click(css("button", text: "Haze lingers 15%"))
+    for (width, height) in [(1366, 768), (1366, 650), (1280, 560), (390, 664), (360, 640)] {
+      tab.resize(683, 325)
+      tab.resize(width, height)
+      wait(100ms)
+      scroll_to(tab, row_of("Lensed quasar"))
+      for pinned in [".shell > header", ".head:has(.sky)", ".dock"] {
+        box = tab.bounding_box(css(pinned))
+        expect 0.0 <= box.y and box.y + box.height <= F64(height)
+      }
+    }
   })
 }
