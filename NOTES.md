@@ -56,6 +56,7 @@ Who may see and do what:
 - A job's *chance of running* is the total chance of the skies, among the forecast and the outlooks, under which the list gets it done.
 - A rehearsal shows the points under the forecast and each outlook, the expected points and each job's chance of running, which follow each move as it's dropped. "A step worse" and "A step better" shift the forecast alone, and count toward none of those.
 - A trainee's list comes before the chart of the forecast and outlooks, which a link at the top of the screen leads to. In a window of 1366 by 768, the sample's first two jobs, the expected points and the button to hand in show without scrolling.
+- In a window down to 320 pixels high, each job can be scrolled wholly into view, in a rehearsal or a timeline, and moved in a rehearsal. The sky stays above the jobs, and the points or the playback's controls below them, only while that leaves room for the tallest job. Otherwise they scroll with the page, and under 448 pixels so does the top bar.
 - An instructor can rehearse an open night, or a draft that's ready to open. That hands in nothing, and her order isn't kept once she leaves the screen or the night changes stage. She can choose the actual sky only while she peeks. When the peek ends, a rehearsal under it goes back to the forecast. If she moved a job under it, the order goes back to what it was before that move, since it could hint at the sky.
 - A corrected name shows everywhere, in revealed nights too.
 - An admin who is added at start-up is named "Admin", or if that's taken, the first of "Admin 2", "Admin 3" and so on that's free.

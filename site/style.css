@@ -24,6 +24,10 @@ main { overflow-wrap: anywhere }
 /* A screen's main controls stay in view below a long chart, and above a phone's navigation. */
 .dock { position: sticky; bottom: 0; z-index: 2; padding-block: 0.75rem; background: var(--background) }
 @media (width < 48rem) { .dock { bottom: calc(var(--look-bars) - var(--top-bar)); padding-block: 0.5rem } }
+.cramped .dock { position: static }
+
+/* The shortest windows can't spare the top bar's room either. */
+@media (height < 28rem) { .shell:has(.cramped) > header { position: relative } }
 
 /* Each quality of sky has one color everywhere. The better the sky, the deeper the blue. */
 .sky-overcast { --sky: #8d8f98; --on-sky: #101118 }

@@ -64,7 +64,7 @@ fn drag_up(tab: BrowserTab, name: Str, above: Str) {
   scroll_to(tab, row_of(above))
   tab.point_at(row_of(name), 100.0, 10.0)
   tab.pointer_down()
-  tab.point_at(row_of(above), 100.0, 30.0)
+  tab.point_at(row_of(name), 100.0, 0.0)
   tab.point_at(row_of(above), 100.0, 5.0)
   tab.pointer_up()
   wait(1s)

@@ -2,6 +2,7 @@
 
 /* The hours and the sky stay in view above a long list. */
 .head { position: sticky; top: var(--top-bar); z-index: 1; display: grid; gap: 3px; margin-inline: -1rem; padding: 0.75rem 1rem 0.5rem; border-radius: var(--radius); background: inherit }
+:global(.cramped) .head { position: static }
 
 .chart :global(ul) { gap: 3px }
 .chart :global(li) { margin: 0 -0.5rem; padding: 0 0.5rem; gap: 0; border: 0; background: #1f2552 }
@@ -53,4 +54,12 @@
   .line > .cells { justify-self: end; width: calc(100cqw - 2.5rem) }
   .sky { height: 2rem }
   .crowded .hours > :nth-child(even) { visibility: hidden }
+}
+
+/* Where a name has little width, a long one could outgrow a short window, so it gets its own line. */
+@media (height < 28rem) and ((width < 32rem) or (48rem <= width < 64rem)) {
+  .job { row-gap: 0 }
+  .job > div:not(.worth) { display: contents }
+  .job-name { grid-column: 2 / -1 }
+  .rank { grid-row: span 2 }
 }

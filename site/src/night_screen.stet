@@ -3,6 +3,7 @@ import ../../src/nights
 import ./collecting { Collecting }
 import ./debriefing { Debriefing }
 import ./layout { Shell }
+import ./night_frame { NightFrame }
 import ./ranking { Ranking }
 import ./writing { Writing }
 
@@ -20,7 +21,7 @@ view NightScreen(id: Text) at "/nights/{id}" in Shell {
     @last_arranged = none
   }
 
-  <main class="flow">
+  <NightFrame>
     match @night {
       :writing(script) => <Writing script={script}/>
       :collecting(open) => <Collecting
@@ -35,5 +36,5 @@ view NightScreen(id: Text) at "/nights/{id}" in Shell {
         last_arranged={@last_arranged}
       />
     }
-  </main>
+  </NightFrame>
 }
