@@ -146,7 +146,9 @@ test "on a laptop or an upright phone, the sky and the points stay in view besid
   play(() => {
     tab = joined("ann").open_tab("/nights/{open_sample(signed_in("admin"))}")
     tab.click(css("button", text: "Haze lingers 15%"))
-    for (width, height) in [(1366, 768), (1366, 650), (1280, 560), (390, 664), (360, 640)] {
+    for (width, height) in [
+      (1366, 768), (1366, 650), (1280, 560), (768, 1024), (390, 664), (360, 640),
+    ] {
       tab.resize(683, 325)
       tab.resize(width, height)
       wait(100ms)
@@ -155,6 +157,8 @@ test "on a laptop or an upright phone, the sky and the points stay in view besid
         box = tab.bounding_box(css(pinned))
         expect 0.0 <= box.y and box.y + box.height <= F64(height)
       }
+
+      expect not tab.bounding_box(css(".shell nav")).overlaps(tab.bounding_box("Hand in this list"))
     }
   })
 }
