@@ -23,7 +23,7 @@ main { overflow-wrap: anywhere }
 
 /* A screen's main controls stay in view below a long chart, and above a phone's navigation. */
 .dock { position: sticky; bottom: 0; z-index: 2; padding-block: 0.75rem; background: var(--background) }
-@media (width < 48rem) { .dock { bottom: calc(var(--look-bars) - var(--top-bar)); padding-block: 0.5rem } }
+@media (width <= 48rem) { .dock { bottom: calc(var(--look-bars) - var(--top-bar)); padding-block: 0.5rem } }
 .cramped .dock { position: static }
 
 /* The shortest windows can't spare the top bar's room either. */
