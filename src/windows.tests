@@ -4,7 +4,7 @@ import test_tabs { BoundingBox, BrowserTab, css }
 import server/scenarios { TestClient, wait }
 import ../share/scheduling { job_of }
 import ./account { joined, signed_in }
-import ./lists { desk_of }
+import ./lists { desk_of, move_up }
 import ./main { play }
 import ./outlooks { add_by, draft_two_hours, open_by }
 import ./stages { reveal_by }
@@ -160,5 +160,31 @@ test "on a laptop or an upright phone, the sky and the points stay in view besid
 
       expect not tab.bounding_box(css(".shell nav")).overlaps(tab.bounding_box("Hand in this list"))
     }
+  })
+}
+
+// ## A move that the reveal came too soon for
+
+pub const earlier_order_played =
+  "You hadn't handed in the order that was on your screen, so your earlier order was played."
+
+test "a trainee who has scrolled down sees that her earlier order was played" with test_tabs {
+  set_time_limit(2m)
+  play(() => {
+    (ines, ann) = (signed_in("admin"), joined("ann"))
+    id = open_sample(ines)
+    tab = ann.open_tab("/nights/{id}")
+    ((width, height), has_moved) = (each((1366, 768), (390, 664)), each(true, false))
+    tab.resize(width, height)
+    tab.click("Hand in this list")
+    if has_moved { move_up(tab, "Gamma-ray burst afterglow") }
+    reveal_by(ines, id)
+    for pause in [1s, 14s] {
+      wait(pause)
+      expect tab.texts(css(".alert")) == if has_moved { [earlier_order_played] } else { [] }
+      if has_moved { expect is_in_view(tab, css(".alert"), height) }
+    }
+
+    expect tab.texts(css(".stats dt + dd"))[0] == "360"
   })
 }
