@@ -1,8 +1,9 @@
 // What can be seen in windows of different sizes, mostly with the sample.
-import calls { Seen }
+import calls { Edit, Seen }
 import test_tabs { BoundingBox, BrowserTab, css }
 import server/scenarios { TestClient, wait }
 import ../share/scheduling { job_of }
+import ../share/sheet { Outline }
 import ./account { joined, signed_in }
 import ./lists { desk_of, move_up }
 import ./main { play }
@@ -10,6 +11,8 @@ import ./outlooks { add_by, draft_two_hours, open_by }
 import ./stages { reveal_by }
 import ./drafts
 import ./jobs
+import ./sample
+import ./skies
 
 with scenarios
 
@@ -168,6 +171,8 @@ test "on a laptop or an upright phone, the sky and the points stay in view besid
 pub const earlier_order_played =
   "You hadn't handed in the order that was on your screen, so your earlier order was played."
 
+pub const no_list = "You hadn't handed in a list when this night was revealed."
+
 test "a trainee who has scrolled down sees that her earlier order was played" with test_tabs {
   set_time_limit(2m)
   play(() => {
@@ -186,5 +191,33 @@ test "a trainee who has scrolled down sees that her earlier order was played" wi
     }
 
     expect tab.texts(css(".stats dt + dd"))[0] == "360"
+  })
+}
+
+test "wherever she is on the page, a trainee sees that the order on her screen wasn't played"
+    with test_tabs {
+  set_time_limit(5m)
+  play(() => {
+    (ines, ann) = (signed_in("admin"), joined("ann"))
+    (has_list, (width, height)) = (each(true, false), each((1366, 768), (390, 664), (667, 320)))
+    tab = ann.open_tab("/")
+    tab.resize(width, height)
+
+    // The longest briefing puts the warning far from both ends of the page.
+    wordy = Outline { ..sample.night.outline, briefing: "Read all of this.\n".repeat(111) }
+    for target in ["h1", ".chart li:nth-child(6)", "#outlooks h2"] {
+      id = ines.send(Server.drafts.load_sample())
+      _ = ines.send(Server.drafts.set_outline(id, Edit.of(sample.night.outline, wordy)))
+      ines.send(Server.skies.fill_from_forecast(id))
+      open_by(ines, id)
+      if has_list { hand_in_first_order(ann, id) }
+      tab.visit("/nights/{id}")
+      move_up(tab, "Lensed quasar")
+      scroll_to(tab, css(target))
+      reveal_by(ines, id)
+      wait(2s)
+      expect tab.texts(css(".alert")) == [if has_list { earlier_order_played } else { no_list }]
+      expect is_in_view(tab, css(".alert"), height)
+    }
   })
 }
