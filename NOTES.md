@@ -61,7 +61,7 @@ Who may see and do what:
 - A corrected name shows everywhere, in revealed nights too.
 - An admin who is added at start-up is named "Admin", or if that's taken, the first of "Admin 2", "Admin 3" and so on that's free.
 - A job has a value from 1 to 999. A list's points are the values of the jobs that it got done.
-- Only the order that was last handed in counts. It can be replaced but not withdrawn. The page asks before an order that hasn't been handed in is left. A trainee who has such an order on screen at the reveal is told that their earlier one was played.
+- Only the order that was last handed in counts. It can be replaced but not withdrawn. The page asks before an order that hasn't been handed in is left. A trainee who has such an order on screen at the reveal is told that their earlier one was played, or that they had no list, and the page scrolls to that.
 - Until a trainee has handed in a list, their browser tab remembers their order, even while the night is taken back. Jobs that are added meanwhile come last.
 - A night can be revealed with any number of lists, even none. A trainee with no list isn't in the standings, but can see everything.
 - An instructor's screen may be on a projector, so it covers the actual sky until someone there peeks. The peek ends when the screen is left or reloaded, or the night changes stage. Every draft starts covered, even if its sky is blank.
