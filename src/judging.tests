@@ -231,7 +231,7 @@ test "a list is replayed under an outlook as what might have been" with test_tab
 
 // ## An order that wasn't handed in
 
-const earlier_was_played =
+pub const earlier_was_played =
   "You hadn't handed in the order that was on your screen, so your earlier order was played."
 
 test "a trainee who moved a job after handing in is told that her earlier order was played"

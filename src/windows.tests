@@ -5,6 +5,7 @@ import server/scenarios { TestClient, wait }
 import ../share/scheduling { job_of }
 import ../share/sheet { Outline }
 import ./account { joined, signed_in }
+import ./judging { earlier_was_played }
 import ./lists { desk_of, move_up }
 import ./main { play }
 import ./outlooks { add_by, draft_two_hours, open_by }
@@ -168,9 +169,6 @@ test "on a laptop or an upright phone, the sky and the points stay in view besid
 
 // ## A move that the reveal came too soon for
 
-pub const earlier_order_played =
-  "You hadn't handed in the order that was on your screen, so your earlier order was played."
-
 pub const no_list = "You hadn't handed in a list when this night was revealed."
 
 test "a trainee who has scrolled down sees that her earlier order was played" with test_tabs {
@@ -186,7 +184,7 @@ test "a trainee who has scrolled down sees that her earlier order was played" wi
     reveal_by(ines, id)
     for pause in [1s, 14s] {
       wait(pause)
-      expect tab.texts(css(".alert")) == if has_moved { [earlier_order_played] } else { [] }
+      expect tab.texts(css(".alert")) == if has_moved { [earlier_was_played] } else { [] }
       if has_moved { expect is_in_view(tab, css(".alert"), height) }
     }
 
@@ -216,7 +214,7 @@ test "wherever she is on the page, a trainee sees that the order on her screen w
       scroll_to(tab, css(target))
       reveal_by(ines, id)
       wait(2s)
-      expect tab.texts(css(".alert")) == [if has_list { earlier_order_played } else { no_list }]
+      expect tab.texts(css(".alert")) == [if has_list { earlier_was_played } else { no_list }]
       expect is_in_view(tab, css(".alert"), height)
     }
   })
