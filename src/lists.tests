@@ -229,7 +229,7 @@ test "a list is handed in whatever the network does" with test_tabs {
   })
 }
 
-fn shown_order(tab: BrowserTab) -> Text { tab.texts(css(".job-name")).join(" ") }
+pub fn shown_order(tab: BrowserTab) -> Text { tab.texts(css(".job-name")).join(" ") }
 
 test "an order that isn't handed in yet outlasts the night's being taken back" with test_tabs {
   play(() => {

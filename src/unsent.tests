@@ -4,10 +4,12 @@ import test_tabs { BrowserTab, css }
 import server/scenarios { TestClient, wait }
 import ./account { joined, signed_in }
 import ./judging { earlier_was_played }
-import ./lists { desk_of, move_up }
+import ./lists { by_value, desk_of, hand_in_by, move_up, saved_list, shown_order }
 import ./main { play }
-import ./stages { reveal_by }
-import ./windows { is_in_view, open_sample }
+import ./people { invited }
+import ./roles { Role }
+import ./stages { open_first_light, reveal_by }
+import ./windows { is_in_view, no_list, open_sample }
 import ./nights
 
 with scenarios
@@ -73,5 +75,74 @@ test "a trainee who moves a job after Back, and after the reveal, is told that i
     expect tab.texts(css(".alert")) == [earlier_was_played]
     expect is_in_view(tab, css(".alert"), 800)
     expect tab.texts(css(".stats dt + dd"))[0] == "360"
+  })
+}
+
+type News = nothing | list_from_phone | reveal_alone | list_and_reveal
+
+test "however a trainee's screen fell behind, her moves are kept or she's told, and no others are"
+    with test_tabs {
+  set_time_limit(5m)
+  play(() => {
+    (ines, ann) = (signed_in("admin"), joined("ann"))
+    id = open_first_light(ines)
+    var saved: Text? = each(none, some(Text("Comet Nova Quasar Pulsar Flats")))
+    if saved is some(names) { hand_in_by(ann, id, names) }
+    tab = ann.open_tab("/nights/{id}")
+
+    (has_left, news, has_moved) = (each(true, false), each(News.all), each(true, false))
+    if has_left { tab.click("Nights") }
+    tab.set_network(:offline)
+    if news is :list_from_phone | :list_and_reveal {
+      hand_in_by(ann, id, by_value)
+      saved = Text(by_value)
+    }
+
+    is_revealed = news is :reveal_alone | :list_and_reveal
+    if is_revealed { reveal_by(ines, id) }
+    if has_left { tab.back() }
+    if has_moved { move_up(tab, "Flats") }
+    tab.set_network(:ok)
+    wait(10s)
+
+    if not is_revealed {
+      unmoved = saved else "Comet Nova Quasar Pulsar Flats"
+      expect shown_order(tab) == if has_moved { "Comet Nova Quasar Flats Pulsar" } else { unmoved }
+      expect saved_list(ann, id) == saved and asks_before_leaving(tab) == has_moved
+    } else if has_moved {
+      expect tab.texts(css(".alert")) == [if saved is none { no_list } else { earlier_was_played }]
+      expect is_in_view(tab, css(".alert"), 800)
+    } else {
+      expect not tab.is_visible(earlier_was_played)
+    }
+  })
+}
+
+test "a trainee is told if she moves a job while a slow link is taking her away" with test_tabs {
+  play(() => {
+    (ann, id) = (joined("ann"), open_first_light(signed_in("admin")))
+    hand_in_by(ann, id, by_value)
+    tab = ann.open_tab("/nights/{id}")
+    tab.set_network(:late_reply(5s), only: "nights/list")
+    tab.click("Nights")
+    move_up(tab, "Flats")
+    expect tab.is_visible("You're leaving this night, so that move wasn't made.")
+    expect shown_order(tab) == by_value
+  })
+}
+
+// Only a barred trainee can leave without being asked, and a test's tab can't say yes.
+test "an order lasts only until its screen is left" with test_tabs {
+  play(() => {
+    (ines, (ann, ann_id)) = (signed_in("admin"), invited("ann"))
+    id = open_first_light(ines)
+    hand_in_by(ann, id, by_value)
+    for role in [Role.instructor, Role.trainee] { ines.send(Server.people.set_role(ann_id, role)) }
+    tab = ann.open_tab("/nights/{id}")
+    move_up(tab, "Flats")
+    expect shown_order(tab) == "Quasar Nova Pulsar Flats Comet"
+    tab.click("Nights")
+    tab.back()
+    expect shown_order(tab) == by_value
   })
 }
