@@ -40,6 +40,7 @@ Who may see and do what:
 20. When a night is copied with its sky, any list would earn under the new outlook exactly what it earns in the original, until the copy is edited.
 21. Making a copy, or changing it, never changes the original, its lists or its standings.
 22. A screen shows a sealed sky, or an order that was worked out under it, only during a peek that someone began on that screen.
+23. A trainee who can hand in never loses a move without being asked or visibly told.
 
 ## Other rules
 - Instructors share every night. Any of them may see its sealed sky, reveal it, or delete it while it's a draft.
@@ -62,6 +63,7 @@ Who may see and do what:
 - An admin who is added at start-up is named "Admin", or if that's taken, the first of "Admin 2", "Admin 3" and so on that's free.
 - A job has a value from 1 to 999. A list's points are the values of the jobs that it got done.
 - Only the order that was last handed in counts. It can be replaced but not withdrawn. The page asks before an order that hasn't been handed in is left. A trainee who has such an order on screen at the reveal is told that their earlier one was played, or that they had no list, and the page scrolls to that.
+- Back may show a night as it last was. Moves that a trainee makes then are kept when the news comes, as if she had never left. A move that she tries while a link is already taking her away isn't made, and she's told so.
 - Until a trainee has handed in a list, their browser tab remembers their order, even while the night is taken back. Jobs that are added meanwhile come last.
 - A night can be revealed with any number of lists, even none. A trainee with no list isn't in the standings, but can see everything.
 - An instructor's screen may be on a projector, so it covers the actual sky until someone there peeks. The peek ends when the screen is left or reloaded, or the night changes stage. Every draft starts covered, even if its sky is blank.

@@ -74,7 +74,7 @@ Only tested:
 - That each revealed list has the right name and is marked as yours only if it is.
 - The whole page. That includes the standings with their judgment and luck, what a barred trainee is shown, how much of the sample's list fits on a laptop, and warning an admin before a promotion.
 - That each job can be scrolled wholly into view. Thirty windows from 320 by 320 up are tried in Chromium, with the sample and with the longest names.
-- That the page keeps an order that isn't handed in yet, and says so in view if it wasn't played.
+- That the page keeps an order that isn't handed in yet, and says so in view if it wasn't played. That includes moves made after Back on a dead or slow network. That it's dropped once she agrees to leave was only tried by hand, since a test's tab can't agree.
 - That an instructor's screen and her rehearsal cover the actual sky. Random walks compare the screens of two nights that differ only in that sky, including drafts whose sky is being written elsewhere. Others check that moves under the actual sky are undone when the peek ends, even if the draft was edited meanwhile.
 - Races, lost replies, crashes and restarts.
 

@@ -5,6 +5,7 @@ import ./debriefing { Debriefing }
 import ./layout { Shell }
 import ./night_frame { NightFrame }
 import ./ranking { Ranking }
+import ./unsent_moves
 import ./writing { Writing }
 
 view NightScreen(id: Text) at "/nights/{id}" in Shell {
@@ -13,12 +14,13 @@ view NightScreen(id: Text) at "/nights/{id}" in Shell {
 
   // The order on a trainee's screen, if they've rearranged it. It outlasts that screen, so that
   // the reveal can say if another was played.
-  var last_arranged: List<Text>? = none
+  var last_arranged: List<Text>? = unsent_moves.order_for(id)
 
   task forget_order_on_promotion {
     run while @night is :writing(_) | :collecting(_)
 
     @last_arranged = none
+    unsent_moves.forget()
   }
 
   <NightFrame>

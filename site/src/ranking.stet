@@ -4,11 +4,13 @@ import icons { Icon }
 import json { Json }
 import router
 import storage
+import widgets/toasts
 import ../../src/lists
 import ../../src/nights { Desk }
 import ./chart { Outlooks }
 import ./night_header { NightHeader }
 import ./rehearsal { Rehearsal }
+import ./unsent_moves
 
 data RememberedOrder { job_ids: List<Text> = [] }
 
@@ -21,12 +23,19 @@ pub view Ranking(desk: Desk, on.arrange: List<Text>?) {
   live remembered = storage.slot("order {desk.id}", RememberedOrder {}, area: :session)
 
   // This is none unless the trainee has an order that isn't handed in.
-  var rearranged: List<Text>? = if desk.order is none { @remembered.found?.job_ids } else { none }
+  var rearranged: List<Text>? = unsent_moves.order_for(desk.id)
+    else (if desk.order is none { @remembered.found?.job_ids } else { none })
 
   live order = desk.sheet.ranked(@rearranged else desk.order else []).map(job => job.id)
 
   fn reorder(moved: List<Text>) {
+    if unsent_moves.is_leaving(desk.id) {
+      toasts.show("You're leaving this night, so that move wasn't made.", kind: :warning)
+      return
+    }
+
     @rearranged = moved
+    unsent_moves.keep(desk.id, moved)
     @remembered.set(RememberedOrder { job_ids: moved })
   }
 
@@ -37,6 +46,7 @@ pub view Ranking(desk: Desk, on.arrange: List<Text>?) {
       and Server.lists.hand_in.pending.is_empty()
 
     @rearranged = none
+    unsent_moves.forget()
   }
 
   task report_order {
