@@ -1,7 +1,7 @@
 # Notes
 
 ## Open questions
-- **Is it all right that only a revealed night can be copied with its sky?** The ticket puts that button beside "Make a copy", which drafts and open nights have too. But trainees see outlooks, so opening such a copy would show them a sky that's still sealed, against rule 3. For now the button is there at every stage, and until the reveal it makes no copy and says why. Allowing it sooner would take covering that outlook on an instructor's screen, and keeping the copy shut until the original is revealed.
+None.
 
 ## Rules that always hold
 Who may see and do what:
@@ -74,7 +74,7 @@ Who may see and do what:
 - A rehearsal and a might-have-been are worded as what would happen.
 - Only a draft can be deleted. A copy of a night keeps its jobs, forecast and outlooks.
 - "Copy with its sky as an outlook" makes the same draft, with one more outlook after the others. That has the original's actual sky, including any hours that were cut off, and from then on is an ordinary outlook. It's named "Last time", or if that's taken, the first of "Last time 2", "Last time 3" and so on that's free. Its chance is 10%, or if the forecast has 10% or less, all but 1% of the forecast's.
-- No such copy is made, and the instructor is told why, if the original isn't revealed, has four outlooks, or has a forecast of only 1%.
+- Only a revealed night has that button, and a request to copy any other with its sky is refused. No such copy is made either, and the instructor is told why, if the original has four outlooks or a forecast of only 1%.
 - A list that someone handed in before they were barred stays, and is played as usual.
 - A barred trainee can still see the night and rehearse. Their screen says why they can't hand in, has no button for it, and doesn't ask before they leave. "Still to come" leaves them out.
 - An admin is told of the bar, and confirms, before making a trainee an instructor or admin. That includes inviting them again with such a role.

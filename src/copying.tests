@@ -241,9 +241,27 @@ test "an instructor is taken to the copy, and a trainee has neither button" with
   })
 }
 
+test "only a revealed night offers a copy with its sky" with test_tabs {
+  play(() => {
+    ines = signed_in("admin")
+    id = draft_original(ines)
+    tab = ines.open_tab("/nights/{id}")
+    for stage in ["Draft", "Open for lists"] {
+      expect tab.is_visible(stage)
+        and tab.is_visible("Make a copy")
+        and not tab.is_visible(with_sky)
+      expect_refusal(ines, id, still_sealed)
+      if stage == "Draft" { open_by(ines, id) } else { reveal_by(ines, id) }
+      wait(1s)
+    }
+
+    expect tab.is_visible("Make a copy") and tab.is_visible(with_sky)
+  })
+}
+
 test "an instructor is told why no copy was made" with test_tabs {
   play(() => {
-    (ines, reason) = (signed_in("admin"), each(still_sealed, no_room, no_chance))
+    (ines, reason) = (signed_in("admin"), each(no_room, no_chance))
     id = draft_original(ines)
     if reason == no_chance { change_first(ines, id, "Haze", 94) }
     if reason == no_room {
@@ -251,7 +269,7 @@ test "an instructor is told why no copy was made" with test_tabs {
     }
 
     open_by(ines, id)
-    if reason != still_sealed { reveal_by(ines, id) }
+    reveal_by(ines, id)
     tab = ines.open_tab("/nights/{id}")
     tab.click(with_sky)
     expect tab.is_visible(reason) and tab.address() == "/nights/{id}"

@@ -8,7 +8,7 @@ import ../../src/people
 import ../../src/stages
 import ./chart { Chart, ScenarioRows, SkyRow }
 import ./jobs_table { JobsTable }
-import ./night_header { NightHeader, ReuseButtons }
+import ./night_header { CopyButton, NightHeader }
 import ./peek_button { PeekButton }
 import ./rehearsal { InstructorRehearsal }
 
@@ -27,7 +27,7 @@ pub view Collecting(script: Script, handed_in: List<Trainee>, barred_ids: List<T
   }
 
   <NightHeader outline={script.sheet.outline} stage={:open}>
-    <ReuseButtons night_id={script.id}/>
+    <CopyButton night_id={script.id}/>
     if handed_in.is_empty() {
       <button class="ghost" on.click={await Server.stages.take_back(@decision.seen)}>
         <Icon name={icons.undo_2}/>"Back to draft"

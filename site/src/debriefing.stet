@@ -6,7 +6,7 @@ import ../../share/odds { scenarios }
 import ../../src/nights { Debrief }
 import ./job_results { JobResults }
 import ./marks { Odds }
-import ./night_header { NightHeader, ReuseButtons }
+import ./night_header { CopyButton, CopyWithSkyButton, NightHeader }
 import ./playback { Controls, Playback }
 import ./replay { best_list, name_of }
 import ./standings { Standings }
@@ -32,7 +32,10 @@ pub view Debriefing(debrief: Debrief, was_just_revealed: Bool, last_arranged: Li
   }
 
   <NightHeader outline={debrief.sheet.outline} stage={:revealed}>
-    if debrief.is_instructor { <ReuseButtons night_id={debrief.id}/> }
+    if debrief.is_instructor {
+      <CopyButton night_id={debrief.id}/>
+      <CopyWithSkyButton night_id={debrief.id}/>
+    }
   </NightHeader>
   if @own is none and not debrief.is_instructor {
     <p id="not-played" class="alert">"You hadn't handed in a list when this night was revealed."</p>

@@ -25,7 +25,7 @@ pub view NightHeader(outline: Outline, stage: Stage, children: view()) {
   if not outline.briefing.is_blank() { <p class="briefing">{outline.briefing}</p> }
 }
 
-pub view ReuseButtons(night_id: Str) {
+pub view CopyButton(night_id: Str) {
   <button
     class="ghost"
     on.click={
@@ -36,6 +36,9 @@ pub view ReuseButtons(night_id: Str) {
   >
     <Icon name={icons.copy_plus}/>"Make a copy"
   </button>
+}
+
+pub view CopyWithSkyButton(night_id: Str) {
   <button
     class="ghost"
     on.click={

@@ -8,7 +8,7 @@ import ../../src/nights { Script }
 import ../../src/stages
 import ./job_forms { NewJobDialog }
 import ./jobs_table { JobsTable }
-import ./night_header { NightHeader, ReuseButtons }
+import ./night_header { CopyButton, NightHeader }
 import ./outline_forms { OutlineDialog }
 import ./rehearsal { InstructorRehearsal }
 import ./sky_editor { SkyEditors }
@@ -31,7 +31,7 @@ pub view Writing(script: Script) {
 
   <NightHeader outline={@outline} stage={:draft}>
     <button class="ghost" on.click={delete()}><Icon name={icons.trash_2}/>"Delete"</button>
-    <ReuseButtons night_id={script.id}/>
+    <CopyButton night_id={script.id}/>
     <button class="ghost" on.click={@is_editing = true}>
       <Icon name={icons.pencil}/>"Edit details"
     </button>
