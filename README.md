@@ -86,6 +86,10 @@ Where all of that stops:
 - Accounts that people created for themselves before joining needed an invitation still work, so look through the People screen and disable any stranger. Names that were repeated then stay so until they're corrected.
 - Names are compared without their case or the spaces around them. Two that just look alike are allowed, such as "Ann Lee" with one space and with two.
 - A request has the role that its sender had when it began. So one that's under way as an instructor is demoted may still list the drafts, though it can't read the sky of a night that they aren't barred from.
+- A late request can undo a newer change to someone's role, or to whether they're disabled.
+- A peek is still on when the same instructor signs in again on that screen, after her session has ended.
+- Only the server's log says that an invitation wasn't delivered.
+- A window shorter than 768 pixels may need scrolling to show two jobs.
 
 ## Finding your way
 

@@ -11,11 +11,13 @@ I read the server and the page, and then looked where the review below didn't: t
 - **Not tried:** the Dockerfile and out/backup, since the toolchain here lacks the tools that make them.
 
 ### Bugs, worst first
+Both have since been fixed.
 
 1. **In a short window, no job can be seen or moved.** A trainee opens the sample in a window of 683 by 325, which is about what a laptop of 1366 by 768 has at 200% zoom, or 667 by 331, like a small phone on its side. She should be able to scroll to each job, since ranking them is what she's there for. But the forecast stays at the top and the points stay at the bottom, and together they fill the window. At no scroll position did any of the 12 jobs' names or handles show, though she could still hand the list in unseen. At 740 by 360 the jobs pass through a gap of 10 pixels, and choosing "Haze lingers" closes that too. Upright phones were fine.
 2. **Moves that are made after Back can be thrown away without a word.** A trainee hands in the sample on her laptop and goes to "Nights". She hands in another order from her phone. Within five minutes the laptop loses its network, and she presses Back and drags "Lensed quasar" above "Supernova spectrum". The screen says "This isn't the order that you handed in." Her order should stay, as it does if she never left that screen, or she should be asked, as NOTES.md says. When the network came back, the phone's order replaced hers with no notice, and the screen said "Handed in." The same happened when replies took five seconds, and when the phone's list was her first. If the night was revealed while she was on "Nights", her move went too, and she wasn't told that her earlier order was played.
 
 ### For the owner to decide
+The owner has since settled these, and NOTES.md and README.md have the answers.
 - **Should a peek end with the session?** An instructor peeked at an open night, and then changed her password on another device, so the first screen showed only the sign-in form. When she signed in there ten minutes later, the actual sky was on it at once. NOTES.md doesn't list that among the things that end a peek, but nothing on the form warns her, and she may have plugged in the projector meanwhile.
 - **Should staff be told that an invitation wasn't delivered?** The relay refused one address, and couldn't take another that had an accent in it. Both invitations succeeded, and only the server's log said that it had given up on them. Those people can't join, and the People screen has no way to tell them from someone who hasn't read their mail.
 
@@ -27,11 +29,13 @@ I read all of the code and its claims. I found no fault in the points, the odds 
 - **In the page** I tried two trainees sharing a tab, late and lost clicks and lists, Back and reload with a dialog open or a sky edited elsewhere, a demotion during a peek, and standings of 60. A trainee's open screen was sent nothing when another handed in or a draft's sky changed. I looked at the sample and the largest night on a laptop and a phone.
 
 ### Bugs, worst first
+Both have since been fixed.
 
 1. **The warning that another order was played is out of sight.** In a window of 1366 by 768, a trainee opens the sample and hands in her list. She then moves "Gamma-ray burst afterglow" up a place and doesn't hand that in, and the night is revealed. NOTES.md says that she's told that her earlier order was played. But her screen stayed scrolled down, and the warning was 466 pixels above the top of the window. The whole night played with nothing in view to say so, and the warning only shows if she scrolls up or changes tab. Only the sample's first few jobs can be moved without scrolling.
 2. **An order that was worked out under the actual sky can outlast the peek.** In the sample's draft, an instructor peeks, rehearses under "Actual sky" and moves "Lensed quasar" to the top. In "Edit details" she changes Dawn to 06:00. She ends the peek, and changes Dawn back to 05:00. NOTES.md and the screen both say that her moves are undone when the peek ends, since they could hint at the sky. The sky was covered, but the quasar was still first. The same happened on another night when she wrote the added hour's skies and then ended the peek.
 
 ### For the owner to decide
+The owner has since settled these, and NOTES.md and README.md have the answers.
 - **Should a blank draft stay uncovered while someone else writes its sky?** An instructor pressed "Copy with its sky as an outlook", as she might on the projector after a reveal, and left that screen open. Another wrote the copy's actual sky on his own device. All nine hours showed on her screen, where nobody had pressed Peek, and were there three hours later. NOTES.md allows this, since a blank draft starts uncovered, but it's the likeliest way that I found for a class to see a sealed sky.
 - **Should a late request be able to undo a change to an account?** One admin's "Enable" was held up for 20 seconds. Meanwhile another enabled that trainee and disabled her again. The late request left her enabled. Rule 12 only covers lists and stages.
 - **Should names that look the same count as the same?** "Ann Lee" with one space and with two were both accepted, and the standings showed two rows that read "Ann Lee". A no-break space or a soft hyphen gets past the check too. Likewise an outlook can be named "Actual sky" with two spaces, or "As forecast", and trainees then get a button with that label. Only staff can type these.
