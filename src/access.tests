@@ -4,16 +4,21 @@ import server/scenarios { TestClient, anonymous }
 import server/two_worlds
 import ../share/job { JobDetails }
 import ../share/outlook { OutlookDetails }
-import ./account { joined, signed_in }
-import ./drafts { script_of }
-import ./lists { by_value, comet_first, desk_of, hand_in_by, handing_in }
-import ./main { play }
-import ./outlooks { draft_two_hours, open_by, outlooks_of }
-import ./people { invited }
-import ./stages { draft_first_light, open_first_light, reveal_by }
-import ./skies
-import ./nights
+import ./drafts
+import ./helpers/accounts { invited, joined, signed_in }
+import ./helpers/charted_nights {
+  by_value, comet_first, draft_first_light, draft_two_hours, open_first_light,
+}
+import ./helpers/requests {
+  desk_of, hand_in_by, handing_in, open_by, outlooks_of, reveal_by, script_of,
+}
 import ./jobs
+import ./main { play }
+import ./nights
+import ./outlooks
+import ./people
+import ./skies
+import ./stages
 
 // This fails if a user can see or change what's another's, or use what's only for staff. It finds
 // each export by itself. What the app is meant to share is listed here.

@@ -1,17 +1,20 @@
 // Whoever has been an instructor or an admin since a night was created is barred from it.
-import calls { ExportCall, Seen }
+import calls { Seen }
 import random
 import test_tabs { BrowserTab, css }
 import server/scenarios { TestClient, kill, power_loss, set_disk_fault, start, wait, write }
-import ./account { signed_in }
-import ./drafts { script_of }
-import ./lists { by_value, comet_first, desk_of, hand_in_by, handing_in, move_up, saved_list }
+import ./drafts
+import ./helpers/accounts { id_of, invited, signed_in }
+import ./helpers/charted_nights { by_value, comet_first, draft_first_light, open_first_light }
+import ./helpers/requests { desk_of, hand_in_by, handing_in, reveal_by, saved_list, script_of }
+import ./helpers/screens { move_up }
+import ./lists
 import ./main { play }
-import ./people { id_of, invited }
-import ./stages { draft_first_light, open_first_light, reveal_by }
+import ./nights
+import ./people
 import ./roles { Role }
 import ./skies
-import ./nights
+import ./stages
 
 with scenarios
 

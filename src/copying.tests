@@ -1,23 +1,22 @@
-// Copying a night with its sky as an outlook, mostly from the night that's charted in
-// outlooks.tests, but with an actual sky of clear, overcast.
+// Copying a night with its sky as an outlook, mostly from the night "Two hours", but with an actual
+// sky of clear, overcast.
 import calls { Seen }
 import tasks
 import test_tabs { css }
 import server/scenarios { TestClient, kill, start, wait }
 import ../share/outlook { Chance }
 import ../share/sheet { Sheet }
-import ./account { joined, signed_in }
-import ./drafts { script_of }
-import ./judging { standings }
-import ./lists { hand_in_by, move_up }
-import ./main { play }
-import ./outlooks {
-  add_by, chances, change_first, draft_two_hours, open_by, outlooks_of, save_form, write_sky,
+import ./drafts
+import ./helpers/accounts { invited, joined, signed_in }
+import ./helpers/charted_nights { draft_two_hours }
+import ./helpers/requests {
+  add_by, change_first, hand_in_by, open_by, outlooks_of, reveal_by, script_of, write_sky,
 }
-import ./people { invited }
-import ./rehearsing { prospects }
-import ./stages { reveal_by }
+import ./helpers/screens { chances, move_up, prospects, save_form, standings }
+import ./main { play }
 import ./nights
+import ./outlooks
+import ./stages
 
 with scenarios
 

@@ -1,26 +1,12 @@
 import test_tabs { css }
-import server/scenarios { TestClient }
-import ../share/hours { Span }
-import ./account { joined, signed_in }
+import server/scenarios
+import ./helpers/accounts { joined, signed_in }
+import ./helpers/charted_nights { first_light }
+import ./helpers/requests { reveal_by, script_of }
 import ./main { play }
-import ./stages { reveal_by }
+import ./stages
 
 with scenarios
-
-// From 22:00 to 04:00.
-pub const first_light = Outline {
-  title: "First light",
-  briefing: "",
-  hours: Span { from: 10, to: 16 },
-}
-
-pub fn script_of(instructor: TestClient, id: Str) -> Script {
-  match instructor.send(Server.nights.get(id)) {
-    :writing(script) => script
-    :collecting(collection) => collection.script
-    else => panic("that isn't an instructor's view")
-  }
-}
 
 test "an instructor starts a draft, changes its details and deletes it" with test_tabs {
   play(() => {

@@ -3,8 +3,10 @@ import server/scenarios
 import ../share/hours { Span }
 import ../share/scheduling { job_of }
 import ../share/sheet { Outline }
-import ./account { signed_in }
-import ./drafts { first_light, script_of }
+import ./drafts
+import ./helpers/accounts { signed_in }
+import ./helpers/charted_nights { first_light }
+import ./helpers/requests { script_of }
 import ./main { play }
 
 with scenarios

@@ -1,18 +1,19 @@
-// Telling judgment from luck after the reveal, mostly on the night that's charted in
-// outlooks.tests.
+// Telling judgment from luck after the reveal, mostly on the night "Two hours".
 import calls { Edit, Seen }
 import test_tabs { BrowserTab, css }
 import server/scenarios { TestClient, kill, start, wait }
 import ../share/outlook { OutlookDetails }
 import ../share/scheduling { job_of }
-import ./account { joined, signed_in }
-import ./lists { desk_of, hand_in_by, move_up }
-import ./main { play }
-import ./outlooks { draft_two_hours, open_by, open_two_hours, outlooks_of, two_hours, write_sky }
-import ./people { invited }
-import ./stages { reveal_by }
 import ./drafts
+import ./helpers/accounts { invited, joined, signed_in }
+import ./helpers/charted_nights { draft_two_hours, open_two_hours, two_hours }
+import ./helpers/requests { desk_of, hand_in_by, open_by, outlooks_of, reveal_by, write_sky }
+import ./helpers/screens { earlier_was_played, move_up, standings }
 import ./jobs
+import ./lists
+import ./main { play }
+import ./outlooks
+import ./people
 
 with scenarios
 
@@ -24,12 +25,6 @@ fn hand_in_four_lists(id: Str) -> TestClient {
   hand_in_by(joined("cy"), id, "Survey Quasar Comet")
   hand_in_by(joined("di"), id, "Quasar Survey Comet")
   ann
-}
-
-// Each row has the trainee, place, points, expected points, judgment and luck.
-pub fn standings(tab: BrowserTab) -> List<Text> {
-  tab.click("Standings")
-  tab.texts(css("tbody td:not(.night)")).chunks(6).map(row => row.join(" | "))
 }
 
 const under_a_pristine_sky: List<Text> = [
@@ -230,9 +225,6 @@ test "a list is replayed under an outlook as what might have been" with test_tab
 }
 
 // ## An order that wasn't handed in
-
-pub const earlier_was_played =
-  "You hadn't handed in the order that was on your screen, so your earlier order was played."
 
 test "a trainee who moved a job after handing in is told that her earlier order was played"
     with test_tabs {

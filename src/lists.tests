@@ -1,41 +1,18 @@
 import calls { ExportCall }
 import random
 import tasks
-import test_tabs { BrowserTab, css }
-import server/scenarios { TestClient, anonymous, kill, start, wait }
+import test_tabs { css }
+import server/scenarios { anonymous, kill, start, wait }
 import ../share/scheduling { job_of }
-import ./account { joined, signed_in }
-import ./drafts { script_of }
-import ./main { play }
-import ./stages { open_first_light, reveal_by }
+import ./helpers/accounts { joined, signed_in }
+import ./helpers/charted_nights { by_value, comet_first, open_first_light }
+import ./helpers/requests { desk_of, hand_in_by, handing_in, reveal_by, saved_list, script_of }
+import ./helpers/screens { move_up, shown_order }
 import ./jobs
+import ./main { play }
+import ./stages
 
 with scenarios
-
-pub const by_value = "Quasar Nova Pulsar Comet Flats"
-pub const comet_first = "Comet Nova Quasar Pulsar Flats"
-
-pub fn desk_of(trainee: TestClient, id: Str) -> Desk {
-  :ranking(desk) = trainee.send(Server.nights.get(id)) else panic("that isn't a trainee's view")
-  desk
-}
-
-// The call that hands in the jobs that have these names, in this order.
-pub fn handing_in(desk: Desk, names: Str) -> ExportCall<()> {
-  ids = names.words()
-    .list()
-    .map(name => desk.sheet.jobs.first_where(job => job.name == name)?.id else Text(name))
-  Server.lists.hand_in(Seen.of(desk), ids)
-}
-
-pub fn hand_in_by(trainee: TestClient, id: Str, names: Str) {
-  trainee.send(handing_in(desk_of(trainee, id), names))
-}
-
-pub fn saved_list(trainee: TestClient, id: Str) -> Text? {
-  desk = desk_of(trainee, id)
-  desk.sheet.ranked(try desk.order).map(job => Text(job.name)).join(" ")
-}
 
 test "a trainee may replace their list until the reveal, and not after it" {
   play(() => {
@@ -166,12 +143,6 @@ test "a list survives a crash, a failing disk and a restart" {
 
 // ## Through the page
 
-pub fn move_up(tab: BrowserTab, name: Str) {
-  tab.press_in("Move {name}", "space")
-  tab.press("up")
-  tab.press("space")
-}
-
 test "a trainee moves a job, hands the list in, and finds it there later" with test_tabs {
   play(() => {
     (ann, id) = (joined("ann"), open_first_light(signed_in("admin")))
@@ -228,8 +199,6 @@ test "a list is handed in whatever the network does" with test_tabs {
     expect not tab.has_text(css("body"), "changed since")
   })
 }
-
-pub fn shown_order(tab: BrowserTab) -> Text { tab.texts(css(".job-name")).join(" ") }
 
 test "an order that isn't handed in yet outlasts the night's being taken back" with test_tabs {
   play(() => {

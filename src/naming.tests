@@ -3,12 +3,13 @@ import calls { Edit, ExportCall }
 import tasks
 import test_tabs { css }
 import server/scenarios { TestClient, checkpoint, start, wait }
-import ./account { UserName, mailed_code, signed_in }
-import ./lists { by_value, comet_first, hand_in_by }
-import ./roles { Role }
-import ./stages { open_first_light, reveal_by }
+import ./account { UserName }
+import ./helpers/accounts { id_of, invited, mailed_code, signed_in }
+import ./helpers/charted_nights { by_value, comet_first, open_first_light }
+import ./helpers/requests { hand_in_by, reveal_by }
 import ./main { play }
-import ./people { id_of, invited }
+import ./people
+import ./roles { Role }
 
 with scenarios
 

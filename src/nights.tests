@@ -1,10 +1,10 @@
 import test_tabs { BrowserTab, css }
 import server/scenarios { anonymous, wait }
-import ./account { joined, signed_in }
-import ./lists { by_value, comet_first, hand_in_by }
-import ./main { play }
-import ./stages { open_first_light, reveal_by }
 import ./drafts
+import ./helpers/accounts { joined, signed_in }
+import ./helpers/charted_nights { by_value, comet_first, open_first_light }
+import ./helpers/requests { hand_in_by, reveal_by }
+import ./main { play }
 
 with scenarios
 
@@ -18,7 +18,7 @@ test "a new server has no nights, and doesn't tell a visitor even that" with tes
 // The points, the jobs done, the idle hours and the chances lost.
 fn totals(tab: BrowserTab) -> Text { tab.texts(css(".stats > :not(.verdict) dt + dd")).join(" ") }
 
-// The answers here were worked out by hand, from the chart in stages.tests.
+// The answers here were worked out by hand, from the chart of "First light".
 test "a trainee's timeline shows work done, idle hours and chances lost" with test_tabs {
   play(() => {
     (ines, ann) = (signed_in("admin"), joined("ann"))

@@ -1,82 +1,18 @@
 import tasks
-import test_tabs { BrowserTab, css }
-import server/scenarios { TestClient }
-import ../share/hours { Span }
-import ../share/outlook { Chance }
-import ../share/scheduling { job_of }
-import ../share/sheet { Outline }
+import test_tabs { css }
+import server/scenarios
 import ../share/sky { Sky }
-import ./account { joined, signed_in }
-import ./drafts { script_of }
-import ./lists { desk_of, hand_in_by }
+import ./drafts
+import ./helpers/accounts { joined, signed_in }
+import ./helpers/charted_nights { draft_two_hours, open_first_light, open_two_hours }
+import ./helpers/requests {
+  add_by, change_first, desk_of, hand_in_by, open_by, outlooks_of, reveal_by, script_of, write_sky,
+}
+import ./helpers/screens { chances, save_form, set_dawn }
 import ./main { play }
-import ./skies { Record }
-import ./stages { open_first_light, reveal_by }
-import ./jobs
+import ./skies
 
 with scenarios
-
-pub const two_hours = Outline { title: "Two hours", briefing: "", hours: Span { from: 10, to: 12 } }
-
-// Drafts the night that the scenes about odds use, and returns its id.
-//
-//                       22        23
-//   Forecast 65%        pristine  pristine
-//   Haze     30%        pristine  hazy
-//   Cloud     5%        overcast  overcast
-//   Actual              pristine  pristine
-//   Quasar 90 pristine  x         x
-//   Comet  40 clear     x
-//   Survey 20 hazy      x         x
-pub fn draft_two_hours(instructor: TestClient) -> Text {
-  id = instructor.send(Server.drafts.create(two_hours))
-  listed = [
-    job_of("Quasar", 90, 10, 12, :pristine),
-    job_of("Comet", 40, 10, 11, :clear),
-    job_of("Survey", 20, 10, 12, :hazy),
-  ]
-  for job in listed { instructor.send(Server.jobs.add(id, job.details())) }
-
-  write_sky(instructor, id, :forecast, [:pristine, :pristine])
-  write_sky(instructor, id, :actual, [:pristine, :pristine])
-  add_by(instructor, id, "Haze", 30)
-  add_by(instructor, id, "Cloud", 5)
-  saved = outlooks_of(instructor, id)
-  write_sky(instructor, id, :outlook(saved[0].id), [:pristine, :hazy])
-  write_sky(instructor, id, :outlook(saved[1].id), [:overcast, :overcast])
-  id
-}
-
-pub fn open_by(instructor: TestClient, id: Str) {
-  instructor.send(Server.stages.open(Seen.of(script_of(instructor, id))))
-}
-
-pub fn open_two_hours(instructor: TestClient) -> Text {
-  id = draft_two_hours(instructor)
-  open_by(instructor, id)
-  id
-}
-
-// Writes the hours from 22:00 on.
-pub fn write_sky(instructor: TestClient, id: Str, record: Record, hourly: [Sky]) {
-  for i, sky in hourly {
-    instructor.send(Server.skies.set_hour(id, record, 10 + i, sky))
-  }
-}
-
-pub fn outlooks_of(instructor: TestClient, id: Str) -> List<Outlook> {
-  script_of(instructor, id).sheet.outlooks
-}
-
-pub fn add_by(instructor: TestClient, id: Str, name: Str, chance: Chance) {
-  instructor.send(Server.outlooks.add(id, OutlookDetails { name, chance }))
-}
-
-pub fn change_first(instructor: TestClient, id: Str, name: Str, chance: Chance) {
-  first = copy outlooks_of(instructor, id)[0]
-  change = Edit.of(first.details(), OutlookDetails { name, chance })
-  _ = instructor.send(Server.outlooks.change(id, first.id, change))
-}
 
 test "the forecast keeps a chance of at least 1%" {
   play(() => {
@@ -216,14 +152,6 @@ test "a copy keeps the outlooks, which then change separately" {
 
 // ## Through the page
 
-pub fn save_form(tab: BrowserTab, name: Str, chance: Str) {
-  tab.type("Name", name)
-  tab.type("Chance in percent", chance)
-  tab.click("Save the outlook")
-}
-
-pub fn chances(tab: BrowserTab) -> List<Text> { tab.texts(css("h2:has(.odds), h3:has(.odds)")) }
-
 test "an instructor edits, adds and removes outlooks, and is told why one is refused"
     with test_tabs {
   play(() => {
@@ -256,12 +184,6 @@ test "an instructor edits, adds and removes outlooks, and is told why one is ref
 
     expect chances(tab) == ["Forecast 70%", "Haze 30%"]
   })
-}
-
-pub fn set_dawn(tab: BrowserTab, time: Str) {
-  tab.click("Edit details")
-  tab.type("Dawn", time)
-  tab.click("Save")
 }
 
 test "a lengthened night opens only when every outlook has every hour" with test_tabs {

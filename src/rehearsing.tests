@@ -1,26 +1,22 @@
-// Rehearsing a list against the odds, on the night that's charted in outlooks.tests.
+// Rehearsing a list against the odds, on the night "Two hours".
 import calls { Edit, Seen }
 import random
 import test_tabs { BrowserTab, css }
 import server/scenarios { wait }
 import ../share/hours { Span }
 import ../share/sheet { Outline }
-import ./account { joined, signed_in }
-import ./drafts { script_of }
-import ./lists { move_up }
-import ./main { play }
-import ./outlooks {
-  draft_two_hours, open_by, open_two_hours, outlooks_of, set_dawn, two_hours, write_sky,
-}
-import ./people { invited }
 import ./drafts
+import ./helpers/accounts { invited, joined, signed_in }
+import ./helpers/charted_nights { draft_two_hours, open_two_hours, two_hours }
+import ./helpers/requests { open_by, outlooks_of, script_of, write_sky }
+import ./helpers/screens { move_up, prospects, set_dawn }
+import ./main { play }
 import ./nights
+import ./outlooks
+import ./people
 import ./sample
 
 with scenarios
-
-// The points under the forecast and each outlook, and then the expected points.
-pub fn prospects(tab: BrowserTab) -> Text { tab.texts(css(".prospects dd")).join(" ") }
 
 fn chances(tab: BrowserTab) -> Text {
   percents = tab.texts(css(".chance"))

@@ -4,13 +4,15 @@ import test_tabs { BrowserTab, css }
 import server/scenarios { TestClient, wait }
 import ../share/hours { clock }
 import ../share/scheduling { job_of }
-import ./account { signed_in }
-import ./drafts { first_light, script_of }
-import ./main { play }
-import ./outlooks { draft_two_hours, open_by }
-import ./people { invited }
-import ./stages { draft_first_light, open_first_light, reveal_by }
+import ./drafts
+import ./helpers/accounts { invited, signed_in }
+import ./helpers/charted_nights {
+  draft_first_light, draft_two_hours, first_light, open_first_light,
+}
+import ./helpers/requests { open_by, reveal_by, script_of }
 import ./jobs
+import ./main { play }
+import ./stages
 
 with scenarios
 

@@ -2,57 +2,16 @@ import calls { Edit, ExportCall }
 import test_tabs { css }
 import server/scenarios { TestClient, wait }
 import ../share/scheduling { job_of }
-import ../share/sky { Sky }
-import ./account { joined, signed_in }
-import ./drafts { first_light, script_of }
-import ./lists { by_value, hand_in_by }
-import ./main { play }
-import ./people { invited }
+import ./drafts
+import ./helpers/accounts { invited, joined, signed_in }
+import ./helpers/charted_nights { by_value, draft_first_light, first_light, open_first_light }
+import ./helpers/requests { hand_in_by, reveal_by, script_of }
 import ./jobs
+import ./main { play }
+import ./people
 import ./skies
 
 with scenarios
-
-// Opens the night that most scenes use, and returns its id. An x marks each hour of a window.
-//
-//                      22     23     00        01        02     03
-//   Forecast           clear  clear  pristine  pristine  clear  hazy
-//   Actual             hazy   clear  overcast  clear     hazy   pristine
-//   Comet  30 clear    x      x
-//   Nova   50 clear    x      x      x         x
-//   Quasar 80 pristine               x         x
-//   Pulsar 40 clear                                      x
-//   Flats  10 hazy     x      x      x         x         x      x
-pub fn open_first_light(instructor: TestClient) -> Text {
-  id = draft_first_light(instructor)
-  instructor.send(Server.stages.open(Seen.of(script_of(instructor, id))))
-  id
-}
-
-pub fn draft_first_light(instructor: TestClient) -> Text {
-  id = instructor.send(Server.drafts.create(first_light))
-  listed = [
-    job_of("Comet", 30, 10, 12, :clear),
-    job_of("Nova", 50, 10, 14, :clear),
-    job_of("Quasar", 80, 12, 14, :pristine),
-    job_of("Pulsar", 40, 14, 15, :clear),
-    job_of("Flats", 10, 10, 16, :hazy),
-  ]
-  for job in listed { instructor.send(Server.jobs.add(id, job.details())) }
-
-  forecast: [Sky] = [:clear, :clear, :pristine, :pristine, :clear, :hazy]
-  actual: [Sky] = [:hazy, :clear, :overcast, :clear, :hazy, :pristine]
-  for i in 0..6 {
-    instructor.send(Server.skies.set_hour(id, :forecast, 10 + i, forecast[i]))
-    instructor.send(Server.skies.set_hour(id, :actual, 10 + i, actual[i]))
-  }
-
-  id
-}
-
-pub fn reveal_by(instructor: TestClient, id: Str) {
-  instructor.send(Server.stages.reveal_night(Seen.of(script_of(instructor, id))))
-}
 
 test "an instructor is told what's missing from a night that can't open yet" {
   play(() => {

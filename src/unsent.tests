@@ -2,15 +2,15 @@
 import calls { Seen }
 import test_tabs { BrowserTab, css }
 import server/scenarios { TestClient, wait }
-import ./account { joined, signed_in }
-import ./judging { earlier_was_played }
-import ./lists { by_value, desk_of, hand_in_by, move_up, saved_list, shown_order }
+import ./helpers/accounts { invited, joined, signed_in }
+import ./helpers/charted_nights { by_value, open_first_light, open_sample }
+import ./helpers/requests { desk_of, hand_in_by, reveal_by, saved_list }
+import ./helpers/screens { earlier_was_played, is_in_view, move_up, no_list, shown_order }
+import ./lists
 import ./main { play }
-import ./people { invited }
-import ./roles { Role }
-import ./stages { open_first_light, reveal_by }
-import ./windows { is_in_view, no_list, open_sample }
 import ./nights
+import ./people
+import ./roles { Role }
 
 with scenarios
 

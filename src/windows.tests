@@ -1,54 +1,20 @@
 // What can be seen in windows of different sizes, mostly with the sample.
-import calls { Edit, Seen }
-import test_tabs { BoundingBox, BrowserTab, css }
+import calls { Edit }
+import test_tabs { BrowserTab, css }
 import server/scenarios { TestClient, wait }
 import ../share/scheduling { job_of }
 import ../share/sheet { Outline }
-import ./account { joined, signed_in }
-import ./judging { earlier_was_played }
-import ./lists { desk_of, move_up }
-import ./main { play }
-import ./outlooks { add_by, draft_two_hours, open_by }
-import ./stages { reveal_by }
 import ./drafts
+import ./helpers/accounts { joined, signed_in }
+import ./helpers/charted_nights { draft_two_hours, open_sample }
+import ./helpers/requests { add_by, hand_in_first_order, open_by, reveal_by }
+import ./helpers/screens { earlier_was_played, is_in_view, move_up, no_list, scroll_to }
 import ./jobs
+import ./main { play }
 import ./sample
 import ./skies
 
 with scenarios
-
-pub fn open_sample(instructor: TestClient) -> Text {
-  id = instructor.send(Server.drafts.load_sample())
-  open_by(instructor, id)
-  id
-}
-
-pub fn hand_in_first_order(trainee: TestClient, id: Str) {
-  desk = desk_of(trainee, id)
-  trainee.send(Server.lists.hand_in(Seen.of(desk), desk.sheet.jobs.map(job => job.id)))
-}
-
-// Whatever may stay put while the page scrolls under it.
-fn bars(tab: BrowserTab) -> List<BoundingBox> {
-  tab.bounding_boxes(css(".shell > header, .shell nav, .head, .dock"))
-}
-
-// Whether all of the target is in a window of this height, with nothing over it.
-pub fn is_in_view(tab: BrowserTab, target: Str, height: Int) -> Bool {
-  box = tab.bounding_box(target)
-  0.0 <= box.y and box.y + box.height <= F64(height) and not bars(tab).any(bar => bar.overlaps(box))
-}
-
-// Turns the wheel until the target is just below whatever is at the top of the window.
-fn scroll_to(tab: BrowserTab, target: Str) {
-  tab.scroll_by(css("body"), 0.0, tab.bounding_box(target).y - 2.0)
-  for _ in 0..2 {
-    box = tab.bounding_box(target)
-    above = bars(tab).filter(bar => bar.y < 60.0 and bar.overlaps(box))
-    bottom = above.map(bar => bar.y + bar.height).max() else return
-    tab.scroll_by(css("body"), 0.0, box.y - bottom - 2.0)
-  }
-}
 
 const rows = ".chart li, .chart > .track"
 
@@ -168,8 +134,6 @@ test "on a laptop or an upright phone, the sky and the points stay in view besid
 }
 
 // ## A move that the reveal came too soon for
-
-pub const no_list = "You hadn't handed in a list when this night was revealed."
 
 test "a trainee who has scrolled down sees that her earlier order was played" with test_tabs {
   set_time_limit(2m)
