@@ -5,12 +5,12 @@ import server/two_worlds
 import ../share/job { JobDetails }
 import ../share/outlook { OutlookDetails }
 import ./drafts
-import ./helpers/accounts { invited, joined, signed_in }
+import ./helpers/accounts { invited, new_trainee, signed_in }
 import ./helpers/charted_nights {
   by_value, comet_first, draft_first_light, draft_two_hours, open_first_light,
 }
 import ./helpers/requests {
-  desk_of, hand_in_by, handing_in, open_by, outlooks_of, reveal_by, script_of,
+  desk_of, hand_in_by, handing_in, open_by, outlooks_of, reveal_by, script_of, take_back_by,
 }
 import ./jobs
 import ./main { play }
@@ -54,7 +54,7 @@ test "only staff can tell what a member's email address is" with scenarios {
 test "nothing that a trainee reads or does depends on the sealed sky" with scenarios {
   set_time_limit(5m)
   two_worlds.run(play, worlds => {
-    (ines, ann) = (signed_in("admin"), joined("ann"))
+    (ines, ann) = (signed_in("admin"), new_trainee("ann"))
     id = draft_first_light(ines)
     _ = worlds.secretly_either(
       owner: ines,
@@ -63,7 +63,7 @@ test "nothing that a trainee reads or does depends on the sealed sky" with scena
       () => ines.post_call(Server.skies.set_hour(id, :actual, 12, :hazy)),
     )
 
-    ines.send(Server.stages.open(Seen.of(script_of(ines, id))))
+    open_by(ines, id)
     hand_in_by(ann, id, by_value)
 
     // These calls compare a sky with the saved one, and Ann's guess is right in just one world.
@@ -86,7 +86,7 @@ test "nothing that a trainee reads or does depends on the sealed sky" with scena
 test "before the reveal, a trainee can't tell that another has handed in a list" with scenarios {
   set_time_limit(5m)
   two_worlds.run(play, worlds => {
-    (ann, bo, id) = (joined("ann"), joined("bo"), open_first_light(signed_in("admin")))
+    (ann, bo, id) = (new_trainee("ann"), new_trainee("bo"), open_first_light(signed_in("admin")))
     desk = desk_of(bo, id)
     _ = worlds.secretly(
       owner: bo,
@@ -102,7 +102,7 @@ test "before the reveal, nobody else can tell what's in a list, not even staff" 
   set_time_limit(15m)
   two_worlds.run(play, worlds => {
     (admin, (ines, _)) = (signed_in("admin"), invited("ines", :instructor))
-    (ann, bo, id) = (joined("ann"), joined("bo"), open_first_light(ines))
+    (ann, bo, id) = (new_trainee("ann"), new_trainee("bo"), open_first_light(ines))
     desk = desk_of(bo, id)
     _ = worlds.secretly_either(
       owner: bo,
@@ -128,7 +128,7 @@ test "before the reveal, nobody else can tell what's in a list, not even staff" 
 test "a trainee can't tell that there's a draft" with scenarios {
   set_time_limit(5m)
   two_worlds.run(play, worlds => {
-    (ines, ann) = (signed_in("admin"), joined("ann"))
+    (ines, ann) = (signed_in("admin"), new_trainee("ann"))
     _ = worlds.secretly(
       owner: ines,
       outsiders: [ann, anonymous()],
@@ -144,7 +144,7 @@ test "a trainee can't tell that there's a draft" with scenarios {
 test "a trainee can't tell that another is barred, even after the reveal" with scenarios {
   set_time_limit(5m)
   two_worlds.run(play, worlds => {
-    (admin, ann, (bo, bo_id)) = (signed_in("admin"), joined("ann"), invited("bo"))
+    (admin, ann, (bo, bo_id)) = (signed_in("admin"), new_trainee("ann"), invited("bo"))
     ids = [open_first_light(admin), open_first_light(admin)]
     for id in ids { hand_in_by(bo, id, by_value) }
     _ = worlds.secretly(owner: admin, outsiders: [ann, anonymous()], () => {
@@ -161,13 +161,13 @@ test "a trainee can't tell that another is barred, even after the reveal" with s
 // Gives a scene a revealed night, and shows two_worlds the calls that it can't make up by itself.
 fn hold_a_whole_night(instructor: TestClient) {
   id = open_first_light(instructor)
-  instructor.send(Server.stages.take_back(Seen.of(script_of(instructor, id))))
+  take_back_by(instructor, id)
   job = copy script_of(instructor, id).sheet.jobs[0]
   revalued = Edit.of(job.details(), JobDetails { ..job.details(), value: 35 })
   _ = instructor.send(Server.jobs.change(id, job.id, revalued))
   instructor.send(Server.outlooks.add(id, OutlookDetails { name: "Haze", chance: 30 }))
   instructor.send(Server.outlooks.remove(id, Seen.of(outlooks_of(instructor, id)[0])))
-  instructor.send(Server.stages.open(Seen.of(script_of(instructor, id))))
+  open_by(instructor, id)
   hand_in_by(invited("zoe").0, id, by_value)
   reveal_by(instructor, id)
   _ = instructor.send(Server.drafts.reuse_with_sky(id))
@@ -175,7 +175,7 @@ fn hold_a_whole_night(instructor: TestClient) {
 
 test "before the reveal, an instructor's screen doesn't depend on what's in a list" with scenarios {
   play(() => {
-    (ines, ann) = (signed_in("admin"), joined("ann"))
+    (ines, ann) = (signed_in("admin"), new_trainee("ann"))
     id = open_first_light(ines)
     hand_in_by(ann, id, by_value)
     before = ines.send(Server.nights.get(id))
@@ -206,7 +206,7 @@ const only_for_admins = """
 // This is called for each of two users, on one server. If the test can't make an export work, it
 // prints a line to add here, and a release waits for that.
 fn set_up_users(name: Str) -> Customer {
-  (user, signed_out, admin) = (joined(name), joined("old-{name}"), signed_in("admin"))
+  (user, signed_out, admin) = (new_trainee(name), new_trainee("old-{name}"), signed_in("admin"))
   expect signed_out.post("/_calls/sign_out", "").status() == 204
   ((clerk, _), (leaver, leaver_id)) =
     (invited("clerk-{name}", :instructor), invited("left-{name}", :instructor))

@@ -1,6 +1,6 @@
 import test_tabs { css, open_tab }
 import server/scenarios { anonymous, checkpoint, wait }
-import ./helpers/accounts { invited, joined, mailed_code, sign_in_by_form, signed_in }
+import ./helpers/accounts { invited, mailed_code, new_trainee, sign_in_by_form, signed_in }
 import ./helpers/charted_nights { open_first_light }
 import ./helpers/requests { saved_list }
 import ./main { play }
@@ -9,7 +9,7 @@ import ./reset
 
 test "signing in takes the right password, which its owner can change" with scenarios, test_tabs {
   play(() => {
-    (_, tab) = (joined("ann"), open_tab("/"))
+    (_, tab) = (new_trainee("ann"), open_tab("/"))
     sign_in_by_form(tab, "ann", "a-wrong-one")
     expect tab.is_visible("Those details don't match an account.")
     sign_in_by_form(tab, "ann", "a-password")

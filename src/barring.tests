@@ -1,30 +1,30 @@
 // Whoever has been an instructor or an admin since a night was created is barred from it.
-import calls { Seen }
 import random
 import test_tabs { BrowserTab, css }
 import server/scenarios { TestClient, kill, power_loss, set_disk_fault, start, wait, write }
 import ./drafts
 import ./helpers/accounts { id_of, invited, signed_in }
-import ./helpers/charted_nights { by_value, comet_first, draft_first_light, open_first_light }
-import ./helpers/requests { desk_of, hand_in_by, handing_in, reveal_by, saved_list, script_of }
+import ./helpers/charted_nights {
+  by_value, comet_first, draft_first_light, open_first_light, open_sample,
+}
+import ./helpers/requests {
+  desk_of, hand_in_by, hand_in_first_order, hand_in_reverse_order, handing_in, open_by, reveal_by,
+  saved_list, script_of, take_back_by,
+}
 import ./helpers/screens { move_up }
-import ./lists
 import ./main { play }
 import ./nights
 import ./people
 import ./roles { Role }
 import ./skies
-import ./stages
 
 with scenarios
 
 test "a trainee who has been an instructor can't replace her list, and it's played as usual" {
   play(() => {
     (admin, (ann, ann_id)) = (signed_in("admin"), invited("ann"))
-    id = admin.send(Server.drafts.load_sample())
-    admin.send(Server.stages.open(Seen.of(script_of(admin, id))))
-    own_order = desk_of(ann, id).sheet.jobs.map(job => job.id)
-    ann.send(Server.lists.hand_in(Seen.of(desk_of(ann, id)), own_order))
+    id = open_sample(admin)
+    hand_in_first_order(ann, id)
 
     admin.send(Server.people.set_role(ann_id, each(:instructor, :admin)))
     admin.send(Server.people.set_role(ann_id, :trainee))
@@ -33,8 +33,7 @@ test "a trainee who has been an instructor can't replace her list, and it's play
       start([])
     }
 
-    replacing = Server.lists.hand_in(Seen.of(desk_of(ann, id)), own_order.reversed())
-    expect ann.send(replacing) fails e and e.kind is :forbidden
+    expect hand_in_reverse_order(ann, id) fails e and e.kind is :forbidden
 
     reveal_by(admin, id)
     expect ann.send(Server.nights.list())[0].progress == :earned(360)
@@ -175,10 +174,7 @@ test "whatever happens to roles and nights, just those who were trainees through
 }
 
 fn toggle_open(instructor: TestClient, edit night: ModelNight) {
-  seen = Seen.of(script_of(instructor, night.id))
-  instructor.send(
-    if night.is_open { Server.stages.take_back(seen) } else { Server.stages.open(seen) }
-  )
+  if night.is_open { take_back_by(instructor, night.id) } else { open_by(instructor, night.id) }
   night.is_open = not night.is_open
 }
 

@@ -7,12 +7,13 @@ import server/scenarios { TestClient, kill, start, wait }
 import ../share/outlook { Chance }
 import ../share/sheet { Sheet }
 import ./drafts
-import ./helpers/accounts { invited, joined, signed_in }
-import ./helpers/charted_nights { draft_two_hours }
+import ./helpers/accounts { invited, new_trainee, signed_in }
+import ./helpers/charted_nights { draft_two_hours, open_sample }
 import ./helpers/requests {
-  add_by, change_first, hand_in_by, open_by, outlooks_of, reveal_by, script_of, write_sky,
+  add_by, change_first, hand_in_by, open_by, outlooks_of, reveal_by, script_of, take_back_by,
+  write_sky,
 }
-import ./helpers/screens { chances, move_up, prospects, save_form, standings }
+import ./helpers/screens { move_up, outlook_chances, prospects, save_form, standings }
 import ./main { play }
 import ./nights
 import ./outlooks
@@ -73,7 +74,7 @@ const no_chance = "This night's forecast has only 1%, so it has none to give ano
 
 test "a copy with its sky is the plain copy with one more outlook, and a restart keeps it" {
   play(() => {
-    (ines, ann) = (signed_in("admin"), joined("ann"))
+    (ines, ann) = (signed_in("admin"), new_trainee("ann"))
     id = hold_original(ines, ann)
     (copied, plain) = (copy_with_sky(ines, id), ines.send(Server.drafts.reuse(id)))
     kill()
@@ -95,7 +96,7 @@ test "a copy with its sky is the plain copy with one more outlook, and a restart
 
 test "a trainee can't copy a night with its sky" {
   play(() => {
-    (ines, ann) = (signed_in("admin"), joined("ann"))
+    (ines, ann) = (signed_in("admin"), new_trainee("ann"))
     expect copy_with_sky(ann, hold_original(ines, ann)) fails e and e.kind is :forbidden
     expect ines.send(Server.nights.list()).size == 1
   })
@@ -108,7 +109,7 @@ test "a sky that's still sealed doesn't become an outlook, which trainees would 
     expect_refusal(ines, id, still_sealed)
     open_by(ines, id)
     expect_refusal(ines, id, still_sealed)
-    ines.send(Server.stages.take_back(Seen.of(script_of(ines, id))))
+    take_back_by(ines, id)
     expect_refusal(ines, id, still_sealed)
     expect_refusal(ines, ines.send(Server.drafts.reuse(id)), still_sealed)
   })
@@ -116,7 +117,7 @@ test "a sky that's still sealed doesn't become an outlook, which trainees would 
 
 test "each run adds an outlook, until the night has four" {
   play(() => {
-    (ines, ann) = (signed_in("admin"), joined("ann"))
+    (ines, ann) = (signed_in("admin"), new_trainee("ann"))
     second = copy_with_sky(ines, hold_original(ines, ann))
     write_sky(ines, second, :actual, [:hazy, :hazy])
     hold(ines, ann, second)
@@ -134,7 +135,7 @@ test "each run adds an outlook, until the night has four" {
 
 test "the new outlook leaves the forecast at least 1%" {
   play(() => {
-    (ines, ann) = (signed_in("admin"), joined("ann"))
+    (ines, ann) = (signed_in("admin"), new_trainee("ann"))
     cases: List<(Chance, Text?)> = [
       (83, "Forecast 2%, Haze 83%, Cloud 5%, Last time 10%"),
       (84, "Forecast 1%, Haze 84%, Cloud 5%, Last time 10%"),
@@ -158,7 +159,7 @@ test "the new outlook leaves the forecast at least 1%" {
 
 test "the new outlook gets the first name that's free, whatever the case or the spaces" {
   play(() => {
-    (ines, ann) = (signed_in("admin"), joined("ann"))
+    (ines, ann) = (signed_in("admin"), new_trainee("ann"))
     cases = [
       (["Haze", "LAST TIME", "Fog"], "Last time 2"),
       (["Last time 2", "Last time 3", "Lasttime"], "Last time"),
@@ -180,7 +181,7 @@ test "the new outlook gets the first name that's free, whatever the case or the 
 
 test "an instructor who joined after the reveal can copy a night with its sky" {
   play(() => {
-    id = hold_original(signed_in("admin"), joined("ann"))
+    id = hold_original(signed_in("admin"), new_trainee("ann"))
     (bo, _) = invited("bo", :instructor)
     expect last_outlook(bo, copy_with_sky(bo, id)) == "clear overcast"
   })
@@ -217,7 +218,7 @@ const with_sky = "Copy with its sky as an outlook"
 
 test "an instructor is taken to the copy, and a trainee has neither button" with test_tabs {
   play(() => {
-    (ines, ann) = (signed_in("admin"), joined("ann"))
+    (ines, ann) = (signed_in("admin"), new_trainee("ann"))
     id = hold_original(ines, ann)
     anns_tab = ann.open_tab("/nights/{id}")
     expect anns_tab.is_visible("Revealed")
@@ -229,14 +230,14 @@ test "an instructor is taken to the copy, and a trainee has neither button" with
     wait(10s)
     listed = ines.send(Server.nights.list())
     expect listed.size == 2 and tab.address() == "/nights/{listed[0].id}"
-    expect chances(tab) == ["Forecast 55%", "Haze 30%", "Cloud 5%", "Last time 10%"]
+    expect outlook_chances(tab) == ["Forecast 55%", "Haze 30%", "Cloud 5%", "Last time 10%"]
     expect tab.is_checked("22:00 outlook Last time: Clear")
       and tab.is_checked("23:00 outlook Last time: Overcast")
     expect tab.is_visible("Draft") and tab.is_disabled("Open to trainees")
 
     tab.back()
     tab.click("Make a copy")
-    expect chances(tab) == ["Forecast 65%", "Haze 30%", "Cloud 5%"]
+    expect outlook_chances(tab) == ["Forecast 65%", "Haze 30%", "Cloud 5%"]
   })
 }
 
@@ -278,7 +279,7 @@ test "an instructor is told why no copy was made" with test_tabs {
 
 test "a trainee rehearses under last time's sky, and it counts toward her luck" with test_tabs {
   play(() => {
-    (ines, ann) = (signed_in("admin"), joined("ann"))
+    (ines, ann) = (signed_in("admin"), new_trainee("ann"))
     second = copy_with_sky(ines, hold_original(ines, ann))
     write_sky(ines, second, :actual, [:hazy, :hazy])
     open_by(ines, second)
@@ -302,7 +303,7 @@ test "a trainee rehearses under last time's sky, and it counts toward her luck" 
 test "the new outlook is edited and removed like any other, and the original stays as it was"
     with test_tabs {
   play(() => {
-    (ines, ann) = (signed_in("admin"), joined("ann"))
+    (ines, ann) = (signed_in("admin"), new_trainee("ann"))
     id = hold_original(ines, ann)
     original = ann.send(Server.nights.get(id))
     tab = ines.open_tab("/nights/{copy_with_sky(ines, id)}")
@@ -311,13 +312,13 @@ test "the new outlook is edited and removed like any other, and the original sta
     tab.click("Edit the outlook Last time")
     save_form(tab, "Cloud at 23:00", "20")
     tab.click("22:00 outlook Cloud at 23:00: Hazy")
-    expect chances(tab) == ["Forecast 45%", "Haze 30%", "Cloud 5%", "Cloud at 23:00 20%"]
+    expect outlook_chances(tab) == ["Forecast 45%", "Haze 30%", "Cloud 5%", "Cloud at 23:00 20%"]
     expect tab.is_checked("22:00 outlook Cloud at 23:00: Hazy")
     expect ann.send(Server.nights.get(id)) == original
 
     tab.click("Remove the outlook Cloud at 23:00")
     tab.click("Remove it")
-    expect chances(tab) == ["Forecast 65%", "Haze 30%", "Cloud 5%"]
+    expect outlook_chances(tab) == ["Forecast 65%", "Haze 30%", "Cloud 5%"]
     expect ann.send(Server.nights.get(id)) == original
 
     anns_tab = ann.open_tab("/nights/{id}")
@@ -329,8 +330,7 @@ test "the new outlook is edited and removed like any other, and the original sta
 test "the sample is copied with its sky" with test_tabs {
   play(() => {
     ines = signed_in("admin")
-    id = ines.send(Server.drafts.load_sample())
-    open_by(ines, id)
+    id = open_sample(ines)
     reveal_by(ines, id)
     copied = copy_with_sky(ines, id)
     expect last_outlook(ines, copied)
@@ -338,6 +338,6 @@ test "the sample is copied with its sky" with test_tabs {
 
     tab = ines.open_tab("/nights/{copied}")
     tab.click("Fill the blanks from the forecast")
-    expect chances(tab)[0] == "Forecast 45%" and prospects(tab) == "470 255 355 360 377.25"
+    expect outlook_chances(tab)[0] == "Forecast 45%" and prospects(tab) == "470 255 355 360 377.25"
   })
 }

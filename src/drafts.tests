@@ -1,10 +1,9 @@
 import test_tabs { css }
 import server/scenarios
-import ./helpers/accounts { joined, signed_in }
+import ./helpers/accounts { new_trainee, signed_in }
 import ./helpers/charted_nights { first_light }
-import ./helpers/requests { reveal_by, script_of }
+import ./helpers/requests { open_by, reveal_by, script_of }
 import ./main { play }
-import ./stages
 
 with scenarios
 
@@ -33,7 +32,7 @@ test "an instructor starts a draft, changes its details and deletes it" with tes
 
 test "a trainee can't see a draft, or write one" with test_tabs {
   play(() => {
-    (ines, ann) = (signed_in("admin"), joined("ann"))
+    (ines, ann) = (signed_in("admin"), new_trainee("ann"))
     id = ines.send(Server.drafts.create(first_light))
     expect ann.send(Server.nights.list()).is_empty()
     expect ann.send(Server.nights.get(id)) fails e and e.kind is :not_found
@@ -78,7 +77,7 @@ test "a revealed sample doesn't give away the sky of another, whenever that was 
     ines = signed_in("admin")
     first = ines.send(Server.drafts.load_sample())
     earlier = ines.send(Server.drafts.load_sample())
-    ines.send(Server.stages.open(Seen.of(script_of(ines, first))))
+    open_by(ines, first)
     reveal_by(ines, first)
     later = ines.send(Server.drafts.load_sample())
     for id in [earlier, later] {

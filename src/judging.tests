@@ -1,16 +1,16 @@
 // Telling judgment from luck after the reveal, mostly on the night "Two hours".
-import calls { Edit, Seen }
+import calls { Seen }
 import test_tabs { BrowserTab, css }
 import server/scenarios { TestClient, kill, start, wait }
-import ../share/outlook { OutlookDetails }
 import ../share/scheduling { job_of }
 import ./drafts
-import ./helpers/accounts { invited, joined, signed_in }
+import ./helpers/accounts { invited, new_trainee, signed_in }
 import ./helpers/charted_nights { draft_two_hours, open_two_hours, two_hours }
-import ./helpers/requests { desk_of, hand_in_by, open_by, outlooks_of, reveal_by, write_sky }
-import ./helpers/screens { earlier_was_played, move_up, standings }
+import ./helpers/requests {
+  change_first, hand_in_by, hand_in_first_order, open_by, outlooks_of, reveal_by, write_sky,
+}
+import ./helpers/screens { earlier_was_played, figures, move_up, no_list, standings }
 import ./jobs
-import ./lists
 import ./main { play }
 import ./outlooks
 import ./people
@@ -19,11 +19,11 @@ with scenarios
 
 // Returns Ann.
 fn hand_in_four_lists(id: Str) -> TestClient {
-  ann = joined("ann")
+  ann = new_trainee("ann")
   hand_in_by(ann, id, "Comet Quasar Survey")
-  hand_in_by(joined("bo"), id, "Quasar Comet Survey")
-  hand_in_by(joined("cy"), id, "Survey Quasar Comet")
-  hand_in_by(joined("di"), id, "Quasar Survey Comet")
+  hand_in_by(new_trainee("bo"), id, "Quasar Comet Survey")
+  hand_in_by(new_trainee("cy"), id, "Survey Quasar Comet")
+  hand_in_by(new_trainee("di"), id, "Quasar Survey Comet")
   ann
 }
 
@@ -105,9 +105,7 @@ test "expected points that differ by less than a point don't share a place" with
   play(() => {
     ines = signed_in("admin")
     id = draft_two_hours(ines)
-    haze = copy outlooks_of(ines, id)[0]
-    change = Edit.of(haze.details(), OutlookDetails { name: "Haze", chance: 27 })
-    _ = ines.send(Server.outlooks.change(id, haze.id, change))
+    change_first(ines, id, "Haze", 27)
     open_by(ines, id)
     _ = hand_in_four_lists(id)
     reveal_by(ines, id)
@@ -119,7 +117,7 @@ test "expected points that differ by less than a point don't share a place" with
 // An earlier release saved the sample with no outlooks, as test/data_before_outlooks.py shows.
 test "the sample's own order is unlucky, and more so with no outlooks" with test_tabs {
   play(() => {
-    (ines, ann, has_outlooks) = (signed_in("admin"), joined("ann"), each(true, false))
+    (ines, ann, has_outlooks) = (signed_in("admin"), new_trainee("ann"), each(true, false))
     id = ines.send(Server.drafts.load_sample())
     if not has_outlooks {
       for outlook in outlooks_of(ines, id) {
@@ -128,8 +126,7 @@ test "the sample's own order is unlucky, and more so with no outlooks" with test
     }
 
     open_by(ines, id)
-    desk = desk_of(ann, id)
-    ann.send(Server.lists.hand_in(Seen.of(desk), desk.sheet.jobs.map(job => job.id)))
+    hand_in_first_order(ann, id)
     reveal_by(ines, id)
     odds = if has_outlooks { "388.25 | 1 | −28.25" } else { "470.00 | 1 | −110.00" }
     expect standings(ines.open_tab("/nights/{id}")) == ["ann | 1 | 360 | {odds}"]
@@ -147,7 +144,7 @@ test "points are written without a comma on every screen" with test_tabs {
     write_sky(ines, id, :forecast, [:clear, :clear])
     write_sky(ines, id, :actual, [:clear, :clear])
     open_by(ines, id)
-    tab = joined("ann").open_tab("/nights/{id}")
+    tab = new_trainee("ann").open_tab("/nights/{id}")
     expect tab.is_visible("1998 points from 2 jobs")
     expect tab.texts(css(".prospects dd")) == ["1998", "1998.00"]
     tab.click("Hand in this list")
@@ -164,9 +161,6 @@ test "points are written without a comma on every screen" with test_tabs {
 }
 
 // ## A list's timeline
-
-// The points, jobs done, idle hours, chances lost, expected points and luck.
-fn figures(tab: BrowserTab) -> Text { tab.texts(css(".stats dt + dd")).join(" ") }
 
 test "a timeline gives its list's expected points, and its luck once the night is over"
     with test_tabs {
@@ -285,10 +279,10 @@ test "a trainee who moved a job and never handed in is only told that she had no
   play(() => {
     ines = signed_in("admin")
     id = open_two_hours(ines)
-    tab = joined("ann").open_tab("/nights/{id}")
+    tab = new_trainee("ann").open_tab("/nights/{id}")
     move_up(tab, "Comet")
     reveal_by(ines, id)
     wait(1s)
-    expect tab.texts(css(".alert")) == ["You hadn't handed in a list when this night was revealed."]
+    expect tab.texts(css(".alert")) == [no_list]
   })
 }

@@ -4,9 +4,11 @@ import tasks
 import test_tabs { css }
 import server/scenarios { anonymous, kill, start, wait }
 import ../share/scheduling { job_of }
-import ./helpers/accounts { joined, signed_in }
+import ./helpers/accounts { new_trainee, signed_in }
 import ./helpers/charted_nights { by_value, comet_first, open_first_light }
-import ./helpers/requests { desk_of, hand_in_by, handing_in, reveal_by, saved_list, script_of }
+import ./helpers/requests {
+  desk_of, hand_in_by, handing_in, open_by, reveal_by, saved_list, script_of, take_back_by,
+}
 import ./helpers/screens { move_up, shown_order }
 import ./jobs
 import ./main { play }
@@ -16,7 +18,7 @@ with scenarios
 
 test "a trainee may replace their list until the reveal, and not after it" {
   play(() => {
-    (ines, ann, bo) = (signed_in("admin"), joined("ann"), joined("bo"))
+    (ines, ann, bo) = (signed_in("admin"), new_trainee("ann"), new_trainee("bo"))
     id = open_first_light(ines)
     hand_in_by(ann, id, comet_first)
     hand_in_by(ann, id, by_value)
@@ -32,7 +34,7 @@ test "a trainee may replace their list until the reveal, and not after it" {
 
 test "a list that leaves out, repeats or makes up a job is refused" {
   play(() => {
-    ann = joined("ann")
+    ann = new_trainee("ann")
     desk = desk_of(ann, open_first_light(signed_in("admin")))
     wrong: [Text] = ["", "Nova Nova Nova Nova Nova", "{by_value} Nova", "{by_value} Moon"]
     for names in wrong {
@@ -44,7 +46,7 @@ test "a list that leaves out, repeats or makes up a job is refused" {
 test "an instructor or a visitor can't hand in a list" {
   play(() => {
     ines = signed_in("admin")
-    call = handing_in(desk_of(joined("ann"), open_first_light(ines)), by_value)
+    call = handing_in(desk_of(new_trainee("ann"), open_first_light(ines)), by_value)
     expect ines.send(call) fails e and e.kind is :forbidden
     expect anonymous().send(call) fails e and e.kind is :signed_out
   })
@@ -52,7 +54,7 @@ test "an instructor or a visitor can't hand in a list" {
 
 test "a request that arrives late doesn't undo a newer list" {
   play(() => {
-    (ann, id) = (joined("ann"), open_first_light(signed_in("admin")))
+    (ann, id) = (new_trainee("ann"), open_first_light(signed_in("admin")))
     late = handing_in(desk_of(ann, id), comet_first)
     hand_in_by(ann, id, by_value)
     expect ann.send(late) fails e and e.code == "changed_elsewhere"
@@ -62,7 +64,7 @@ test "a request that arrives late doesn't undo a newer list" {
 
 test "a late request doesn't undo a newer list that's the same as the one that it saw" {
   play(() => {
-    (ann, id) = (joined("ann"), open_first_light(signed_in("admin")))
+    (ann, id) = (new_trainee("ann"), open_first_light(signed_in("admin")))
     hand_in_by(ann, id, by_value)
     late = handing_in(desk_of(ann, id), comet_first)
     hand_in_by(ann, id, "Flats Comet Nova Pulsar Quasar")
@@ -74,7 +76,7 @@ test "a late request doesn't undo a newer list that's the same as the one that i
 
 test "whatever a trainee hands in, no request from before it is accepted afterward" {
   play(() => {
-    (ann, id) = (joined("ann"), open_first_light(signed_in("admin")))
+    (ann, id) = (new_trainee("ann"), open_first_light(signed_in("admin")))
     var held_up = List<ExportCall<()>>()
     for _ in 0..4 {
       held_up.push(handing_in(desk_of(ann, id), "Flats Comet Nova Pulsar Quasar"))
@@ -89,7 +91,7 @@ test "whatever a trainee hands in, no request from before it is accepted afterwa
 test "when a list races with taking the night back, just one of them succeeds" {
   play(() => {
     simulate(only: [], () => {
-      (ines, ann) = (signed_in("admin"), joined("ann"))
+      (ines, ann) = (signed_in("admin"), new_trainee("ann"))
       id = open_first_light(ines)
       racers = [
         (copy ann, handing_in(desk_of(ann, id), by_value)),
@@ -108,7 +110,7 @@ test "when lists race with the reveal, exactly those that were accepted are play
       ines = signed_in("admin")
       (id, names) = (open_first_light(ines), ["ann", "bo", "cy"])
       var racers = names.map(name => {
-        trainee = joined(name)
+        trainee = new_trainee(name)
         (copy trainee, handing_in(desk_of(trainee, id), by_value))
       })
 
@@ -130,7 +132,7 @@ test "when lists race with the reveal, exactly those that were accepted are play
 
 test "a list survives a crash, a failing disk and a restart" {
   play(() => {
-    (ann, id) = (joined("ann"), open_first_light(signed_in("admin")))
+    (ann, id) = (new_trainee("ann"), open_first_light(signed_in("admin")))
     (retrying, call) =
       (ann.with_header("idempotency-key", "k1"), handing_in(desk_of(ann, id), by_value))
     _ = simulate(() => retrying.post_call(call))
@@ -145,7 +147,7 @@ test "a list survives a crash, a failing disk and a restart" {
 
 test "a trainee moves a job, hands the list in, and finds it there later" with test_tabs {
   play(() => {
-    (ann, id) = (joined("ann"), open_first_light(signed_in("admin")))
+    (ann, id) = (new_trainee("ann"), open_first_light(signed_in("admin")))
     tab = ann.open_tab("/nights/{id}")
     move_up(tab, "Quasar")
     expect tab.is_visible("Not handed in yet")
@@ -166,7 +168,7 @@ test "a trainee moves a job, hands the list in, and finds it there later" with t
 
 test "a rehearsal goes by the forecast, or by a sky that's a step from it" with test_tabs {
   play(() => {
-    (ann, id) = (joined("ann"), open_first_light(signed_in("admin")))
+    (ann, id) = (new_trainee("ann"), open_first_light(signed_in("admin")))
     hand_in_by(ann, id, "Flats Nova Comet Quasar Pulsar")
     tab = ann.open_tab("/nights/{id}")
     expect tab.texts(css(".sky")) == ["Clear", "Clear", "Pristine", "Pristine", "Clear", "Hazy"]
@@ -190,7 +192,7 @@ test "a rehearsal goes by the forecast, or by a sky that's a step from it" with 
 
 test "a list is handed in whatever the network does" with test_tabs {
   play(() => {
-    (ann, id) = (joined("ann"), open_first_light(signed_in("admin")))
+    (ann, id) = (new_trainee("ann"), open_first_light(signed_in("admin")))
     tab = ann.open_tab("/nights/{id}")
     tab.set_network(each(:lost_request(1), :lost_reply(1), :repeat(5s)))
     tab.click("Hand in this list")
@@ -202,19 +204,19 @@ test "a list is handed in whatever the network does" with test_tabs {
 
 test "an order that isn't handed in yet outlasts the night's being taken back" with test_tabs {
   play(() => {
-    (ines, ann) = (signed_in("admin"), joined("ann"))
+    (ines, ann) = (signed_in("admin"), new_trainee("ann"))
     id = open_first_light(ines)
     tab = ann.open_tab("/nights/{id}")
     move_up(tab, "Quasar")
 
-    ines.send(Server.stages.take_back(Seen.of(script_of(ines, id))))
+    take_back_by(ines, id)
     ines.send(Server.jobs.remove(id, Seen.of(script_of(ines, id).sheet.jobs[3])))
     ines.send(Server.jobs.add(id, job_of("Moon", 5, 10, 16).details()))
     wait(1s)
     expect tab.is_visible("That night isn't here. An instructor may have taken it back.")
     if each(false, true) { tab.reload() }
 
-    ines.send(Server.stages.open(Seen.of(script_of(ines, id))))
+    open_by(ines, id)
     wait(5s)
     expect shown_order(tab) == "Comet Quasar Nova Flats Moon"
     tab.click("Hand in this list")
@@ -234,7 +236,7 @@ test "whatever happens around a trainee, her screen has the order that she last 
     with test_tabs {
   set_time_limit(5m)
   play(() => {
-    (ines, ann) = (signed_in("admin"), joined("ann"))
+    (ines, ann) = (signed_in("admin"), new_trainee("ann"))
     id = open_first_light(ines)
     tab = ann.open_tab("/nights/{id}")
 
@@ -270,9 +272,9 @@ test "whatever happens around a trainee, her screen has the order that she last 
           if not has_unsent { chosen = other }
         }
         :take_back_and_reopen => if saved is none {
-          ines.send(Server.stages.take_back(Seen.of(script_of(ines, id))))
+          take_back_by(ines, id)
           wait(1s)
-          ines.send(Server.stages.open(Seen.of(script_of(ines, id))))
+          open_by(ines, id)
         }
         :outage => {
           tab.set_network(:offline)
@@ -295,7 +297,7 @@ test "whatever happens around a trainee, her screen has the order that she last 
 
 test "a tab whose order was handed in follows a list from another device" with test_tabs {
   play(() => {
-    (ann, id) = (joined("ann"), open_first_light(signed_in("admin")))
+    (ann, id) = (new_trainee("ann"), open_first_light(signed_in("admin")))
     tab = ann.open_tab("/nights/{id}")
     move_up(tab, "Quasar")
     tab.click("Hand in this list")
@@ -307,7 +309,7 @@ test "a tab whose order was handed in follows a list from another device" with t
 
 test "a move that's made while a list is on its way isn't undone by the reply" with test_tabs {
   play(() => {
-    (ann, id) = (joined("ann"), open_first_light(signed_in("admin")))
+    (ann, id) = (new_trainee("ann"), open_first_light(signed_in("admin")))
     hand_in_by(ann, id, by_value)
     tab = ann.open_tab("/nights/{id}")
     move_up(tab, "Nova")

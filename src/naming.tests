@@ -7,6 +7,7 @@ import ./account { UserName }
 import ./helpers/accounts { id_of, invited, mailed_code, signed_in }
 import ./helpers/charted_nights { by_value, comet_first, open_first_light }
 import ./helpers/requests { hand_in_by, reveal_by }
+import ./helpers/screens { shown_order }
 import ./main { play }
 import ./people
 import ./roles { Role }
@@ -81,7 +82,7 @@ test "a corrected name shows in a revealed night, with the same place, points an
     wait(3s)
     expect tab.texts(css("tbody td:nth-child(-n+3)")) == ["Cy (you)", "1", "90", "Eve", "2", "60"]
     tab.click("Eve")
-    expect tab.texts(css(".job-name")).join(" ") == by_value
+    expect shown_order(tab) == by_value
 
     office.click("Rename evee@example.com")
     expect office.value("Name") == "Eve"

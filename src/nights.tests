@@ -1,33 +1,31 @@
 import test_tabs { BrowserTab, css }
 import server/scenarios { anonymous, wait }
 import ./drafts
-import ./helpers/accounts { joined, signed_in }
+import ./helpers/accounts { new_trainee, signed_in }
 import ./helpers/charted_nights { by_value, comet_first, open_first_light }
 import ./helpers/requests { hand_in_by, reveal_by }
+import ./helpers/screens { figures, no_list, shown_order }
 import ./main { play }
 
 with scenarios
 
 test "a new server has no nights, and doesn't tell a visitor even that" with test_tabs {
   play(() => {
-    expect joined("ann").open_tab("/").is_visible("No nights yet")
+    expect new_trainee("ann").open_tab("/").is_visible("No nights yet")
     expect anonymous().send(Server.nights.list()) fails e and e.kind is :signed_out
   })
 }
 
-// The points, the jobs done, the idle hours and the chances lost.
-fn totals(tab: BrowserTab) -> Text { tab.texts(css(".stats > :not(.verdict) dt + dd")).join(" ") }
-
 // The answers here were worked out by hand, from the chart of "First light".
 test "a trainee's timeline shows work done, idle hours and chances lost" with test_tabs {
   play(() => {
-    (ines, ann) = (signed_in("admin"), joined("ann"))
+    (ines, ann) = (signed_in("admin"), new_trainee("ann"))
     id = open_first_light(ines)
     hand_in_by(ann, id, by_value)
     reveal_by(ines, id)
     tab = ann.open_tab("/nights/{id}")
 
-    expect totals(tab) == "60 2 4 3"
+    expect figures(tab) == "60 2 4 3 210.00 −150.00"
     expect tab.texts(css(".stats > :not(.verdict) dd + dd")) == [
       "210 if the forecast had held",
       "of 5 on the list",
@@ -37,7 +35,7 @@ test "a trainee's timeline shows work done, idle hours and chances lost" with te
     expect tab.texts(css("[aria-label=Forecast] small")).join(" ")
       == "Clear Clear Pristine Pristine Clear Hazy"
     expect tab.texts(css(".telescope .mark")) == ["10", "50", "idle", "idle", "idle", "idle"]
-    expect tab.texts(css(".job-name")).join(" ") == by_value
+    expect shown_order(tab) == by_value
     expect tab.texts(css(".worth strong")) == ["80", "50", "40", "30", "10"]
     expect tab.texts(css(".job-name + small"))[..2]
       == ["Pristine 00:00–02:00", "Clear or better 22:00–02:00"]
@@ -71,24 +69,24 @@ test "a trainee's timeline shows work done, idle hours and chances lost" with te
 
 test "the night plays by itself for a trainee who is there for the reveal" with test_tabs {
   play(() => {
-    (ines, ann) = (signed_in("admin"), joined("ann"))
+    (ines, ann) = (signed_in("admin"), new_trainee("ann"))
     id = open_first_light(ines)
     hand_in_by(ann, id, by_value)
     tab = ann.open_tab("/nights/{id}")
     reveal_by(ines, id)
     wait(1s)
-    expect totals(tab) == "0 0 0 0"
+    expect figures(tab) == "0 0 0 0 210.00 "
     wait(3s)
     tab.click("Pause")
     wait(10s)
-    expect totals(tab) == "60 2 0 1" and tab.texts(css("output")) == ["00:00"]
+    expect figures(tab) == "60 2 0 1 210.00 " and tab.texts(css("output")) == ["00:00"]
     expect tab.texts(css("[aria-label='Actual sky'] small")) == ["Hazy", "Clear"]
 
     tab.click("Play the night")
     wait(10s)
-    expect totals(tab) == "60 2 4 3" and tab.is_visible("Play the night")
+    expect figures(tab) == "60 2 4 3 210.00 −150.00" and tab.is_visible("Play the night")
     tab.type("Time", "11")
-    expect totals(tab) == "10 1 0 0"
+    expect figures(tab) == "10 1 0 0 210.00 "
   })
 }
 
@@ -96,24 +94,24 @@ test "a trainee whose list arrives just after the reveal is told so" with test_t
   play(() => {
     ines = signed_in("admin")
     id = open_first_light(ines)
-    tab = joined("ann").open_tab("/nights/{id}")
+    tab = new_trainee("ann").open_tab("/nights/{id}")
     tab.set_network(:late_request(2s))
     tab.click("Hand in this list")
     reveal_by(ines, id)
     wait(6s)
     expect tab.has_text(css("body"), "This night has been revealed, so nothing in it can change.")
-    expect tab.is_visible("You hadn't handed in a list when this night was revealed.")
+    expect tab.is_visible(no_list)
   })
 }
 
 // Ann earns 60 points, and Bo and Cy earn 90 each. Returns Ann's tab.
 fn reveal_to_a_class() -> BrowserTab {
-  (ines, ann) = (signed_in("admin"), joined("ann"))
+  (ines, ann) = (signed_in("admin"), new_trainee("ann"))
   (id, another) = (open_first_light(ines), open_first_light(ines))
   hand_in_by(ann, id, by_value)
-  hand_in_by(joined("bo"), id, comet_first)
-  hand_in_by(joined("cy"), id, "Flats Comet Nova Pulsar Quasar")
-  hand_in_by(joined("di"), another, by_value)
+  hand_in_by(new_trainee("bo"), id, comet_first)
+  hand_in_by(new_trainee("cy"), id, "Flats Comet Nova Pulsar Quasar")
+  hand_in_by(new_trainee("di"), another, by_value)
   reveal_by(ines, id)
   ann.open_tab("/nights/{id}")
 }
@@ -141,7 +139,7 @@ test "after the reveal a trainee can play anyone's list, or the best one" with t
     tab = reveal_to_a_class()
     tab.click("Standings")
     tab.click("bo")
-    expect tab.texts(css(".job-name")).join(" ") == comet_first and totals(tab) == "90 3 3 2"
+    expect shown_order(tab) == comet_first and figures(tab) == "90 3 3 2 210.00 −120.00"
     tab.type("Whose list", "The best list, in hindsight")
     expect tab.texts(css(".job-name")) == ["Flats", "Comet", "Nova", "Quasar", "Pulsar"]
   })
@@ -171,16 +169,16 @@ test "a night that nobody entered can still be looked over" with test_tabs {
     tab.click("Jobs")
     expect column(tab, 3)[0] == "–"
     tab.click("Timeline")
-    expect totals(tab) == "90 3 3 2"
+    expect figures(tab) == "90 3 3 2 210.00 −120.00"
   })
 }
 
 test "the first screen says where each person stands with each night" with test_tabs {
   play(() => {
-    (ines, ann) = (signed_in("admin"), joined("ann"))
+    (ines, ann) = (signed_in("admin"), new_trainee("ann"))
     ids = List.filled_by(4, _ => open_first_light(ines))
     for id in ids[1..3] { hand_in_by(ann, id, by_value) }
-    hand_in_by(joined("bo"), ids[1], comet_first)
+    hand_in_by(new_trainee("bo"), ids[1], comet_first)
     for id in ids[..2] { reveal_by(ines, id) }
     _ = ines.send(Server.drafts.load_sample())
 
@@ -203,7 +201,7 @@ test "the first screen says where each person stands with each night" with test_
 test "no screen breaks under random clicks and typing" with test_tabs {
   set_time_limit(2m)
   play(() => {
-    (ines, ann) = (signed_in("admin"), joined("ann"))
+    (ines, ann) = (signed_in("admin"), new_trainee("ann"))
     (draft, revealed) = (ines.send(Server.drafts.load_sample()), open_first_light(ines))
     hand_in_by(ann, revealed, by_value)
     reveal_by(ines, revealed)

@@ -3,12 +3,12 @@ import test_tabs { css }
 import server/scenarios
 import ../share/sky { Sky }
 import ./drafts
-import ./helpers/accounts { joined, signed_in }
+import ./helpers/accounts { new_trainee, signed_in }
 import ./helpers/charted_nights { draft_two_hours, open_first_light, open_two_hours }
 import ./helpers/requests {
   add_by, change_first, desk_of, hand_in_by, open_by, outlooks_of, reveal_by, script_of, write_sky,
 }
-import ./helpers/screens { chances, save_form, set_dawn }
+import ./helpers/screens { outlook_chances, save_form, set_dawn }
 import ./main { play }
 import ./skies
 
@@ -90,7 +90,7 @@ test "when two outlooks race for the last of the chance, just one is added" {
 
 test "only an instructor changes an outlook, and only in a draft" {
   play(() => {
-    (ines, ann) = (signed_in("admin"), joined("ann"))
+    (ines, ann) = (signed_in("admin"), new_trainee("ann"))
     id = draft_two_hours(ines)
     saved = outlooks_of(ines, id)
     (haze, fog) = (saved[0], OutlookDetails { name: "Fog", chance: 1 })
@@ -157,7 +157,7 @@ test "an instructor edits, adds and removes outlooks, and is told why one is ref
   play(() => {
     ines = signed_in("admin")
     tab = ines.open_tab("/nights/{draft_two_hours(ines)}")
-    expect chances(tab) == ["Forecast 65%", "Haze 30%", "Cloud 5%"]
+    expect outlook_chances(tab) == ["Forecast 65%", "Haze 30%", "Cloud 5%"]
 
     tab.click("Edit the outlook Haze")
     save_form(tab, "Haze", "95")
@@ -167,7 +167,7 @@ test "an instructor edits, adds and removes outlooks, and is told why one is ref
     save_form(tab, "Haze", "2.5")
     expect tab.is_visible("Enter a whole number.")
     save_form(tab, "Haze", "94")
-    expect chances(tab) == ["Forecast 1%", "Haze 94%", "Cloud 5%"]
+    expect outlook_chances(tab) == ["Forecast 1%", "Haze 94%", "Cloud 5%"]
 
     tab.click("Edit the outlook Haze")
     save_form(tab, "Haze", "30")
@@ -175,14 +175,14 @@ test "an instructor edits, adds and removes outlooks, and is told why one is ref
     save_form(tab, " haze ", "1")
     expect tab.is_visible("Another outlook has that name.")
     save_form(tab, "Fog", "1")
-    expect chances(tab) == ["Forecast 64%", "Haze 30%", "Cloud 5%", "Fog 1%"]
+    expect outlook_chances(tab) == ["Forecast 64%", "Haze 30%", "Cloud 5%", "Fog 1%"]
 
     for name in ["Cloud", "Fog"] {
       tab.click("Remove the outlook {name}")
       tab.click("Remove it")
     }
 
-    expect chances(tab) == ["Forecast 70%", "Haze 30%"]
+    expect outlook_chances(tab) == ["Forecast 70%", "Haze 30%"]
   })
 }
 
@@ -219,7 +219,7 @@ test "a lengthened night opens only when every outlook has every hour" with test
 
 test "whoever can see the forecast sees the outlooks and their chances" with test_tabs {
   play(() => {
-    (ines, ann) = (signed_in("admin"), joined("ann"))
+    (ines, ann) = (signed_in("admin"), new_trainee("ann"))
     id = open_two_hours(ines)
     is_revealed = each(false, true)
     if is_revealed { reveal_by(ines, id) }
@@ -238,7 +238,7 @@ test "a night's card counts its outlooks, and with none its forecast is at 100%"
   play(() => {
     ines = signed_in("admin")
     (_, plain) = (open_two_hours(ines), open_first_light(ines))
-    tab = joined("ann").open_tab("/")
+    tab = new_trainee("ann").open_tab("/")
     expect tab.texts(css("small:has(+ .forecast)"))
       == ["Forecast · 0 outlooks", "Forecast · 2 outlooks"]
     tab.visit("/nights/{plain}")

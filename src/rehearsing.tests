@@ -6,8 +6,8 @@ import server/scenarios { wait }
 import ../share/hours { Span }
 import ../share/sheet { Outline }
 import ./drafts
-import ./helpers/accounts { invited, joined, signed_in }
-import ./helpers/charted_nights { draft_two_hours, open_two_hours, two_hours }
+import ./helpers/accounts { invited, new_trainee, signed_in }
+import ./helpers/charted_nights { draft_two_hours, open_sample, open_two_hours, two_hours }
 import ./helpers/requests { open_by, outlooks_of, script_of, write_sky }
 import ./helpers/screens { move_up, prospects, set_dawn }
 import ./main { play }
@@ -18,7 +18,8 @@ import ./sample
 
 with scenarios
 
-fn chances(tab: BrowserTab) -> Text {
+// Each job, with its chance of running.
+fn running_chances(tab: BrowserTab) -> Text {
   percents = tab.texts(css(".chance"))
   var shown = List<Text>()
   for i, name in tab.texts(css(".job-name")) {
@@ -47,19 +48,19 @@ test "a trainee, barred or not, sees the odds of her list as she moves its jobs"
     for (sky, outcome) in skies {
       tab.click(css("button", text: sky))
       expect tab.is_visible(outcome) and prospects(tab) == "130 60 0 102.50"
-      expect chances(tab) == "Comet 95%, Quasar 65%, Survey 30%"
+      expect running_chances(tab) == "Comet 95%, Quasar 65%, Survey 30%"
     }
 
     expect tab.texts(css(".fate")) == ["Would run", "Would be outranked", "Would run"]
     move_up(tab, "Quasar")
     expect prospects(tab) == "110 110 0 104.50" and tab.is_visible("110 points from 2 jobs")
-    expect chances(tab) == "Quasar 95%, Comet 0%, Survey 95%"
+    expect running_chances(tab) == "Quasar 95%, Comet 0%, Survey 95%"
   })
 }
 
 test "a step from the forecast isn't a step from the outlook that was chosen" with test_tabs {
   play(() => {
-    tab = joined("ann").open_tab("/nights/{open_two_hours(signed_in("admin"))}")
+    tab = new_trainee("ann").open_tab("/nights/{open_two_hours(signed_in("admin"))}")
     tab.click(css("button", text: "Cloud 5%"))
     tab.click("A step worse")
     expect tab.texts(css("[aria-label='A step worse'] small")) == ["Clear", "Clear"]
@@ -72,7 +73,7 @@ test "the chance of an outlook that was removed goes back to the forecast" with 
     id = draft_two_hours(ines)
     ines.send(Server.outlooks.remove(id, Seen.of(outlooks_of(ines, id)[1])))
     open_by(ines, id)
-    tab = joined("ann").open_tab("/nights/{id}")
+    tab = new_trainee("ann").open_tab("/nights/{id}")
     move_up(tab, "Comet")
     expect tab.is_visible("Forecast 70%") and prospects(tab) == "130 60 109.00"
   })
@@ -92,9 +93,8 @@ test "a trainee sees the top of the sample's list at once, and its outlooks with
     with test_tabs {
   play(() => {
     ines = signed_in("admin")
-    id = ines.send(Server.drafts.load_sample())
-    open_by(ines, id)
-    tab = joined("ann").open_tab("/")
+    id = open_sample(ines)
+    tab = new_trainee("ann").open_tab("/")
     tab.resize(1366, 768)
     tab.click("A front from the west")
     dock = tab.bounding_box(css(".dock"))
@@ -143,7 +143,7 @@ test "an instructor rehearses under the actual sky only while she peeks" with te
     tab.click("Peek at the actual sky")
     tab.click(css("button", text: "Actual sky"))
     expect tab.is_visible("40 points from 1 job") and prospects(tab) == "130 60 0 102.50"
-    expect chances(tab) == "Comet 95%, Quasar 65%, Survey 30%"
+    expect running_chances(tab) == "Comet 95%, Quasar 65%, Survey 30%"
 
     tab.click("Peek at the actual sky")
     expect tab.is_visible("130 points from 2 jobs") and tab.screen() == covered

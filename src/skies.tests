@@ -1,4 +1,3 @@
-import calls { Seen }
 import random
 import test_tabs { BrowserTab, css }
 import server/scenarios { TestClient, wait }
@@ -7,12 +6,11 @@ import ../share/scheduling { job_of }
 import ./drafts
 import ./helpers/accounts { invited, signed_in }
 import ./helpers/charted_nights {
-  draft_first_light, draft_two_hours, first_light, open_first_light,
+  draft_first_light, draft_two_hours, first_light, open_first_light, open_sample,
 }
-import ./helpers/requests { open_by, reveal_by, script_of }
+import ./helpers/requests { open_by, reveal_by, script_of, take_back_by }
 import ./jobs
 import ./main { play }
-import ./stages
 
 with scenarios
 
@@ -82,7 +80,7 @@ test "taking a night back doesn't uncover its sky on another screen" with test_t
     ines = signed_in("admin")
     id = open_first_light(ines)
     projector = ines.open_tab("/nights/{id}")
-    ines.send(Server.stages.take_back(Seen.of(script_of(ines, id))))
+    take_back_by(ines, id)
     wait(1s)
     expect projector.is_visible("Draft") and not projector.is_visible("00:00 actual: Overcast")
     projector.click("Peek at the actual sky")
@@ -117,8 +115,7 @@ fn start_draft(tab: BrowserTab, instructor: TestClient, button: Str) -> Text {
 test "a new draft stays covered while another instructor writes its sky" with test_tabs {
   play(() => {
     (ines, (bo, _)) = (signed_in("admin"), invited("bo", :instructor))
-    sample_id = ines.send(Server.drafts.load_sample())
-    open_by(ines, sample_id)
+    sample_id = open_sample(ines)
     reveal_by(ines, sample_id)
     tab = ines.open_tab("/nights/{sample_id}")
     id = start_draft(tab, ines, each("Copy with its sky as an outlook", "Make a copy", "New night"))
@@ -163,13 +160,8 @@ fn take_step(step: ScreenStep, tab: BrowserTab, instructor: TestClient, id: Str)
     }
     :visit_again => tab.visit("/nights/{id}")
     :open_or_take_back_elsewhere => {
-      seen = Seen.of(script_of(instructor, id))
-      if seen.value.stage is :draft {
-        instructor.send(Server.stages.open(seen))
-      } else {
-        instructor.send(Server.stages.take_back(seen))
-      }
-
+      is_draft = script_of(instructor, id).stage is :draft
+      if is_draft { open_by(instructor, id) } else { take_back_by(instructor, id) }
       wait(1s)
     }
   }
@@ -183,7 +175,7 @@ test "an instructor's screen depends on the sealed sky just while they peek" wit
     ines = signed_in("admin")
     ids = [draft_first_light(ines), draft_first_light(ines)]
     ines.send(Server.skies.set_hour(ids[1], :actual, 12, :pristine))
-    for id in ids { ines.send(Server.stages.open(Seen.of(script_of(ines, id)))) }
+    for id in ids { open_by(ines, id) }
     tabs = ids.map(id => ines.open_tab("/nights/{id}"))
 
     var rng = random.new(each(0..8)), is_peeking = false

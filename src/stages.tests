@@ -3,9 +3,9 @@ import test_tabs { css }
 import server/scenarios { TestClient, wait }
 import ../share/scheduling { job_of }
 import ./drafts
-import ./helpers/accounts { invited, joined, signed_in }
+import ./helpers/accounts { invited, new_trainee, signed_in }
 import ./helpers/charted_nights { by_value, draft_first_light, first_light, open_first_light }
-import ./helpers/requests { hand_in_by, reveal_by, script_of }
+import ./helpers/requests { hand_in_by, open_by, reveal_by, script_of, take_back_by }
 import ./jobs
 import ./main { play }
 import ./people
@@ -33,9 +33,7 @@ test "an instructor is told what's missing from a night that can't open yet" {
 }
 
 fn refusal_to_open(instructor: TestClient, id: Str) -> Text? {
-  instructor.send(Server.stages.open(Seen.of(script_of(instructor, id)))) catch e {
-    return e.message
-  }
+  open_by(instructor, id) catch e { return e.message }
 
   none
 }
@@ -74,7 +72,7 @@ test "an open night can't be edited until it's taken back" {
 
 test "only an instructor reveals a night, only once it's open, and for good" {
   play(() => {
-    (ines, ann) = (signed_in("admin"), joined("ann"))
+    (ines, ann) = (signed_in("admin"), new_trainee("ann"))
     expect reveal_by(ines, draft_first_light(ines)) fails e
       and e.message == "This night isn't open."
 
@@ -91,8 +89,8 @@ test "a late request doesn't reveal a night that has since been taken back and r
     ines = signed_in("admin")
     id = open_first_light(ines)
     late = Server.stages.reveal_night(Seen.of(script_of(ines, id)))
-    ines.send(Server.stages.take_back(Seen.of(script_of(ines, id))))
-    ines.send(Server.stages.open(Seen.of(script_of(ines, id))))
+    take_back_by(ines, id)
+    open_by(ines, id)
     expect ines.send(late) fails e and e.code == "changed_elsewhere"
   })
 }
@@ -114,7 +112,8 @@ test "once a night has changed stage, no decision from before is accepted" {
 
 test "an instructor opens a night, watches a list come in, and reveals it" with test_tabs {
   play(() => {
-    (ines, ann, _, _) = (signed_in("admin"), joined("ann"), joined("bo"), joined("cy"))
+    (ines, ann, _, _) =
+      (signed_in("admin"), new_trainee("ann"), new_trainee("bo"), new_trainee("cy"))
     id = draft_first_light(ines)
     ines.send(Server.people.set_disabled(invited("gone").1, true))
     tab = ines.open_tab("/nights/{id}")

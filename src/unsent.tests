@@ -1,12 +1,12 @@
 // A trainee's order that isn't handed in, when she leaves its screen and comes back.
-import calls { Seen }
 import test_tabs { BrowserTab, css }
 import server/scenarios { TestClient, wait }
-import ./helpers/accounts { invited, joined, signed_in }
+import ./helpers/accounts { invited, new_trainee, signed_in }
 import ./helpers/charted_nights { by_value, open_first_light, open_sample }
-import ./helpers/requests { desk_of, hand_in_by, reveal_by, saved_list }
-import ./helpers/screens { earlier_was_played, is_in_view, move_up, no_list, shown_order }
-import ./lists
+import ./helpers/requests { hand_in_by, hand_in_reverse_order, reveal_by, saved_list }
+import ./helpers/screens {
+  earlier_was_played, is_in_view, move_up, no_list, points_shown, shown_order,
+}
 import ./main { play }
 import ./nights
 import ./people
@@ -43,13 +43,12 @@ fn points_of(trainee: TestClient) -> Int? {
 test "moves that are made after Back outlast a list from another device" with test_tabs {
   set_time_limit(2m)
   play(() => {
-    (ines, ann) = (signed_in("admin"), joined("ann"))
+    (ines, ann) = (signed_in("admin"), new_trainee("ann"))
     id = open_sample(ines)
     tab = ann.open_tab("/nights/{id}")
     if each(true, false) { tab.click("Hand in this list") }
     tab.click("Nights")
-    desk = desk_of(ann, id)
-    ann.send(Server.lists.hand_in(Seen.of(desk), desk.sheet.jobs.reversed().map(job => job.id)))
+    hand_in_reverse_order(ann, id)
 
     go_back_and_move_the_quasar(tab, each(true, false))
     expect tab.texts(css(".job-name"))[..3]
@@ -64,7 +63,7 @@ test "a trainee who moves a job after Back, and after the reveal, is told that i
     with test_tabs {
   set_time_limit(2m)
   play(() => {
-    (ines, ann) = (signed_in("admin"), joined("ann"))
+    (ines, ann) = (signed_in("admin"), new_trainee("ann"))
     id = open_sample(ines)
     tab = ann.open_tab("/nights/{id}")
     tab.click("Hand in this list")
@@ -74,7 +73,7 @@ test "a trainee who moves a job after Back, and after the reveal, is told that i
     go_back_and_move_the_quasar(tab, each(true, false))
     expect tab.texts(css(".alert")) == [earlier_was_played]
     expect is_in_view(tab, css(".alert"), 800)
-    expect tab.texts(css(".stats dt + dd"))[0] == "360"
+    expect points_shown(tab) == "360"
   })
 }
 
@@ -84,7 +83,7 @@ test "however a trainee's screen fell behind, her moves are kept or she's told, 
     with test_tabs {
   set_time_limit(5m)
   play(() => {
-    (ines, ann) = (signed_in("admin"), joined("ann"))
+    (ines, ann) = (signed_in("admin"), new_trainee("ann"))
     id = open_first_light(ines)
     var saved: Text? = each(none, some(Text("Comet Nova Quasar Pulsar Flats")))
     if saved is some(names) { hand_in_by(ann, id, names) }
@@ -120,7 +119,7 @@ test "however a trainee's screen fell behind, her moves are kept or she's told, 
 
 test "a trainee is told if she moves a job while a slow link is taking her away" with test_tabs {
   play(() => {
-    (ann, id) = (joined("ann"), open_first_light(signed_in("admin")))
+    (ann, id) = (new_trainee("ann"), open_first_light(signed_in("admin")))
     hand_in_by(ann, id, by_value)
     tab = ann.open_tab("/nights/{id}")
     tab.set_network(:late_reply(5s), only: "nights/list")

@@ -5,10 +5,12 @@ import server/scenarios { TestClient, wait }
 import ../share/scheduling { job_of }
 import ../share/sheet { Outline }
 import ./drafts
-import ./helpers/accounts { joined, signed_in }
+import ./helpers/accounts { new_trainee, signed_in }
 import ./helpers/charted_nights { draft_two_hours, open_sample }
 import ./helpers/requests { add_by, hand_in_first_order, open_by, reveal_by }
-import ./helpers/screens { earlier_was_played, is_in_view, move_up, no_list, scroll_to }
+import ./helpers/screens {
+  earlier_was_played, is_in_view, move_up, no_list, points_shown, scroll_to,
+}
 import ./jobs
 import ./main { play }
 import ./sample
@@ -46,7 +48,7 @@ test "in a short window, a trainee can see and move each job, and then see her t
   play(() => {
     ines = signed_in("admin")
     id = open_sample(ines)
-    tab = joined("ann").open_tab("/nights/{id}")
+    tab = new_trainee("ann").open_tab("/nights/{id}")
     (width, height) = each((683, 325), (667, 331), (740, 360))
     tab.resize(width, height)
     tab.click(css("button", text: "Haze lingers 15%"))
@@ -60,7 +62,7 @@ test "in a short window, a trainee can see and move each job, and then see her t
     reveal_by(ines, id)
     wait(15s)
     expect_each_job_to_show(tab, 12, height)
-    expect tab.texts(css(".stats dt + dd"))[0] == "360"
+    expect points_shown(tab) == "360"
   })
 }
 
@@ -84,7 +86,7 @@ test "the tallest job can be scrolled wholly into view, in any window that's 320
     with test_tabs {
   set_time_limit(5m)
   play(() => {
-    (ines, ann, viewer) = (signed_in("admin"), joined("ann"), each(Viewer.all))
+    (ines, ann, viewer) = (signed_in("admin"), new_trainee("ann"), each(Viewer.all))
     id = if each(false, true) { open_wordy_night(ines) } else { open_sample(ines) }
     hand_in_first_order(ann, id)
     if viewer is :trainee_after_the_reveal { reveal_by(ines, id) }
@@ -114,7 +116,7 @@ test "the tallest job can be scrolled wholly into view, in any window that's 320
 test "on a laptop or an upright phone, the sky and the points stay in view beside any job"
     with test_tabs {
   play(() => {
-    tab = joined("ann").open_tab("/nights/{open_sample(signed_in("admin"))}")
+    tab = new_trainee("ann").open_tab("/nights/{open_sample(signed_in("admin"))}")
     tab.click(css("button", text: "Haze lingers 15%"))
     for (width, height) in [
       (1366, 768), (1366, 650), (1280, 560), (768, 1024), (390, 664), (360, 640),
@@ -138,7 +140,7 @@ test "on a laptop or an upright phone, the sky and the points stay in view besid
 test "a trainee who has scrolled down sees that her earlier order was played" with test_tabs {
   set_time_limit(2m)
   play(() => {
-    (ines, ann) = (signed_in("admin"), joined("ann"))
+    (ines, ann) = (signed_in("admin"), new_trainee("ann"))
     id = open_sample(ines)
     tab = ann.open_tab("/nights/{id}")
     ((width, height), has_moved) = (each((1366, 768), (390, 664)), each(true, false))
@@ -152,7 +154,7 @@ test "a trainee who has scrolled down sees that her earlier order was played" wi
       if has_moved { expect is_in_view(tab, css(".alert"), height) }
     }
 
-    expect tab.texts(css(".stats dt + dd"))[0] == "360"
+    expect points_shown(tab) == "360"
   })
 }
 
@@ -160,7 +162,7 @@ test "wherever she is on the page, a trainee sees that the order on her screen w
     with test_tabs {
   set_time_limit(5m)
   play(() => {
-    (ines, ann) = (signed_in("admin"), joined("ann"))
+    (ines, ann) = (signed_in("admin"), new_trainee("ann"))
     (has_list, (width, height)) = (each(true, false), each((1366, 768), (390, 664), (667, 320)))
     tab = ann.open_tab("/")
     tab.resize(width, height)

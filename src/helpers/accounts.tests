@@ -22,7 +22,8 @@ pub fn invited(name: Str, role: Role = :trainee) -> (TestClient, Text) {
   (signed_in(name), id_of(admin, name.lower_ascii()))
 }
 
-pub fn joined(name: Str) -> TestClient { invited(name).0 }
+// Returns a trainee who has been invited, and has accepted.
+pub fn new_trainee(name: Str) -> TestClient { invited(name).0 }
 
 // Returns the code in the newest mail to them, which starts with a link that ends in it.
 pub fn mailed_code(name: Str, since: Checkpoint) -> Text {

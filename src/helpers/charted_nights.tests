@@ -1,5 +1,4 @@
 // The nights that scenes use. Answers are worked out by hand from the charts here.
-import calls { Seen }
 import server/scenarios { TestClient }
 import ../../share/hours { Span }
 import ../../share/scheduling { job_of }
@@ -8,8 +7,7 @@ import ../../share/sky { Sky }
 import ../drafts
 import ../jobs
 import ../skies
-import ../stages
-import ./requests { add_by, open_by, outlooks_of, script_of, write_sky }
+import ./requests { add_by, open_by, outlooks_of, write_sky }
 
 // ## First light
 
@@ -32,7 +30,7 @@ pub const first_light = Outline {
 //   Flats  10 hazy     x      x      x         x         x      x
 pub fn open_first_light(instructor: TestClient) -> Text {
   id = draft_first_light(instructor)
-  instructor.send(Server.stages.open(Seen.of(script_of(instructor, id))))
+  open_by(instructor, id)
   id
 }
 

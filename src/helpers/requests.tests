@@ -47,6 +47,10 @@ pub fn open_by(instructor: TestClient, id: Str) {
   instructor.send(Server.stages.open(Seen.of(script_of(instructor, id))))
 }
 
+pub fn take_back_by(instructor: TestClient, id: Str) {
+  instructor.send(Server.stages.take_back(Seen.of(script_of(instructor, id))))
+}
+
 pub fn reveal_by(instructor: TestClient, id: Str) {
   instructor.send(Server.stages.reveal_night(Seen.of(script_of(instructor, id))))
 }
@@ -70,9 +74,15 @@ pub fn hand_in_by(trainee: TestClient, id: Str, names: Str) {
   trainee.send(handing_in(desk_of(trainee, id), names))
 }
 
+// Hands in the jobs in the order that the night lists them.
 pub fn hand_in_first_order(trainee: TestClient, id: Str) {
   desk = desk_of(trainee, id)
   trainee.send(Server.lists.hand_in(Seen.of(desk), desk.sheet.jobs.map(job => job.id)))
+}
+
+pub fn hand_in_reverse_order(trainee: TestClient, id: Str) {
+  desk = desk_of(trainee, id)
+  trainee.send(Server.lists.hand_in(Seen.of(desk), desk.sheet.jobs.reversed().map(job => job.id)))
 }
 
 pub fn saved_list(trainee: TestClient, id: Str) -> Text? {

@@ -15,7 +15,10 @@ pub fn save_form(tab: BrowserTab, name: Str, chance: Str) {
   tab.click("Save the outlook")
 }
 
-pub fn chances(tab: BrowserTab) -> List<Text> { tab.texts(css("h2:has(.odds), h3:has(.odds)")) }
+// The headings of the forecast and each outlook, as in "Haze 30%".
+pub fn outlook_chances(tab: BrowserTab) -> List<Text> {
+  tab.texts(css("h2:has(.odds), h3:has(.odds)"))
+}
 
 // ## A rehearsal
 
@@ -32,12 +35,18 @@ pub fn prospects(tab: BrowserTab) -> Text { tab.texts(css(".prospects dd")).join
 
 // ## A revealed night
 
+// The points, jobs done, idle hours, chances lost, expected points and luck.
+pub fn figures(tab: BrowserTab) -> Text { tab.texts(css(".stats dt + dd")).join(" ") }
+
+pub fn points_shown(tab: BrowserTab) -> Text { copy tab.texts(css(".stats dt + dd"))[0] }
+
 // Each row has the trainee, place, points, expected points, judgment and luck.
 pub fn standings(tab: BrowserTab) -> List<Text> {
   tab.click("Standings")
   tab.texts(css("tbody td:not(.night)")).chunks(6).map(row => row.join(" | "))
 }
 
+// The reveal's two warnings.
 pub const earlier_was_played =
   "You hadn't handed in the order that was on your screen, so your earlier order was played."
 
