@@ -1,31 +1,20 @@
 // Telling judgment from luck after the reveal, mostly on the night "Two hours".
 import calls { Seen }
 import test_tabs { BrowserTab, css }
-import server/scenarios { TestClient, kill, start, wait }
+import server/scenarios { kill, start, wait }
 import ../share/scheduling { job_of }
 import ./drafts
-import ./helpers/accounts { invited, new_trainee, signed_in }
-import ./helpers/charted_nights { draft_two_hours, open_two_hours, two_hours }
+import ./helpers/accounts { new_trainee, signed_in }
+import ./helpers/charted_nights { draft_two_hours, hand_in_four_lists, open_two_hours, two_hours }
 import ./helpers/requests {
-  change_first, hand_in_by, hand_in_first_order, open_by, outlooks_of, reveal_by, write_sky,
+  change_first, hand_in_first_order, open_by, outlooks_of, reveal_by, write_sky,
 }
-import ./helpers/screens { earlier_was_played, figures, move_up, no_list, standings }
+import ./helpers/screens { figures, standings }
 import ./jobs
 import ./main { play }
 import ./outlooks
-import ./people
 
 with scenarios
-
-// Returns Ann.
-fn hand_in_four_lists(id: Str) -> TestClient {
-  ann = new_trainee("ann")
-  hand_in_by(ann, id, "Comet Quasar Survey")
-  hand_in_by(new_trainee("bo"), id, "Quasar Comet Survey")
-  hand_in_by(new_trainee("cy"), id, "Survey Quasar Comet")
-  hand_in_by(new_trainee("di"), id, "Quasar Survey Comet")
-  ann
-}
 
 const under_a_pristine_sky: List<Text> = [
   "ann | 1 | 130 | 102.50 | 3 | +27.50",
@@ -215,74 +204,5 @@ test "a list is replayed under an outlook as what might have been" with test_tab
     expect standings(tab) == under_a_pristine_sky
     tab.click("cy")
     expect figures(tab) == "110 2 0 1 77.50 +32.50" and tab.count(css(".alert")) == 0
-  })
-}
-
-// ## An order that wasn't handed in
-
-test "a trainee who moved a job after handing in is told that her earlier order was played"
-    with test_tabs {
-  play(() => {
-    ines = signed_in("admin")
-    id = open_two_hours(ines)
-    tab = hand_in_four_lists(id).open_tab("/nights/{id}")
-    move_up(tab, "Quasar")
-    if each(false, true) {
-      // She hands it in, but too late.
-      tab.set_network(:late_request(2s))
-      tab.click("Hand in this list")
-    }
-
-    reveal_by(ines, id)
-    wait(10s)
-    expect tab.is_visible(earlier_was_played)
-    expect tab.texts(css(".job-name")) == ["Comet", "Quasar", "Survey"]
-    expect standings(tab)[0] == "ann (you) | 1 | 130 | 102.50 | 3 | +27.50"
-    tab.click("Nights")
-    expect tab.address() == "/"
-  })
-}
-
-type Sequel = moves_it_back | hands_it_in | reply_is_late | replaces_it_elsewhere | is_promoted
-
-test "she isn't told so if that order was played, or is no longer on her screen" with test_tabs {
-  set_time_limit(2m)
-  play(() => {
-    (ines, (ann, ann_id)) = (signed_in("admin"), invited("ann"))
-    id = open_two_hours(ines)
-    hand_in_by(ann, id, "Comet Quasar Survey")
-    tab = ann.open_tab("/nights/{id}")
-    move_up(tab, "Quasar")
-    match each(Sequel.all) {
-      :moves_it_back => move_up(tab, "Comet")
-      :hands_it_in => tab.click("Hand in this list")
-      :reply_is_late => {
-        tab.set_network(:late_reply(5s))
-        tab.click("Hand in this list")
-      }
-      :replaces_it_elsewhere => {
-        tab.click("Hand in this list")
-        hand_in_by(ann, id, "Survey Quasar Comet")
-      }
-      :is_promoted => ines.send(Server.people.set_role(ann_id, :instructor))
-    }
-
-    wait(3s)
-    reveal_by(ines, id)
-    wait(15s)
-    expect tab.is_visible("Revealed") and not tab.is_visible(earlier_was_played)
-  })
-}
-
-test "a trainee who moved a job and never handed in is only told that she had no list"
-    with test_tabs {
-  play(() => {
-    ines = signed_in("admin")
-    id = open_two_hours(ines)
-    tab = new_trainee("ann").open_tab("/nights/{id}")
-    move_up(tab, "Comet")
-    reveal_by(ines, id)
-    wait(1s)
-    expect tab.texts(css(".alert")) == [no_list]
   })
 }

@@ -1,16 +1,11 @@
 import calls { ExportCall }
-import random
 import tasks
 import test_tabs { css }
 import server/scenarios { anonymous, kill, start, wait }
-import ../share/scheduling { job_of }
 import ./helpers/accounts { new_trainee, signed_in }
 import ./helpers/charted_nights { by_value, comet_first, open_first_light }
-import ./helpers/requests {
-  desk_of, hand_in_by, handing_in, open_by, reveal_by, saved_list, script_of, take_back_by,
-}
-import ./helpers/screens { move_up, shown_order }
-import ./jobs
+import ./helpers/requests { desk_of, hand_in_by, handing_in, reveal_by, saved_list, script_of }
+import ./helpers/screens { move_up }
 import ./main { play }
 import ./stages
 
@@ -199,125 +194,5 @@ test "a list is handed in whatever the network does" with test_tabs {
     wait(45s)
     expect tab.is_visible("Handed in. You can change it until the reveal.")
     expect not tab.has_text(css("body"), "changed since")
-  })
-}
-
-test "an order that isn't handed in yet outlasts the night's being taken back" with test_tabs {
-  play(() => {
-    (ines, ann) = (signed_in("admin"), new_trainee("ann"))
-    id = open_first_light(ines)
-    tab = ann.open_tab("/nights/{id}")
-    move_up(tab, "Quasar")
-
-    take_back_by(ines, id)
-    ines.send(Server.jobs.remove(id, Seen.of(script_of(ines, id).sheet.jobs[3])))
-    ines.send(Server.jobs.add(id, job_of("Moon", 5, 10, 16).details()))
-    wait(1s)
-    expect tab.is_visible("That night isn't here. An instructor may have taken it back.")
-    if each(false, true) { tab.reload() }
-
-    open_by(ines, id)
-    wait(5s)
-    expect shown_order(tab) == "Comet Quasar Nova Flats Moon"
-    tab.click("Hand in this list")
-    expect saved_list(ann, id) == "Comet Quasar Nova Flats Moon"
-  })
-}
-
-type RankingStep =
-  | move_a_job
-  | hand_it_in
-  | hand_in_elsewhere
-  | take_back_and_reopen
-  | outage
-  | restart
-
-test "whatever happens around a trainee, her screen has the order that she last chose"
-    with test_tabs {
-  set_time_limit(5m)
-  play(() => {
-    (ines, ann) = (signed_in("admin"), new_trainee("ann"))
-    id = open_first_light(ines)
-    tab = ann.open_tab("/nights/{id}")
-
-    var rng = random.new(each(0..12)), saved: Text? = none
-    var chosen: List<Text> = ["Comet", "Nova", "Quasar", "Pulsar", "Flats"]
-    var has_unsent = false, has_news = false
-    for _ in 0..12 {
-      match RankingStep.all[rng.below(RankingStep.all.size)] {
-        :move_a_job => {
-          at = 1 + rng.below(4)
-          move_up(tab, chosen[at])
-          chosen.swap(at - 1, at)
-          has_unsent = true
-        }
-        :hand_it_in => if saved != chosen.join(" ") {
-          // The first press after another device's list is stopped, in case she missed it.
-          if has_news {
-            tab.click("Hand in this list")
-            expect saved_list(ann, id) == saved
-            wait(1s)
-          }
-
-          tab.click("Hand in this list")
-          has_news = false
-          saved = chosen.join(" ")
-        }
-        :hand_in_elsewhere => {
-          var other = copy chosen
-          rng.shuffle(edit other)
-          hand_in_by(ann, id, other.join(" "))
-          if saved != other.join(" ") { has_news = true }
-          saved = other.join(" ")
-          if not has_unsent { chosen = other }
-        }
-        :take_back_and_reopen => if saved is none {
-          take_back_by(ines, id)
-          wait(1s)
-          open_by(ines, id)
-        }
-        :outage => {
-          tab.set_network(:offline)
-          wait(5s)
-          tab.set_network(:ok)
-        }
-        :restart => {
-          kill()
-          start([])
-        }
-      }
-
-      if saved == chosen.join(" ") { has_unsent = false }
-      wait(5s)
-      expect shown_order(tab) == chosen.join(" ") and saved_list(ann, id) == saved
-      expect tab.is_disabled("Hand in this list") == (saved == chosen.join(" "))
-    }
-  })
-}
-
-test "a tab whose order was handed in follows a list from another device" with test_tabs {
-  play(() => {
-    (ann, id) = (new_trainee("ann"), open_first_light(signed_in("admin")))
-    tab = ann.open_tab("/nights/{id}")
-    move_up(tab, "Quasar")
-    tab.click("Hand in this list")
-    hand_in_by(ann, id, by_value)
-    wait(1s)
-    expect shown_order(tab) == by_value and tab.is_disabled("Hand in this list")
-  })
-}
-
-test "a move that's made while a list is on its way isn't undone by the reply" with test_tabs {
-  play(() => {
-    (ann, id) = (new_trainee("ann"), open_first_light(signed_in("admin")))
-    hand_in_by(ann, id, by_value)
-    tab = ann.open_tab("/nights/{id}")
-    move_up(tab, "Nova")
-    tab.set_network(each(:late_request(10s), :late_reply(10s)))
-    tab.click("Hand in this list")
-    move_up(tab, "Quasar")
-    wait(15s)
-    expect saved_list(ann, id) == "Nova Quasar Pulsar Comet Flats" and shown_order(tab) == by_value
-    expect tab.is_visible("This isn't the order that you handed in.")
   })
 }

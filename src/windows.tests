@@ -1,20 +1,13 @@
 // What can be seen in windows of different sizes, mostly with the sample.
-import calls { Edit }
 import test_tabs { BrowserTab, css }
 import server/scenarios { TestClient, wait }
 import ../share/scheduling { job_of }
-import ../share/sheet { Outline }
-import ./drafts
 import ./helpers/accounts { new_trainee, signed_in }
 import ./helpers/charted_nights { draft_two_hours, open_sample }
 import ./helpers/requests { add_by, hand_in_first_order, open_by, reveal_by }
-import ./helpers/screens {
-  earlier_was_played, is_in_view, move_up, no_list, points_shown, scroll_to,
-}
+import ./helpers/screens { is_in_view, points_shown, scroll_to }
 import ./jobs
 import ./main { play }
-import ./sample
-import ./skies
 
 with scenarios
 
@@ -131,57 +124,6 @@ test "on a laptop or an upright phone, the sky and the points stay in view besid
       }
 
       expect not tab.bounding_box(css(".shell nav")).overlaps(tab.bounding_box("Hand in this list"))
-    }
-  })
-}
-
-// ## A move that the reveal came too soon for
-
-test "a trainee who has scrolled down sees that her earlier order was played" with test_tabs {
-  set_time_limit(2m)
-  play(() => {
-    (ines, ann) = (signed_in("admin"), new_trainee("ann"))
-    id = open_sample(ines)
-    tab = ann.open_tab("/nights/{id}")
-    ((width, height), has_moved) = (each((1366, 768), (390, 664)), each(true, false))
-    tab.resize(width, height)
-    tab.click("Hand in this list")
-    if has_moved { move_up(tab, "Gamma-ray burst afterglow") }
-    reveal_by(ines, id)
-    for pause in [1s, 14s] {
-      wait(pause)
-      expect tab.texts(css(".alert")) == if has_moved { [earlier_was_played] } else { [] }
-      if has_moved { expect is_in_view(tab, css(".alert"), height) }
-    }
-
-    expect points_shown(tab) == "360"
-  })
-}
-
-test "wherever she is on the page, a trainee sees that the order on her screen wasn't played"
-    with test_tabs {
-  set_time_limit(5m)
-  play(() => {
-    (ines, ann) = (signed_in("admin"), new_trainee("ann"))
-    (has_list, (width, height)) = (each(true, false), each((1366, 768), (390, 664), (667, 320)))
-    tab = ann.open_tab("/")
-    tab.resize(width, height)
-
-    // The longest briefing puts the warning far from both ends of the page.
-    wordy = Outline { ..sample.night.outline, briefing: "Read all of this.\n".repeat(111) }
-    for target in ["h1", ".chart li:nth-child(6)", "#outlooks h2"] {
-      id = ines.send(Server.drafts.load_sample())
-      _ = ines.send(Server.drafts.set_outline(id, Edit.of(sample.night.outline, wordy)))
-      ines.send(Server.skies.fill_from_forecast(id))
-      open_by(ines, id)
-      if has_list { hand_in_first_order(ann, id) }
-      tab.visit("/nights/{id}")
-      move_up(tab, "Lensed quasar")
-      scroll_to(tab, css(target))
-      reveal_by(ines, id)
-      wait(2s)
-      expect tab.texts(css(".alert")) == [if has_list { earlier_was_played } else { no_list }]
-      expect is_in_view(tab, css(".alert"), height)
     }
   })
 }

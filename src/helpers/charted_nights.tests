@@ -7,7 +7,8 @@ import ../../share/sky { Sky }
 import ../drafts
 import ../jobs
 import ../skies
-import ./requests { add_by, open_by, outlooks_of, write_sky }
+import ./accounts { new_trainee }
+import ./requests { add_by, hand_in_by, open_by, outlooks_of, write_sky }
 
 // ## First light
 
@@ -95,6 +96,16 @@ pub fn open_two_hours(instructor: TestClient) -> Text {
   id = draft_two_hours(instructor)
   open_by(instructor, id)
   id
+}
+
+// Returns Ann.
+pub fn hand_in_four_lists(id: Str) -> TestClient {
+  ann = new_trainee("ann")
+  hand_in_by(ann, id, "Comet Quasar Survey")
+  hand_in_by(new_trainee("bo"), id, "Quasar Comet Survey")
+  hand_in_by(new_trainee("cy"), id, "Survey Quasar Comet")
+  hand_in_by(new_trainee("di"), id, "Quasar Survey Comet")
+  ann
 }
 
 // ## The sample, which is in src/sample.stet
