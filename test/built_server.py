@@ -43,6 +43,15 @@ def signed_in(name):
     return client
 
 
+def expect_refusal(reason, request):
+    try:
+        request()
+    except Refusal as refusal:
+        assert reason in str(refusal), refusal
+    else:
+        raise SystemExit(f"This wasn't refused: {reason}")
+
+
 def wait_for(log, pattern):
     for _ in range(600):
         with open(log) as lines:

@@ -2,7 +2,7 @@
 """Takes the largest night that the app allows through the built server, from draft to reveal and copy."""
 import tempfile
 
-from built_server import PASSWORD, Refusal, new_client, running, wait_for
+from built_server import PASSWORD, expect_refusal, new_client, running, signed_in, wait_for
 
 WIDE = "\N{TELESCOPE}"  # Limits count characters, and this one takes four bytes.
 ALL_DAY = {"from": 0, "to": 24}
@@ -27,12 +27,7 @@ def open_largest_night(instructor):
 
 
 def copy_with_sky(instructor, night):
-    try:
-        instructor("drafts/reuse_with_sky", id=night)
-    except Refusal as refusal:
-        assert "already has 4 outlooks" in str(refusal), refusal
-    else:
-        raise SystemExit("A night with four outlooks was copied with its sky.")
+    expect_refusal("already has 4 outlooks", lambda: instructor("drafts/reuse_with_sky", id=night))
 
     # With three outlooks, it's the largest night that can be.
     rerun = instructor("drafts/reuse", id=night)
@@ -51,11 +46,10 @@ def copy_with_sky(instructor, night):
 
 
 def play(log):
-    instructor, trainee = new_client(), new_client()
-    instructor("account/sign_in", email="ines@example.com", password=PASSWORD)
+    instructor = signed_in("ines")
     instructor("people/invite", name=WIDE * 100, email="ann@example.com", role="trainee")
-    trainee("reset/set_password", code=wait_for(log, r"/reset#(\w+)")[1], password=PASSWORD)
-    trainee("account/sign_in", email="ann@example.com", password=PASSWORD)
+    new_client()("reset/set_password", code=wait_for(log, r"/reset#(\w+)")[1], password=PASSWORD)
+    trainee = signed_in("ann")
 
     night = open_largest_night(instructor)
     desk = trainee("nights/get", id=night)["ranking"]

@@ -4,21 +4,12 @@
 Ines is its admin, and the sample night is open. Two trainees named Ann joined by themselves, and
 so did Bo, who is an instructor.
 """
-from built_server import Refusal, running_on, signed_in
+from built_server import expect_refusal, running_on, signed_in
 
 
 def hand_in(trainee, night):
     desk = trainee("nights/get", id=night)["ranking"]
     trainee("lists/hand_in", seen=desk, order=[job["id"] for job in desk["sheet"]["jobs"]])
-
-
-def expect_refusal(reason, request):
-    try:
-        request()
-    except Refusal as refusal:
-        assert reason in str(refusal), refusal
-    else:
-        raise SystemExit(f"This wasn't refused: {reason}")
 
 
 def play():
