@@ -1,9 +1,11 @@
 // Whoever has been an instructor or an admin since a night was created is barred from it.
 import random
 import test_tabs { BrowserTab, css }
-import server/scenarios { TestClient, kill, power_loss, set_disk_fault, start, wait, write }
+import server/scenarios {
+  TestClient, checkpoint, kill, power_loss, set_disk_fault, start, wait, write,
+}
 import ./drafts
-import ./helpers/accounts { id_of, invited, signed_in }
+import ./helpers/accounts { accepted, id_of, invited, signed_in }
 import ./helpers/charted_nights {
   by_value, comet_first, draft_first_light, open_first_light, open_sample,
 }
@@ -296,5 +298,25 @@ test "inviting a trainee again as an instructor warns too, and bars them for goo
     expect role_of(admin, "fay") == :instructor and office.value("Their name") == ""
     wait(20s)
     expect desk_of(invited("fay", :trainee).0, id).is_barred
+  })
+}
+
+test "deleting an instructor's invitation lets that address start afresh as a trainee"
+    with test_tabs {
+  play(() => {
+    ines = signed_in("admin")
+    id = open_sample(ines)
+    ines.send(Server.people.invite("Fay", "fay@example.com", :instructor))
+    ines.send(Server.people.withdraw(id_of(ines, "fay")))
+    wait(20s)
+    since = checkpoint()
+    ines.send(Server.people.invite("Fay", "fay@example.com", :trainee))
+    expect still_to_come(ines.open_tab("/nights/{id}")) == ["Fay"]
+
+    fay = accepted("fay", since)
+    expect not desk_of(fay, id).is_barred
+    hand_in_first_order(fay, id)
+    reveal_by(ines, id)
+    expect fay.send(Server.nights.list())[0].progress == :earned(360)
   })
 }

@@ -13,7 +13,7 @@ import ./helpers/requests {
   add_by, change_first, hand_in_by, open_by, outlooks_of, reveal_by, script_of, take_back_by,
   write_sky,
 }
-import ./helpers/screens { move_up, outlook_chances, prospects, save_form, standings }
+import ./helpers/screens { move_up, outlook_chances, prospects, save_outlook, set_dawn, standings }
 import ./main { play }
 import ./nights
 import ./outlooks
@@ -310,7 +310,7 @@ test "the new outlook is edited and removed like any other, and the original sta
     expect ann.send(Server.nights.get(id)) == original
 
     tab.click("Edit the outlook Last time")
-    save_form(tab, "Cloud at 23:00", "20")
+    save_outlook(tab, "Cloud at 23:00", "20")
     tab.click("22:00 outlook Cloud at 23:00: Hazy")
     expect outlook_chances(tab) == ["Forecast 45%", "Haze 30%", "Cloud 5%", "Cloud at 23:00 20%"]
     expect tab.is_checked("22:00 outlook Cloud at 23:00: Hazy")
@@ -339,5 +339,24 @@ test "the sample is copied with its sky" with test_tabs {
     tab = ines.open_tab("/nights/{copied}")
     tab.click("Fill the blanks from the forecast")
     expect outlook_chances(tab)[0] == "Forecast 45%" and prospects(tab) == "470 255 355 360 377.25"
+  })
+}
+
+test "last time's sky has an hour that was cut off from the original" with test_tabs {
+  play(() => {
+    ines = signed_in("admin")
+    tab = ines.open_tab("/nights/{ines.send(Server.drafts.load_sample())}")
+    set_dawn(tab, "06:00")
+    tab.click("Peek at the actual sky")
+    tab.click("05:00 actual: Pristine")
+    set_dawn(tab, "05:00")
+    for button in ["Open to trainees", "Reveal the night", "Reveal it", with_sky] {
+      tab.click(button)
+    }
+
+    set_dawn(tab, "06:00")
+    expect tab.is_checked("05:00 outlook Last time: Pristine")
+    expect tab.count(css("[aria-label='05:00']")) == 4
+      and tab.count(css("[aria-label='05:00'] :checked")) == 1
   })
 }

@@ -30,6 +30,31 @@ test "an instructor starts a draft, changes its details and deletes it" with tes
   })
 }
 
+test "what's typed in a dialog is dropped by Cancel" with test_tabs {
+  play(() => {
+    ines = signed_in("admin")
+    id = ines.send(Server.drafts.load_sample())
+    (before, tab) = (script_of(ines, id), ines.open_tab("/nights/{id}"))
+    edits = [
+      ("Edit Lensed quasar", "Value in points", "1", "90"),
+      ("Edit the outlook Haze lingers", "Chance in percent", "1", "15"),
+      ("Edit details", "Title", "Other", "A front from the west"),
+    ]
+    for (button, field, typed, _) in edits {
+      tab.click(button)
+      tab.type(field, typed)
+      tab.click("Cancel")
+    }
+
+    expect script_of(ines, id) == before
+    for (button, field, _, saved) in edits {
+      tab.click(button)
+      expect tab.value(field) == saved
+      tab.click("Cancel")
+    }
+  })
+}
+
 test "a trainee can't see a draft, or write one" with test_tabs {
   play(() => {
     (ines, ann) = (signed_in("admin"), new_trainee("ann"))

@@ -1,4 +1,4 @@
-import test_tabs { BrowserTab, css }
+import test_tabs { css }
 import server/scenarios
 import ../share/hours { Span }
 import ../share/scheduling { job_of }
@@ -7,23 +7,17 @@ import ./drafts
 import ./helpers/accounts { signed_in }
 import ./helpers/charted_nights { first_light }
 import ./helpers/requests { script_of }
+import ./helpers/screens { add_job_by_form }
 import ./main { play }
 
 with scenarios
-
-fn add_by_form(tab: BrowserTab, name: Str, value: Str) {
-  tab.click("Add a job")
-  tab.type("Name", name)
-  tab.type("Value in points", value)
-  tab.click("Save the job")
-}
 
 test "an instructor adds, edits and removes jobs" with test_tabs {
   play(() => {
     ines = signed_in("admin")
     tab = ines.open_tab("/nights/{ines.send(Server.drafts.create(first_light))}")
-    add_by_form(tab, "Comet", "30")
-    add_by_form(tab, "Nova", "50")
+    add_job_by_form(tab, "Comet", "30")
+    add_job_by_form(tab, "Nova", "50")
     tab.click("Edit Nova")
     tab.type("Window opens", "01:00")
     tab.type("Worst sky that will do", "Pristine")
@@ -44,8 +38,8 @@ test "a mistake in a job is explained" with test_tabs {
   play(() => {
     ines = signed_in("admin")
     tab = ines.open_tab("/nights/{ines.send(Server.drafts.create(first_light))}")
-    add_by_form(tab, "Comet", "30")
-    add_by_form(tab, " comet", "0")
+    add_job_by_form(tab, "Comet", "30")
+    add_job_by_form(tab, " comet", "0")
     expect tab.is_visible("Enter a value from 1 to 999.")
     tab.type("Value in points", "5")
     tab.click("Save the job")

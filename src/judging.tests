@@ -5,11 +5,14 @@ import server/scenarios { kill, start, wait }
 import ../share/scheduling { job_of }
 import ./drafts
 import ./helpers/accounts { new_trainee, signed_in }
-import ./helpers/charted_nights { draft_two_hours, hand_in_four_lists, open_two_hours, two_hours }
-import ./helpers/requests {
-  change_first, hand_in_first_order, open_by, outlooks_of, reveal_by, write_sky,
+import ./helpers/charted_nights {
+  draft_two_hours, hand_in_four_lists, open_sample, open_two_hours, two_hours,
 }
-import ./helpers/screens { figures, standings }
+import ./helpers/requests {
+  change_first, hand_in_first_order, hand_in_reverse_order, open_by, outlooks_of, reveal_by,
+  write_sky,
+}
+import ./helpers/screens { figures, points_shown, standings }
 import ./jobs
 import ./main { play }
 import ./outlooks
@@ -204,5 +207,29 @@ test "a list is replayed under an outlook as what might have been" with test_tab
     expect standings(tab) == under_a_pristine_sky
     tab.click("cy")
     expect figures(tab) == "110 2 0 1 77.50 +32.50" and tab.count(css(".alert")) == 0
+  })
+}
+
+test "the sky that's chosen stays when another list is" with test_tabs {
+  play(() => {
+    (ines, ann) = (signed_in("admin"), new_trainee("ann"))
+    id = open_sample(ines)
+    hand_in_first_order(ann, id)
+    hand_in_reverse_order(new_trainee("cy"), id)
+    reveal_by(ines, id)
+    tab = ann.open_tab("/nights/{id}")
+    tab.click(css("button", text: "Haze lingers 15%"))
+    expect points_shown(tab) == "355"
+
+    tab.type("Whose list", "cy")
+    expect tab.has_text(
+      css(".alert"),
+      "What might have been: this is what the list would do under “Haze lingers”",
+    )
+    expect points_shown(tab) == "230" and figures(tab).ends_with(" 305.00 −35.00")
+
+    tab.type("Whose list", "The best list, in hindsight")
+    tab.click(css("button", text: "Actual sky"))
+    expect points_shown(tab) == "395" and not tab.has_text(css("main"), "might have been")
   })
 }

@@ -8,7 +8,7 @@ import ./helpers/charted_nights { draft_two_hours, open_first_light, open_two_ho
 import ./helpers/requests {
   add_by, change_first, desk_of, hand_in_by, open_by, outlooks_of, reveal_by, script_of, write_sky,
 }
-import ./helpers/screens { outlook_chances, save_form, set_dawn }
+import ./helpers/screens { outlook_chances, save_outlook, set_dawn }
 import ./main { play }
 import ./skies
 
@@ -160,21 +160,21 @@ test "an instructor edits, adds and removes outlooks, and is told why one is ref
     expect outlook_chances(tab) == ["Forecast 65%", "Haze 30%", "Cloud 5%"]
 
     tab.click("Edit the outlook Haze")
-    save_form(tab, "Haze", "95")
+    save_outlook(tab, "Haze", "95")
     expect tab.is_visible("The outlooks would total 100%. Leave the forecast at least 1%.")
-    save_form(tab, "Haze", "0")
+    save_outlook(tab, "Haze", "0")
     expect tab.is_visible("Enter a whole percent from 1 to 99.")
-    save_form(tab, "Haze", "2.5")
+    save_outlook(tab, "Haze", "2.5")
     expect tab.is_visible("Enter a whole number.")
-    save_form(tab, "Haze", "94")
+    save_outlook(tab, "Haze", "94")
     expect outlook_chances(tab) == ["Forecast 1%", "Haze 94%", "Cloud 5%"]
 
     tab.click("Edit the outlook Haze")
-    save_form(tab, "Haze", "30")
+    save_outlook(tab, "Haze", "30")
     tab.click("Add an outlook")
-    save_form(tab, " haze ", "1")
+    save_outlook(tab, " haze ", "1")
     expect tab.is_visible("Another outlook has that name.")
-    save_form(tab, "Fog", "1")
+    save_outlook(tab, "Fog", "1")
     expect outlook_chances(tab) == ["Forecast 64%", "Haze 30%", "Cloud 5%", "Fog 1%"]
 
     for name in ["Cloud", "Fog"] {
@@ -202,7 +202,7 @@ test "a lengthened night opens only when every outlook has every hour" with test
 
     // A new outlook starts as the forecast, and doesn't follow it.
     tab.click("Add an outlook")
-    save_form(tab, "Fog", "1")
+    save_outlook(tab, "Fog", "1")
     tab.click("00:00 forecast: Hazy")
     expect outlooks_of(ines, id)[2].weather.values() == [Sky.pristine, Sky.pristine, Sky.clear]
     expect tab.is_checked("00:00 outlook Fog: Clear") and tab.is_checked("00:00 forecast: Hazy")

@@ -1,8 +1,7 @@
 import test_tabs { css }
-import server/scenarios { anonymous, checkpoint }
-import ./helpers/accounts { id_of, invited, mailed_code, signed_in }
+import server/scenarios { checkpoint }
+import ./helpers/accounts { accepted, id_of, invited, signed_in }
 import ./main { play }
-import ./reset
 
 test "an admin invites an instructor, demotes them, and disables them" with scenarios, test_tabs {
   play(() => {
@@ -12,9 +11,8 @@ test "an admin invites an instructor, demotes them, and disables them" with scen
     office.type("Their email", "ann@example.com")
     office.type("Their role", "instructor")
     office.click("Invite")
-    anonymous().send(Server.reset.set_password(mailed_code("ann", since), "a-password"))
 
-    ann = signed_in("ann")
+    ann = accepted("ann", since)
     expect ann.send(Server.people.list()).size == 2
     office.click("Make ann@example.com trainee")
     expect ann.send(Server.people.list()) fails e and e.kind is :forbidden

@@ -9,7 +9,9 @@ import ./drafts
 import ./helpers/accounts { invited, new_trainee, signed_in }
 import ./helpers/charted_nights { draft_two_hours, open_sample, open_two_hours, two_hours }
 import ./helpers/requests { open_by, outlooks_of, script_of, write_sky }
-import ./helpers/screens { move_up, prospects, set_dawn }
+import ./helpers/screens {
+  add_job_by_form, chosen_sky, move_to_top, move_up, prospects, save_outlook, set_dawn, shown_order,
+}
 import ./main { play }
 import ./nights
 import ./outlooks
@@ -148,7 +150,7 @@ test "an instructor rehearses under the actual sky only while she peeks" with te
     tab.click("Peek at the actual sky")
     expect tab.is_visible("130 points from 2 jobs") and tab.screen() == covered
     tab.click("Peek at the actual sky")
-    expect tab.texts(css(".segmented [aria-pressed=true]")) == ["As forecast"]
+    expect chosen_sky(tab) == ["As forecast"]
   })
 }
 
@@ -180,7 +182,7 @@ test "moves under the actual sky are undone even if the draft wasn't ready to op
     tab = ines.open_tab("/nights/{ines.send(Server.drafts.load_sample())}")
     tab.click("Peek at the actual sky")
     tab.click(css("button", text: "Actual sky"))
-    for _ in 0..4 { move_up(tab, "Lensed quasar") }
+    move_to_top(tab, "Lensed quasar")
     expect tab.texts(css(".job-name"))[0] == "Lensed quasar"
 
     set_dawn(tab, "06:00")
@@ -195,6 +197,26 @@ test "moves under the actual sky are undone even if the draft wasn't ready to op
 
     expect tab.texts(css(".job-name")) == sample.night.jobs.map(job => Text(job.name))
     expect tab.texts(css(".prospects dd"))[0] == "470"
+  })
+}
+
+test "an order from under the actual sky follows the draft's jobs, and still ends with the peek"
+    with test_tabs {
+  play(() => {
+    ines = signed_in("admin")
+    tab = ines.open_tab("/nights/{ines.send(Server.drafts.load_sample())}")
+    tab.click("Peek at the actual sky")
+    tab.click(css("button", text: "Actual sky"))
+    move_to_top(tab, "Lensed quasar")
+    tab.click("Remove Comet low in the west")
+    tab.click("Remove it")
+    add_job_by_form(tab, "Moon", "5")
+    expect shown_order(tab).starts_with("Lensed quasar") and shown_order(tab).ends_with("Moon")
+
+    tab.click("Peek at the actual sky")
+    expect chosen_sky(tab) == ["As forecast"] and prospects(tab) == "495 280 355 409.50"
+    expect tab.texts(css(".job-name"))
+      == sample.night.jobs[1..].map(job => Text(job.name)) + [Text("Moon")]
   })
 }
 
@@ -314,5 +336,17 @@ test "a draft's rehearsal follows its edits, for as long as it's ready to open" 
     expect not tab.is_visible("Rehearse a list")
     tab.click("Fill the blanks from the forecast")
     expect tab.is_visible("Rehearse a list")
+  })
+}
+
+test "an outlook that's renamed is still the sky that's chosen" with test_tabs {
+  play(() => {
+    ines = signed_in("admin")
+    tab = ines.open_tab("/nights/{ines.send(Server.drafts.load_sample())}")
+    tab.click(css("button", text: "Haze lingers 15%"))
+    tab.click("Edit the outlook Haze lingers")
+    save_outlook(tab, "Thin cloud", "20")
+    expect chosen_sky(tab) == ["Thin cloud 20%"] and tab.is_visible("355 points from 7 jobs")
+    expect prospects(tab) == "470 255 355 382.50"
   })
 }

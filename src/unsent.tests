@@ -15,7 +15,8 @@ import ./helpers/requests {
   take_back_by,
 }
 import ./helpers/screens {
-  earlier_was_played, is_in_view, move_up, no_list, points_shown, scroll_to, shown_order, standings,
+  earlier_was_played, figures, is_in_view, move_to_top, move_up, no_list, points_shown, prospects,
+  scroll_to, shown_order, standings,
 }
 import ./jobs
 import ./main { play }
@@ -155,6 +156,52 @@ test "whatever happens around a trainee, her screen has the order that she last 
 fn asks_before_leaving(tab: BrowserTab) -> Bool {
   tab.click("Nights")
   tab.address() != "/"
+}
+
+test "a trainee who is asked and chooses to stay can go on moving jobs" with test_tabs {
+  play(() => {
+    ines = signed_in("admin")
+    id = open_sample(ines)
+    tab = new_trainee("ann").open_tab("/nights/{id}")
+    move_up(tab, "Variable star survey")
+    expect asks_before_leaving(tab)
+    move_to_top(tab, "Supernova spectrum")
+    expect not tab.has_text(css("body"), "You're leaving")
+    expect tab.texts(css(".job-name"))[..3]
+      == ["Supernova spectrum", "Variable star survey", "Comet low in the west"]
+    expect prospects(tab) == "495 280 355 409.50"
+
+    tab.click("Hand in this list")
+    reveal_by(ines, id)
+    wait(15s)
+    expect points_shown(tab) == "385" and figures(tab).ends_with(" −24.50")
+    expect tab.count(css(".alert")) == 0
+  })
+}
+
+test "a tab remembers the order of a trainee who has no list, for that night alone" with test_tabs {
+  play(() => {
+    (ines, (ann, ann_id)) = (signed_in("admin"), invited("ann", :instructor))
+    id = open_sample(ines)
+    copied = ines.send(Server.drafts.reuse(id))
+    ines.send(Server.skies.fill_from_forecast(copied))
+    open_by(ines, copied)
+    ines.send(Server.people.set_role(ann_id, :trainee))
+
+    tab = ann.open_tab("/nights/{id}")
+    first_order = sample.night.jobs.map(job => Text(job.name)).join(" ")
+    move_to_top(tab, "Variable star survey")
+    moved = shown_order(tab)
+    expect moved.starts_with("Variable star survey Comet low in the west")
+    for (night, order) in [(copy copied, copy first_order), (copy id, copy moved)] {
+      tab.click("Nights")
+      tab.click(css("a[href='/nights/{night}']"))
+      expect shown_order(tab) == order
+    }
+
+    tab.reload()
+    expect shown_order(tab) == moved and shown_order(ann.open_tab("/nights/{id}")) == first_order
+  })
 }
 
 // Back shows the night as it was, and she moves a job before the news has come.

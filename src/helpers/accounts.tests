@@ -18,8 +18,13 @@ pub fn signed_in(name: Str) -> TestClient {
 pub fn invited(name: Str, role: Role = :trainee) -> (TestClient, Text) {
   (admin, since) = (signed_in("admin"), checkpoint())
   admin.send(Server.people.invite(name, "{name.lower_ascii()}@example.com", role))
+  (accepted(name, since), id_of(admin, name.lower_ascii()))
+}
+
+// Accepts the invitation that has just been mailed to them, and signs them in.
+pub fn accepted(name: Str, since: Checkpoint) -> TestClient {
   anonymous().send(Server.reset.set_password(mailed_code(name, since), "a-password"))
-  (signed_in(name), id_of(admin, name.lower_ascii()))
+  signed_in(name)
 }
 
 // Returns a trainee who has been invited, and has accepted.

@@ -9,7 +9,14 @@ pub fn set_dawn(tab: BrowserTab, time: Str) {
   tab.click("Save")
 }
 
-pub fn save_form(tab: BrowserTab, name: Str, chance: Str) {
+pub fn add_job_by_form(tab: BrowserTab, name: Str, value: Str) {
+  tab.click("Add a job")
+  tab.type("Name", name)
+  tab.type("Value in points", value)
+  tab.click("Save the job")
+}
+
+pub fn save_outlook(tab: BrowserTab, name: Str, chance: Str) {
   tab.type("Name", name)
   tab.type("Chance in percent", chance)
   tab.click("Save the outlook")
@@ -28,7 +35,16 @@ pub fn move_up(tab: BrowserTab, name: Str) {
   tab.press("space")
 }
 
+pub fn move_to_top(tab: BrowserTab, name: Str) {
+  above = tab.texts(css(".job-name")).find(name) else panic("that job isn't shown")
+  for _ in 0..above { move_up(tab, name) }
+}
+
 pub fn shown_order(tab: BrowserTab) -> Text { tab.texts(css(".job-name")).join(" ") }
+
+pub fn chosen_sky(tab: BrowserTab) -> List<Text> {
+  tab.texts(css(".segmented [aria-pressed=true]"))
+}
 
 // The points under the forecast and each outlook, and then the expected points.
 pub fn prospects(tab: BrowserTab) -> Text { tab.texts(css(".prospects dd")).join(" ") }
