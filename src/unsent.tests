@@ -330,6 +330,47 @@ test "an order lasts only until its screen is left" with test_tabs {
   })
 }
 
+test "a remembered order outlasts a first list from another device only on the screen that had it"
+    with test_tabs {
+  play(() => {
+    (ines, ann) = (signed_in("admin"), new_trainee("ann"))
+    id = open_first_light(ines)
+    tab = ann.open_tab("/nights/{id}")
+    move_up(tab, "Flats")
+    tab.reload()
+    hand_in_by(ann, id, by_value)
+    wait(3s)
+    expect shown_order(tab) == "Comet Nova Quasar Flats Pulsar" and asks_before_leaving(tab)
+
+    is_reloaded = each(false, true)
+    if is_reloaded {
+      tab.reload()
+      expect shown_order(tab) == by_value
+    }
+
+    reveal_by(ines, id)
+    wait(3s)
+    expect tab.is_visible(earlier_was_played) != is_reloaded
+  })
+}
+
+test "after a spell as an instructor, she has her list, or else her remembered order"
+    with test_tabs {
+  play(() => {
+    (ines, (ann, ann_id), has_list) = (signed_in("admin"), invited("ann"), each(true, false))
+    id = open_first_light(ines)
+    tab = ann.open_tab("/nights/{id}")
+    move_up(tab, "Flats")
+    if has_list { hand_in_by(ann, id, by_value) }
+    for role in [Role.instructor, Role.trainee] {
+      ines.send(Server.people.set_role(ann_id, role))
+      wait(3s)
+    }
+
+    expect shown_order(tab) == if has_list { by_value } else { "Comet Nova Quasar Flats Pulsar" }
+  })
+}
+
 // ## When the reveal comes too soon for it
 
 test "a trainee who moved a job after handing in is told that her earlier order was played"
@@ -383,6 +424,28 @@ test "she isn't told so if that order was played, or is no longer on her screen"
     reveal_by(ines, id)
     wait(15s)
     expect tab.is_visible("Revealed") and not tab.is_visible(earlier_was_played)
+  })
+}
+
+test "the reveal goes by the order that her screen showed, even if a job has been added since"
+    with test_tabs {
+  play(() => {
+    (ines, ann, has_seen_it) = (signed_in("admin"), new_trainee("ann"), each(true, false))
+    id = open_first_light(ines)
+    tab = ann.open_tab("/nights/{id}")
+    move_up(tab, "Flats")
+    if not has_seen_it { tab.set_network(:offline) }
+    take_back_by(ines, id)
+    ines.send(Server.jobs.add(id, job_of("Moon", 5, 10, 16).details()))
+    open_by(ines, id)
+    wait(5s)
+
+    tab.set_network(:offline)
+    hand_in_by(ann, id, "Comet Nova Quasar Flats Pulsar Moon")
+    reveal_by(ines, id)
+    tab.set_network(:ok)
+    wait(10s)
+    expect tab.is_visible("Revealed") and tab.is_visible(earlier_was_played) != has_seen_it
   })
 }
 
