@@ -95,6 +95,8 @@ pub fn Sheet.ranked(self, order: [Text]) -> List<Job> {
   sorted
 }
 
+pub fn Sheet.ranked_ids(self, order: [Text]) -> List<Text> { @ranked(order).map(job => job.id) }
+
 fn place_in(order: [Text], id: Str) -> Int { order.find(id) else order.size }
 
 // If a list has no repeats, then sorting its items by their places in it gives that list back.

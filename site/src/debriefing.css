@@ -1,2 +1,1 @@
 select { max-width: 18rem }
-#not-played { scroll-margin-top: calc(var(--top-bar) + 1rem) }

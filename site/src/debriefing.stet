@@ -1,5 +1,4 @@
 // A revealed night. One clock drives all of its views, so a class can watch the standings change.
-import page { Window }
 import widgets/tabs
 import ../../share/hours { Hour }
 import ../../share/odds { scenarios }
@@ -17,19 +16,13 @@ table Pane  | label: Str {
   jobs      | "Jobs"
 }
 
-pub view Debriefing(debrief: Debrief, was_just_revealed: Bool, last_arranged: List<Text>?) {
+// The children go below the header.
+pub view Debriefing(debrief: Debrief, was_just_revealed: Bool, children: view()) {
   live hours = debrief.sheet.outline.hours
   live own = debrief.entries.first_where(entry => entry.is_mine)
   var now: Hour = if was_just_revealed { @hours.from } else { @hours.to }
   var shown = if @own is none { Pane.standings } else { Pane.timeline }
   var trainee_id: Text = @own?.trainee.id else ""
-
-  // She may have been anywhere on the page, and has to see that her order wasn't played.
-  task show_warning {
-    run while last_arranged is not none and last_arranged != @own?.order
-
-    Window.scroll_to("not-played")
-  }
 
   <NightHeader outline={debrief.sheet.outline} stage={:revealed}>
     if debrief.is_instructor {
@@ -37,14 +30,7 @@ pub view Debriefing(debrief: Debrief, was_just_revealed: Bool, last_arranged: Li
       <CopyWithSkyButton night_id={debrief.id}/>
     }
   </NightHeader>
-  if @own is none and not debrief.is_instructor {
-    <p id="not-played" class="alert">"You hadn't handed in a list when this night was revealed."</p>
-  }
-  if @own is some(entry) and last_arranged is some(order) and order != entry.order {
-    <p id="not-played" class="alert warning" role="status">
-      "You hadn't handed in the order that was on your screen, so your earlier order was played."
-    </p>
-  }
+  children()
   <tabs.Tabs
     id="debrief"
     aria-label="Views"

@@ -5,23 +5,13 @@ import ./debriefing { Debriefing }
 import ./layout { Shell }
 import ./night_frame { NightFrame }
 import ./ranking { Ranking }
-import ./unsent_moves
+import ./unsent_order { NotPlayedAlert, unsent_order }
 import ./writing { Writing }
 
 view NightScreen(id: Text) at "/nights/{id}" in Shell {
   live night = await Server.nights.get(id)
   var was_sealed_on_arrival = @night is not :revealed(_)
-
-  // The order on a trainee's screen, if they've rearranged it. It outlasts that screen, so that
-  // the reveal can say if another was played.
-  var last_arranged: List<Text>? = unsent_moves.order_for(id)
-
-  task forget_order_on_promotion {
-    run while @night is :writing(_) | :collecting(_)
-
-    @last_arranged = none
-    unsent_moves.forget()
-  }
+  live unsent = unsent_order(id, @night)
 
   <NightFrame>
     match @night {
@@ -31,12 +21,17 @@ view NightScreen(id: Text) at "/nights/{id}" in Shell {
         handed_in={open.handed_in}
         barred_ids={open.barred_ids}
       />
-      :ranking(desk) => <Ranking desk={desk} on.arrange={@last_arranged = value}/>
+      :ranking(desk) => <Ranking
+        desk={desk}
+        order={@unsent.order}
+        on.reorder={@unsent.reorder(value)}
+      />
       :revealed(debrief) => <Debriefing
         debrief={debrief}
         was_just_revealed={@was_sealed_on_arrival}
-        last_arranged={@last_arranged}
-      />
+      >
+        <NotPlayedAlert debrief={debrief} unsent={@unsent}/>
+      </Debriefing>
     }
   </NightFrame>
 }

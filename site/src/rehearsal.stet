@@ -62,7 +62,7 @@ pub view InstructorRehearsal(script: Script, is_peeking: Bool) {
     <Rehearsal
       heading="Rehearse a list"
       sheet={script.sheet}
-      order={script.sheet.ranked(@order).map(job => job.id)}
+      order={script.sheet.ranked_ids(@order)}
       actual={if is_peeking { some(copy script.actual) } else { none }}
       list_key={@orders_forgotten}
       on.reorder={if @secret_order is none { @rearranged = value } else { @secret_order = value }}

@@ -1,0 +1,1 @@
+#not-played { scroll-margin-top: calc(var(--top-bar) + 1rem) }
