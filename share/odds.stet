@@ -13,8 +13,8 @@ import ./timeline { is_done_in }
 // Chances are whole percents, so two decimals hold any weighted sum of points exactly.
 pub type ExactPoints = Decimal(2)
 
-// The forecast, whose id is empty, or an outlook. `chance` is in percent.
-pub data Scenario { key id: Text, name: Text, chance: Int, weather: Weather }
+// The forecast or an outlook, as one part of the odds. `chance` is in percent.
+pub data Scenario { key name: Text, chance: Int, weather: Weather }
 
 // The forecast comes first.
 pub fn scenarios(sheet: Sheet) -> List<Scenario> {
@@ -27,11 +27,10 @@ pub fn scenarios(sheet: Sheet) -> List<Scenario> {
   }
 
   forecast: List<Scenario> = [
-    Scenario { id: "", name: "Forecast", chance: sheet.forecast_chance(), weather: sheet.forecast },
+    Scenario { name: "Forecast", chance: sheet.forecast_chance(), weather: sheet.forecast },
   ]
 
   forecast + sheet.outlooks.map(outlook => Scenario {
-    id: outlook.id,
     name: outlook.name,
     chance: outlook.chance,
     weather: outlook.weather,

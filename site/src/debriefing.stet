@@ -1,13 +1,12 @@
 // A revealed night. One clock drives all of its views, so a class can watch the standings change.
 import widgets/tabs
 import ../../share/hours { Hour }
-import ../../share/odds { scenarios }
 import ../../src/nights { Debrief }
 import ./job_results { JobResults }
-import ./marks { Odds }
 import ./night_header { CopyButton, CopyWithSkyButton, NightHeader }
 import ./playback { Controls, Playback }
 import ./replay { best_list, name_of }
+import ./sky_choices { SkyButtons, actual_sky, replay_skies, sky_picker }
 import ./standings { Standings }
 
 table Pane  | label: Str {
@@ -16,13 +15,27 @@ table Pane  | label: Str {
   jobs      | "Jobs"
 }
 
+// Whose list the timeline shows.
+type Whose = trainee(id: Text) | best_list
+
+// This is only for the select, which holds its choice as text.
+Whose is Shown, FromText {
+  fn text(self) -> Text {
+    if self is :trainee(id) { copy id } else { "" }
+  }
+
+  fn read(text: Str) -> Whose? {
+    if text.is_empty() { :best_list } else { :trainee(text) }
+  }
+}
+
 // The children go below the header.
 pub view Debriefing(debrief: Debrief, was_just_revealed: Bool, children: view()) {
   live hours = debrief.sheet.outline.hours
   live own = debrief.entries.first_where(entry => entry.is_mine)
   var now: Hour = if was_just_revealed { @hours.from } else { @hours.to }
   var shown = if @own is none { Pane.standings } else { Pane.timeline }
-  var trainee_id: Text = @own?.trainee.id else ""
+  var whose: Whose = if @own is some(entry) { :trainee(entry.trainee.id) } else { :best_list }
 
   <NightHeader outline={debrief.sheet.outline} stage={:revealed}>
     if debrief.is_instructor {
@@ -42,11 +55,11 @@ pub view Debriefing(debrief: Debrief, was_just_revealed: Bool, children: view())
   </tabs.Tabs>
   <tabs.Panel id="debrief" class="stack">
     match @shown {
-      :timeline => <ChosenTimeline debrief={debrief} now={@now} trainee_id={edit @trainee_id}/>
+      :timeline => <ChosenTimeline debrief={debrief} now={@now} whose={edit @whose}/>
       :standings => <Standings
         debrief={debrief}
         now={@now}
-        on.choose={(@trainee_id, @shown) = (value, :timeline)}
+        on.choose={(@whose, @shown) = (:trainee(value), :timeline)}
       />
       :jobs => <JobResults debrief={debrief} now={@now}/>
     }
@@ -54,35 +67,19 @@ pub view Debriefing(debrief: Debrief, was_just_revealed: Bool, children: view())
   <Controls hours={@hours} now={edit @now} starts_playing={was_just_revealed}/>
 }
 
-// An empty id stands for the best list.
-view ChosenTimeline(debrief: Debrief, now: Hour, edit trainee_id: Text) {
-  live chosen = debrief.entries.first_where(entry => entry.trainee.id == @trainee_id)
+view ChosenTimeline(debrief: Debrief, now: Hour, edit whose: Whose) {
+  live chosen = debrief.entries.first_where(entry => @whose == :trainee(entry.trainee.id))
   live order = @chosen?.order else best_list(debrief)
-  var scenario_id: Text? = none  // None stands for the actual sky.
-  live choices = scenarios(debrief.sheet)
+  live picker = sky_picker(replay_skies(debrief.sheet, debrief.actual), actual_sky(debrief.actual))
 
   <div class="row">
-    <select aria-label="Whose list" value={edit @trainee_id}>
+    <select aria-label="Whose list" value={edit @whose}>
       for entry in debrief.entries key entry.trainee.id {
-        <option value={entry.trainee.id}>{name_of(entry)}</option>
+        <option value="{Whose.trainee(entry.trainee.id)}">{name_of(entry)}</option>
       }
-      <option value="">"The best list, in hindsight"</option>
+      <option value="{Whose.best_list}">"The best list, in hindsight"</option>
     </select>
-    <div class="segmented" role="group" aria-label="The sky to replay under">
-      <button aria-pressed={@scenario_id is none} on.click={@scenario_id = none}>
-        "Actual sky"
-      </button>
-      for choice in @choices {
-        <button aria-pressed={choice.id == @scenario_id} on.click={@scenario_id = choice.id}>
-          "{choice.name} " <Odds chance={choice.chance}/>
-        </button>
-      }
-    </div>
+    <SkyButtons label="The sky to replay under" picker={@picker}/>
   </div>
-  <Playback
-    debrief={debrief}
-    order={@order}
-    now={now}
-    scenario={@choices.first_where(choice => choice.id == @scenario_id)}
-  />
+  <Playback debrief={debrief} order={@order} now={now} sky={@picker.chosen}/>
 }

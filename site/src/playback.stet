@@ -1,26 +1,27 @@
 // Plays one list through a revealed night, an hour at a time.
 import icons { Icon }
 import ../../share/hours { Hour, Span, clock }
-import ../../share/odds { Scenario, expected_points, with_sign }
+import ../../share/odds { expected_points, with_sign }
 import ../../share/playing { play_list }
 import ../../share/timeline { Timeline }
 import ../../src/nights { Debrief }
 import ./chart { Chart, ForecastRow, Legend, Mood, Outlooks, SkyRow, TelescopeRow, TrackRow }
 import ./night_log { LostChances, NightLog }
 import ./replay { final_luck, replay }
+import ./sky_choices { SkyChoice }
 
 const time_per_hour = 1500ms
 
-// Plays the list under the actual sky, or else under the scenario that's given.
-pub view Playback(debrief: Debrief, order: List<Text>, now: Hour, scenario: Scenario?) {
+// Under any sky but the actual one, this is marked as what might have been.
+pub view Playback(debrief: Debrief, order: List<Text>, now: Hour, sky: SkyChoice) {
   live hours = debrief.sheet.outline.hours
-  live mood = if scenario is none { Mood.did } else { Mood.would }
-  live timeline = play_list(debrief.sheet, order, scenario?.weather else debrief.actual, until: now)
+  live mood = if sky.id is :actual { Mood.did } else { Mood.would }
+  live timeline = play_list(debrief.sheet, order, sky.weather, until: now)
   live as_forecast = play_list(debrief.sheet, order, debrief.sheet.forecast, until: now)
 
-  if scenario is some(imagined) {
+  if @mood is :would {
     <p class="alert warning" role="status">
-      "What might have been: this is what the list would do under “{imagined.name}”, and not what happened. The standings don't change."
+      "What might have been: this is what the list would do under “{sky.label}”, and not what happened. The standings don't change."
     </p>
   }
   <dl class="stats">
@@ -29,12 +30,12 @@ pub view Playback(debrief: Debrief, order: List<Text>, now: Hour, scenario: Scen
   </dl>
   <Chart hours={@hours}>
     view head() {
-      if scenario is some(imagined) {
+      if @mood is :would {
         <SkyRow
-          label="What might have been: {imagined.name}"
+          label="What might have been: {sky.label}"
           hours={@hours}
-          weather={imagined.weather}
-          chance={imagined.chance}
+          weather={sky.weather}
+          chance={sky.chance}
         />
       } else {
         <ForecastRow sheet={debrief.sheet}/>

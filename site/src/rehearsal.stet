@@ -4,42 +4,11 @@ import ../../share/job { points_label }
 import ../../share/odds { chances_of_running, expected_points, scenarios }
 import ../../share/playing { play_list }
 import ../../share/sheet { Sheet }
-import ../../share/sky { Weather, shifted }
+import ../../share/sky { Weather }
 import ../../src/nights { Script }
 import ./chart { Chart, ForecastRow, Legend, SkyRow, TrackRow }
 import ./marks { Odds }
-
-type SkyId = worse | forecast | better | outlook(id: Text) | actual
-
-// A sky that a list can be rehearsed under. Only an outlook's label is followed by its chance.
-data SkyChoice { id: SkyId, label: Text, weather: Weather, chance: Int? = none }
-
-fn as_forecast(sheet: Sheet) -> SkyChoice {
-  SkyChoice { id: :forecast, label: "As forecast", weather: sheet.forecast }
-}
-
-fn sky_choices(sheet: Sheet, actual: Weather?) -> List<SkyChoice> {
-  var choices: List<SkyChoice> = [
-    SkyChoice { id: :worse, label: "A step worse", weather: shifted(sheet.forecast, -1) },
-    as_forecast(sheet),
-    SkyChoice { id: :better, label: "A step better", weather: shifted(sheet.forecast, 1) },
-  ]
-
-  for outlook in sheet.outlooks {
-    choices.push(SkyChoice {
-      id: :outlook(outlook.id),
-      label: outlook.name,
-      weather: outlook.weather,
-      chance: Int(outlook.chance),
-    })
-  }
-
-  if actual is some(weather) {
-    choices.push(SkyChoice { id: :actual, label: "Actual sky", weather })
-  }
-
-  choices
-}
+import ./sky_choices { SkyButtons, actual_sky, as_forecast, rehearsal_skies, sky_picker }
 
 // An instructor's order is hers alone, and lasts as long as this view.
 pub view InstructorRehearsal(script: Script, is_peeking: Bool) {
@@ -85,20 +54,13 @@ pub view Rehearsal(
   on.reorder_under_actual: List<Text>,
   children: view(),
 ) {
-  var chosen = SkyId.forecast
-
   live hours = sheet.outline.hours
-  live choices = sky_choices(sheet, actual)
-  live sky = @choices.first_where(choice => choice.id == @chosen) else as_forecast(sheet)
+  live choices = rehearsal_skies(sheet)
+    + if actual is some(weather) { [actual_sky(weather)] } else { [] }
+  live picker = sky_picker(@choices, as_forecast(sheet))
+  live sky = @picker.chosen
   live timeline = play_list(sheet, order, @sky.weather)
   live chances = chances_of_running(sheet, order)
-
-  // So that the next peek doesn't bring back a rehearsal under the actual sky by itself.
-  task forget_lost_choice {
-    run while @sky.id != @chosen
-
-    @chosen = :forecast
-  }
 
   fn move_job(move: Move<Text>) {
     var moved = copy order
@@ -114,14 +76,7 @@ pub view Rehearsal(
           "Each hour goes to your highest unfinished job whose window and sky are right. The actual sky is sealed."
         </p>
       </hgroup>
-      <div class="segmented" role="group" aria-label="The sky to rehearse under">
-        for i, choice in @choices key i {
-          <button aria-pressed={choice.id == @sky.id} on.click={@chosen = choice.id}>
-            {choice.label}
-            if choice.chance is some(chance) { " " <Odds chance={chance}/> }
-          </button>
-        }
-      </div>
+      <SkyButtons label="The sky to rehearse under" picker={@picker}/>
     </header>
     <Chart hours={@hours}>
       view head() {
