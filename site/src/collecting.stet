@@ -7,10 +7,10 @@ import ../../src/nights { Script, Trainee }
 import ../../src/people
 import ../../src/stages
 import ./chart { Chart, ScenarioRows, SkyRow }
+import ./instructor_rehearsal { InstructorRehearsal }
 import ./jobs_table { JobsTable }
 import ./night_header { CopyButton, NightHeader }
 import ./peek_button { PeekButton }
-import ./rehearsal { InstructorRehearsal }
 
 pub view Collecting(script: Script, handed_in: List<Trainee>, barred_ids: List<Text>) {
   live decision = calls.deciding_on(script)

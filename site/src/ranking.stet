@@ -6,8 +6,11 @@ import ../../src/nights { Desk }
 import ./chart { Outlooks }
 import ./night_header { NightHeader }
 import ./rehearsal { Rehearsal }
+import ./sky_choices { as_forecast, rehearsal_skies, sky_picker }
 
 pub view Ranking(desk: Desk, order: List<Text>, on.reorder: List<Text>) {
+  live picker = sky_picker(rehearsal_skies(desk.sheet), as_forecast(desk.sheet))
+
   <NightHeader outline={desk.sheet.outline} stage={:open}>
     if not desk.sheet.outlooks.is_empty() {
       <a class="button" href="#outlooks">
@@ -24,6 +27,7 @@ pub view Ranking(desk: Desk, order: List<Text>, on.reorder: List<Text>) {
     heading="Drag the jobs into priority order"
     sheet={desk.sheet}
     order={order}
+    picker={@picker}
     on.reorder={on.reorder(value)}
   >
     <HandInControls desk={desk} order={order}/>

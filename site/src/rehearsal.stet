@@ -4,68 +4,30 @@ import ../../share/job { points_label }
 import ../../share/odds { chances_of_running, expected_points, scenarios }
 import ../../share/playing { play_list }
 import ../../share/sheet { Sheet }
-import ../../share/sky { Weather }
-import ../../src/nights { Script }
 import ./chart { Chart, ForecastRow, Legend, SkyRow, TrackRow }
 import ./marks { Odds }
-import ./sky_choices { SkyButtons, actual_sky, as_forecast, rehearsal_skies, sky_picker }
+import ./sky_choices { SkyButtons, sky_picker }
 
-// An instructor's order is hers alone, and lasts as long as this view.
-pub view InstructorRehearsal(script: Script, is_peeking: Bool) {
-  var rearranged = List<Text>()
-
-  // From her first move under the actual sky, her order would hint at it on a projector. So that
-  // order is kept apart, and is only shown during the peek.
-  var secret_order: List<Text>? = none
-  var orders_forgotten = 0
-  live order = if is_peeking { @secret_order else @rearranged } else { @rearranged }
-
-  task forget_secret_order {
-    run while not is_peeking and @secret_order is not none
-
-    @secret_order = none
-    @orders_forgotten += 1
-  }
-
-  if script.sheet.missing_part(script.actual) is none {
-    <Rehearsal
-      heading="Rehearse a list"
-      sheet={script.sheet}
-      order={script.sheet.ranked_ids(@order)}
-      actual={if is_peeking { some(copy script.actual) } else { none }}
-      list_key={@orders_forgotten}
-      on.reorder={if @secret_order is none { @rearranged = value } else { @secret_order = value }}
-      on.reorder_under_actual={@secret_order = value}
-    >
-      <span class="status end">"This hands in nothing."</span>
-    </Rehearsal>
-  }
-}
-
-// `order` has every job's id. The actual sky can be chosen for as long as it's given, and a move
-// under it goes to a handler of its own. The children go in the bar below the list.
+// `order` has every job's id. The note follows what the list would earn, and the children go beside
+// that, in the bar below the list.
 pub view Rehearsal(
   heading: Str,
   sheet: Sheet,
   order: List<Text>,
-  actual: Weather? = none,
-  list_key: Int = 0,  // A new key clears the last move from what the list tells a screen reader.
+  picker: sky_picker,
   on.reorder: List<Text>,
-  on.reorder_under_actual: List<Text>,
+  note: view(),
   children: view(),
 ) {
   live hours = sheet.outline.hours
-  live choices = rehearsal_skies(sheet)
-    + if actual is some(weather) { [actual_sky(weather)] } else { [] }
-  live picker = sky_picker(@choices, as_forecast(sheet))
-  live sky = @picker.chosen
+  live sky = picker.chosen
   live timeline = play_list(sheet, order, @sky.weather)
   live chances = chances_of_running(sheet, order)
 
   fn move_job(move: Move<Text>) {
     var moved = copy order
     move.apply(edit moved, id => id)
-    if @sky.id is :actual { on.reorder_under_actual(moved) } else { on.reorder(moved) }
+    on.reorder(moved)
   }
 
   <section>
@@ -76,7 +38,7 @@ pub view Rehearsal(
           "Each hour goes to your highest unfinished job whose window and sky are right. The actual sky is sealed."
         </p>
       </hgroup>
-      <SkyButtons label="The sky to rehearse under" picker={@picker}/>
+      <SkyButtons label="The sky to rehearse under" picker={picker}/>
     </header>
     <Chart hours={@hours}>
       view head() {
@@ -86,7 +48,6 @@ pub view Rehearsal(
         }
       }
       <Sortable
-        key={list_key}
         items={@timeline.tracks}
         id={track => track.job.id}
         name={track => track.job.name}
@@ -114,7 +75,7 @@ pub view Rehearsal(
         </strong>
         <small class="muted">
           "{@sky.label}: what this list would earn."
-          if @sky.id is :actual { " Moves under it are undone when the peek ends." }
+          note()
         </small>
       </div>
       children()

@@ -6,11 +6,11 @@ import widgets/dialog
 import ../../src/drafts
 import ../../src/nights { Script }
 import ../../src/stages
+import ./instructor_rehearsal { InstructorRehearsal }
 import ./job_forms { NewJobDialog }
 import ./jobs_table { JobsTable }
 import ./night_header { CopyButton, NightHeader }
 import ./outline_forms { OutlineDialog }
-import ./rehearsal { InstructorRehearsal }
 import ./sky_editor { SkyEditors }
 
 pub view Writing(script: Script) {
