@@ -7,6 +7,7 @@ import ../../share/hours { Span }
 import ../../share/job { Job, JobDetails }
 import ../../share/sky { Sky }
 import ../../src/jobs
+import ./form_dialog { FormDialog }
 import ./layout { Field }
 import ./outline_forms { SpanFields }
 
@@ -37,40 +38,40 @@ pub view NewJobDialog(night_id: Str, hours: Span, on.close) {
     new.needs.set(:clear)
   })
 
-  <dialog.AlertDialog aria-label="A new job" on.close={on.close()}>
-    <h2>"A new job"</h2>
-    <form
-      edits={edit @draft}
-      key={night_id}
-      on.submit={
-        await Server.jobs.add(night_id, form)
-        on.close()
-      }
-    >
-      <JobFields job={edit @draft} hours={hours} on.cancel={on.close()}/>
-    </form>
-  </dialog.AlertDialog>
+  <FormDialog
+    heading="A new job"
+    save_label="Save the job"
+    on.close={on.close()}
+    edits={edit @draft}
+    key={night_id}
+    on.submit={
+      await Server.jobs.add(night_id, form)
+      on.close()
+    }
+  >
+    <JobFields job={edit @draft} hours={hours}/>
+  </FormDialog>
 }
 
 pub view JobDialog(night_id: Str, hours: Span, job: Job, on.close) {
   var draft = Draft.of(job.details())
 
-  <dialog.AlertDialog aria-label="Edit a job" on.close={on.close()}>
-    <h2>"Edit a job"</h2>
-    <form
-      edits={edit @draft}
-      key={job.id}
-      on.submit={
-        await Server.jobs.change(night_id, job.id, form)
-        on.close()
-      }
-    >
-      <JobFields job={edit @draft} hours={hours} on.cancel={on.close()}/>
-    </form>
-  </dialog.AlertDialog>
+  <FormDialog
+    heading="Edit a job"
+    save_label="Save the job"
+    on.close={on.close()}
+    edits={edit @draft}
+    key={job.id}
+    on.submit={
+      await Server.jobs.change(night_id, job.id, form)
+      on.close()
+    }
+  >
+    <JobFields job={edit @draft} hours={hours}/>
+  </FormDialog>
 }
 
-view JobFields(edit job: Draft<JobDetails>, hours: Span, on.cancel) {
+view JobFields(edit job: Draft<JobDetails>, hours: Span) {
   <Field label="Name" value={edit @job.name} required autofocus autocomplete="off"/>
   <div class="pair">
     <Field label="Value in points" inputmode="numeric" value={edit @job.value} required/>
@@ -89,8 +90,4 @@ view JobFields(edit job: Draft<JobDetails>, hours: Span, on.cancel) {
     from_label="Window opens"
     to_label="Window closes"
   />
-  <footer>
-    <button type="button" on.click={on.cancel()}>"Cancel"</button>
-    <button class="primary">"Save the job"</button>
-  </footer>
 }

@@ -1,10 +1,10 @@
 // The forms for a night's title, briefing and hours.
 import editing { Draft }
 import router
-import widgets/dialog { AlertDialog }
 import ../../share/hours { Span, clock }
 import ../../share/sheet { Outline }
 import ../../src/drafts
+import ./form_dialog { FormDialog }
 import ./layout { Field }
 
 const noon_to_noon = Span { from: 0, to: 24 }
@@ -13,45 +13,37 @@ const usual_hours = Span { from: 8, to: 17 }
 pub view NewNightDialog(on.close) {
   var draft = Draft<Outline>.blank().preset((edit new) => new.hours.set(usual_hours))
 
-  <AlertDialog aria-label="A new night" on.close={on.close()}>
-    <h2>"A new night"</h2>
-    <form
-      edits={edit @draft}
-      key={1}
-      on.submit={
-        id = await Server.drafts.create(form)
-        router.push("/nights/{id}")
-      }
-    >
-      <OutlineFields outline={edit @draft}/>
-      <footer>
-        <button type="button" on.click={on.close()}>"Cancel"</button>
-        <button class="primary">"Start the draft"</button>
-      </footer>
-    </form>
-  </AlertDialog>
+  <FormDialog
+    heading="A new night"
+    save_label="Start the draft"
+    on.close={on.close()}
+    edits={edit @draft}
+    key={1}
+    on.submit={
+      id = await Server.drafts.create(form)
+      router.push("/nights/{id}")
+    }
+  >
+    <OutlineFields outline={edit @draft}/>
+  </FormDialog>
 }
 
 pub view OutlineDialog(night_id: Str, outline: Outline, on.close) {
   var draft = Draft.of(outline)
 
-  <AlertDialog aria-label="The night's details" on.close={on.close()}>
-    <h2>"The night's details"</h2>
-    <form
-      edits={edit @draft}
-      key={night_id}
-      on.submit={
-        await Server.drafts.set_outline(night_id, form)
-        on.close()
-      }
-    >
-      <OutlineFields outline={edit @draft}/>
-      <footer>
-        <button type="button" on.click={on.close()}>"Cancel"</button>
-        <button class="primary">"Save"</button>
-      </footer>
-    </form>
-  </AlertDialog>
+  <FormDialog
+    heading="The night's details"
+    save_label="Save"
+    on.close={on.close()}
+    edits={edit @draft}
+    key={night_id}
+    on.submit={
+      await Server.drafts.set_outline(night_id, form)
+      on.close()
+    }
+  >
+    <OutlineFields outline={edit @draft}/>
+  </FormDialog>
 }
 
 view OutlineFields(edit outline: Draft<Outline>) {

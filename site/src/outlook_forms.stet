@@ -5,6 +5,7 @@ import icons { Icon }
 import widgets/dialog
 import ../../share/outlook { Outlook, OutlookDetails }
 import ../../src/outlooks
+import ./form_dialog { FormDialog }
 import ./layout { Field }
 
 pub view OutlookButtons(night_id: Str, outlook: Outlook) {
@@ -41,45 +42,43 @@ pub view OutlookButtons(night_id: Str, outlook: Outlook) {
 pub view NewOutlookDialog(night_id: Str, on.close) {
   var draft = Draft<OutlookDetails>.blank()
 
-  <dialog.AlertDialog aria-label="A new outlook" on.close={on.close()}>
-    <h2>"A new outlook"</h2>
-    <p class="muted">"It starts with the forecast's skies, and then changes separately."</p>
-    <form
-      edits={edit @draft}
-      key={night_id}
-      on.submit={
-        await Server.outlooks.add(night_id, form)
-        on.close()
-      }
-    >
-      <OutlookFields outlook={edit @draft} on.cancel={on.close()}/>
-    </form>
-  </dialog.AlertDialog>
+  <FormDialog
+    heading="A new outlook"
+    save_label="Save the outlook"
+    on.close={on.close()}
+    edits={edit @draft}
+    key={night_id}
+    on.submit={
+      await Server.outlooks.add(night_id, form)
+      on.close()
+    }
+  >
+    view intro() {
+      <p class="muted">"It starts with the forecast's skies, and then changes separately."</p>
+    }
+    <OutlookFields outlook={edit @draft}/>
+  </FormDialog>
 }
 
 view OutlookDialog(night_id: Str, outlook: Outlook, on.close) {
   var draft = Draft.of(outlook.details())
 
-  <dialog.AlertDialog aria-label="Edit an outlook" on.close={on.close()}>
-    <h2>"Edit an outlook"</h2>
-    <form
-      edits={edit @draft}
-      key={outlook.id}
-      on.submit={
-        await Server.outlooks.change(night_id, outlook.id, form)
-        on.close()
-      }
-    >
-      <OutlookFields outlook={edit @draft} on.cancel={on.close()}/>
-    </form>
-  </dialog.AlertDialog>
+  <FormDialog
+    heading="Edit an outlook"
+    save_label="Save the outlook"
+    on.close={on.close()}
+    edits={edit @draft}
+    key={outlook.id}
+    on.submit={
+      await Server.outlooks.change(night_id, outlook.id, form)
+      on.close()
+    }
+  >
+    <OutlookFields outlook={edit @draft}/>
+  </FormDialog>
 }
 
-view OutlookFields(edit outlook: Draft<OutlookDetails>, on.cancel) {
+view OutlookFields(edit outlook: Draft<OutlookDetails>) {
   <Field label="Name" value={edit @outlook.name} required autofocus autocomplete="off"/>
   <Field label="Chance in percent" inputmode="numeric" value={edit @outlook.chance} required/>
-  <footer>
-    <button type="button" on.click={on.cancel()}>"Cancel"</button>
-    <button class="primary">"Save the outlook"</button>
-  </footer>
 }

@@ -6,6 +6,7 @@ import widgets/dialog
 import ../../src/account { UserName }
 import ../../src/people { Person }
 import ../../src/roles { Role }
+import ./form_dialog { FormDialog }
 import ./layout { Field, NarrowShell }
 
 view PeopleScreen() at "/people" in NarrowShell {
@@ -111,24 +112,20 @@ view PersonRow(person: Person, is_admin: Bool) {
 view NameDialog(person: Person, on.close) {
   var draft = Draft<UserName>.of(person.name)
 
-  <dialog.AlertDialog aria-label="Correct a name" on.close={on.close()}>
-    <h2>"Correct a name"</h2>
-    <form
-      edits={edit @draft}
-      key={person.id}
-      on.submit={
-        await Server.people.rename(person.id, form)
-        on.close()
-      }
-    >
-      <Field label="Name" value={edit @draft} required autofocus autocomplete="off"/>
-      <p class="muted">
-        "This is {person.email}. The new name shows everywhere, in revealed nights too."
-      </p>
-      <footer>
-        <button type="button" on.click={on.close()}>"Cancel"</button>
-        <button class="primary">"Save"</button>
-      </footer>
-    </form>
-  </dialog.AlertDialog>
+  <FormDialog
+    heading="Correct a name"
+    save_label="Save"
+    on.close={on.close()}
+    edits={edit @draft}
+    key={person.id}
+    on.submit={
+      await Server.people.rename(person.id, form)
+      on.close()
+    }
+  >
+    <Field label="Name" value={edit @draft} required autofocus autocomplete="off"/>
+    <p class="muted">
+      "This is {person.email}. The new name shows everywhere, in revealed nights too."
+    </p>
+  </FormDialog>
 }
