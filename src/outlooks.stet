@@ -2,10 +2,11 @@
 import calls { Edit, Seen }
 import unicode
 import server/backend { Staff, Tx }
-import ../share/outlook { Outlook, OutlookDetails, OutlookName, reserved_names }
+import ../share/outlook { Outlook, OutlookDetails, reserved_names }
 import ../share/sheet { Sheet, max_outlooks }
 import ../share/sky { Weather }
 import ./access
+import ./free_name { free_name }
 import ./state { State }
 
 // In percent, if the forecast can spare it.
@@ -74,7 +75,9 @@ pub fn with_last_time(sheet: Sheet, outlook_id: Str, weather: Weather) -> Sheet 
     fail calls.invalid("This night's forecast has only 1%, so it has none to give another outlook.")
   }
 
-  details = OutlookDetails { name: free_name(sheet), chance: min(last_time_chance, spare) }
+  taken = sheet.outlooks.map(outlook => unicode.name_key(outlook.name))
+  name = free_name("Last time", tried => taken.has(unicode.name_key(tried)))
+  details = OutlookDetails { name, chance: min(last_time_chance, spare) }
   Sheet { ..sheet, outlooks: sheet.outlooks + [Outlook(outlook_id, details, weather)] }
 }
 
@@ -92,18 +95,6 @@ pub spec fn follows_on(copied: Sheet, original: Sheet) -> Bool {
     and every other in original.outlooks {
       unicode.name_key(other.name) != unicode.name_key(added.name)
     }
-}
-
-// The first of "Last time", "Last time 2" and so on that no outlook has.
-fn free_name(sheet: Sheet) -> OutlookName {
-  taken = sheet.outlooks.map(outlook => unicode.name_key(outlook.name))
-  var name: OutlookName = "Last time", number = 1
-  while taken.has(unicode.name_key(name)) {
-    number += 1
-    name = "Last time {number}"
-  }
-
-  name
 }
 
 pub fn position_of(sheet: Sheet, outlook_id: Str) -> Size {

@@ -13,6 +13,7 @@ import server/rules
 import ./access
 import ./account { UserName }
 import ./account_mail
+import ./free_name { free_name }
 import ./roles
 import ./roles { Role }
 import ./state { database, State }
@@ -38,19 +39,12 @@ pub fn bar_staff_from_earlier_nights() {
   database.change(rules.no_caller(), (db, tx) => db.bar_staff(tx.members))
 }
 
-// The first of "Admin", "Admin 2" and so on that nobody has.
 fn free_admin_name(db: State) -> UserName {
   claim every id: Text {
     if db.names.row(id) is some(other) { unicode.name_key(other) != unicode.name_key(result) }
   }
 
-  var name: UserName = "Admin", number = 1
-  while not db.people_named(name).is_empty() {
-    number += 1
-    name = "Admin {number}"
-  }
-
-  name
+  free_name("Admin", name => not db.people_named(name).is_empty())
 }
 
 fn give_name(edit db: State, id: Str, name: UserName) {
