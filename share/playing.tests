@@ -72,7 +72,7 @@ test "at each hour of a random night of any size, a timeline agrees with a plain
 
     for track in timeline.lost() {
       chances = List.filled_by(24, hour => hour).filter(hour => suits(track.job, hour, weather))
-      expect timeline.chances_of(track).map(slot => Int(slot.hour)) == chances
+      expect timeline.hours_passed_over(track).map(slot => Int(slot.hour)) == chances
       expect track.fate() == if chances.is_empty() { Fate.weathered_out } else { Fate.outranked }
     }
   }

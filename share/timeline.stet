@@ -117,6 +117,6 @@ pub fn Timeline.lost(self) -> List<Track> {
 }
 
 // The hours that would have suited this track's job, and went to others.
-pub fn Timeline.chances_of(self, track: Track) -> List<Slot> {
+pub fn Timeline.hours_passed_over(self, track: Track) -> List<Slot> {
   @slots.filter(slot => track.marks.get(slot.hour - @hours.from) is some(:passed_over))
 }

@@ -23,7 +23,7 @@ test "a job that had one chance is outranked, and one that had none is weathered
   timeline = example()
   expect timeline.tracks.map(track => track.fate()) is [:weathered_out, :done, :outranked, :done]
   expect timeline.tracks[1].marks is [:sky_too_poor, :done, :spare, :spare, :outside_window]
-  expect timeline.chances_of(timeline.tracks[2]).map(slot => Int(slot.hour)) == [1]
+  expect timeline.hours_passed_over(timeline.tracks[2]).map(slot => Int(slot.hour)) == [1]
 }
 
 test "partway through the night, a job isn't lost until its window has closed" {

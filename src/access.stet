@@ -6,7 +6,7 @@ import server/members { Member }
 import server/private_rows
 import ../share/sky { Weather }
 import ./roles { Role }
-import ./state { Night, Ranking, State }
+import ./state { Night, SavedList, State }
 
 pub fn is_instructor(user: User) -> Bool { user.role >= Role.instructor.rank() }
 
@@ -113,11 +113,11 @@ pub fn revealed_sky(db: State, user: User, night_id: Str) -> Weather {
 }
 
 // Returns none if that trainee has no list, or if the user may not see it yet.
-pub fn list(db: State, user: User, night_id: Str, trainee_id: Str) -> Ranking? {
+pub fn list(db: State, user: User, night_id: Str, trainee_id: Str) -> SavedList? {
   spec is_allowed = trainee_id == user.id or db.nights.row(night_id)?.stage == :revealed
   claim (result is not none)
     == (is_allowed and db.lists.row((night_id, trainee_id))?.owner == trainee_id)
-  claim if result is some(ranking) { db.holds_ranking(night_id, trainee_id, ranking) }
+  claim if result is some(saved) { db.holds_saved_list(night_id, trainee_id, saved) }
 
   if trainee_id != user.id and db.nights.get(night_id)?.stage != :revealed { return none }
   stored = try db.lists.get((night_id, trainee_id))

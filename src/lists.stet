@@ -4,7 +4,7 @@ import server/backend { User }
 import server/private_rows { Private }
 import ./access
 import ./nights { Desk }
-import ./state { Ranking, State }
+import ./state { SavedList, State }
 
 // `order` has the jobs' ids, with the highest priority first. It replaces any earlier list. `seen`
 // has that list's revision, so a request that arrives late can't undo a newer one.
@@ -34,6 +34,6 @@ export mutation hand_in(user: User, edit db: State, seen: Seen<Desk>, order: Lis
     fail calls.invalid("A list has to have each of the night's jobs exactly once.")
   }
 
-  ranking = Ranking { order, revision: seen.value.revision + 1 }
-  db.lists.put((id, user.id), Private(user.id, ranking))
+  saved = SavedList { order, revision: seen.value.revision + 1 }
+  db.lists.put((id, user.id), Private(user.id, saved))
 }

@@ -5,7 +5,7 @@ import ../share/playing { play_list }
 import ../share/sheet { Sheet }
 import ../share/sky { Weather }
 import ./access
-import ./state { Night, Ranking, State }
+import ./state { Night, SavedList, State }
 
 pub type Stage = state.Stage
 
@@ -46,19 +46,19 @@ export query list(user: User, db: State) -> List<ListedNight> {
 pub fn progress(db: State, user: User, id: Str, night: Night) -> Progress {
   claim if db.nights.row(id)?.stage == night.stage { succeeds }
   claim if succeeds and result is :earned(points) {
-    access.list(db, user, id, user.id) is some(ranking)
-      and points == play_list(night.sheet, ranking.order, access.actual_sky(db, user, id)).points()
+    access.list(db, user, id, user.id) is some(saved)
+      and points == play_list(night.sheet, saved.order, access.actual_sky(db, user, id)).points()
   }
 
   if access.is_instructor(user) { return :collected(access.entrants(db, user, id).size) }
-  ranking = access.list(db, user, id, user.id) else {
+  saved = access.list(db, user, id, user.id) else {
     return if night.stage == :open and access.is_barred(db, user, id) { :barred } else { :no_list }
   }
 
   if night.stage != :revealed { return :handed_in }
 
   actual = access.actual_sky(db, user, id)
-  :earned(play_list(night.sheet, ranking.order, actual).points())
+  :earned(play_list(night.sheet, saved.order, actual).points())
 }
 
 // A night as its instructors have written it.
@@ -74,12 +74,12 @@ pub fn script(db: State, user: User, id: Str) -> Script {
 pub data Desk { id: Text, sheet: Sheet, order: List<Text>?, revision: Int, is_barred: Bool }
 
 pub fn desk(db: State, user: User, id: Str) -> Desk {
-  (night, ranking) = (access.night(db, user, id), access.list(db, user, id, user.id))
+  (night, saved) = (access.night(db, user, id), access.list(db, user, id, user.id))
   Desk {
     id,
     sheet: night.sheet,
-    order: ranking?.order,
-    revision: ranking?.revision else 0,
+    order: saved?.order,
+    revision: saved?.revision else 0,
     is_barred: access.is_barred(db, user, id),
   }
 }
@@ -116,9 +116,9 @@ fn debrief(db: State, user: User, id: Str) -> Debrief {
   }
 }
 
-fn entries_of(lists: [(Trainee, Ranking?)], user: User) -> List<Entry> {
-  lists.filter_map(((trainee, ranking)) => {
-    some(Entry { trainee, is_mine: trainee.id == user.id, order: try ranking?.order })
+fn entries_of(lists: [(Trainee, SavedList?)], user: User) -> List<Entry> {
+  lists.filter_map(((trainee, saved)) => {
+    some(Entry { trainee, is_mine: trainee.id == user.id, order: try saved?.order })
   })
 }
 

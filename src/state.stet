@@ -28,7 +28,7 @@ pub fn sealed(weather: Weather) -> Private<SkyRecord> {
 
 // A trainee's list has the jobs' ids, with the highest priority first. `revision` goes up each time
 // that it's handed in, even in an order that it has had before.
-pub data Ranking { order: List<Text>, revision: Int = 0 }
+pub data SavedList { order: List<Text>, revision: Int = 0 }
 
 pub type State {
   // By user id. Show these to others, and not email addresses.
@@ -39,7 +39,7 @@ pub type State {
   pub skies: store.Table<Text, Private<SkyRecord>> = store.Table(),
 
   // By the night's id and then the trainee's, who owns the row.
-  pub lists: store.Table<(Text, Text), Private<Ranking>> = store.Table(),
+  pub lists: store.Table<(Text, Text), Private<SavedList>> = store.Table(),
 
   // By the night's id, the ids of all who have been instructors or admins since it was created.
   // Only they are shown its sealed sky, and none of them can hand in a list for it.
@@ -96,13 +96,13 @@ pub spec fn State.holds_sky(self, night_id: Str, weather: Weather) -> Bool {
   stored == Private(stored.owner, SkyRecord { weather })
 }
 
-pub spec fn State.holds_ranking(self, night_id: Str, trainee_id: Str, ranking: Ranking) -> Bool {
-  @lists.row((night_id, trainee_id)) == Private(trainee_id, ranking)
+pub spec fn State.holds_saved_list(self, night_id: Str, trainee_id: Str, saved: SavedList) -> Bool {
+  @lists.row((night_id, trainee_id)) == Private(trainee_id, saved)
 }
 
 pub spec fn State.holds_list(self, night_id: Str, trainee_id: Str, order: List<Text>) -> Bool {
   any revision: Int {
-    @holds_ranking(night_id, trainee_id, Ranking { order, revision })
+    @holds_saved_list(night_id, trainee_id, SavedList { order, revision })
   }
 }
 
@@ -221,8 +221,8 @@ pub State is saved_state.Stored {
 
     ranks_every_job = lists.all_changes(before.lists, (key, _, now) => {
       stored = now else return true
-      ranking = stored.read(private_rows.read_as(stored.owner)) else return false
-      nights.get(key.0) is some(night) and night.sheet.is_ranked_by(ranking.order)
+      saved = stored.read(private_rows.read_as(stored.owner)) else return false
+      nights.get(key.0) is some(night) and night.sheet.is_ranked_by(saved.order)
     })
 
     kept_every_job = tx.keeps_rule("a list has each job exactly once", ranks_every_job)

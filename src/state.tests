@@ -126,7 +126,7 @@ test "a night opens only when each outlook has every hour" {
 }
 
 fn put_list(edit db: State, trainee_id: Str, order: List<Text>) {
-  db.lists.put(("night", trainee_id), Private(trainee_id, Ranking { order }))
+  db.lists.put(("night", trainee_id), Private(trainee_id, SavedList { order }))
 }
 
 fn with_anns_list(stage: Stage) -> State {

@@ -72,7 +72,7 @@ fn explain_loss(timeline: Timeline, track: Track, mood: Mood) -> Text {
     return "It {needed} a {job.needs.name} sky during {job.window.label()}."
   }
 
-  winners = timeline.chances_of(track).filter_map(slot => {
+  winners = timeline.hours_passed_over(track).filter_map(slot => {
     slot.job().map(winner => Text("{clock(slot.hour)} {went} to {winner.name}."))
   })
 
