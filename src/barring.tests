@@ -108,7 +108,7 @@ test "a request that began before a demotion can't read the sky of a night that 
 
 type Step = give_a_role | disable_and_enable | copy_a_night | open_or_take_back | hand_in | restart
 
-// What the ticket says of one night. Each list has an item for each person.
+// One night, by the rule on bars in NOTES.md. Each list has an item for each person.
 data ModelNight { id: Text, is_open: Bool, has_been_staff: List<Bool>, lists: List<Text?> }
 
 test "whatever happens to roles and nights, just those who were trainees throughout can hand in" {

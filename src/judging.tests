@@ -63,7 +63,7 @@ fn sorted_by(tab: BrowserTab, heading: Str) -> Text {
   tab.texts(css("tbody td:first-child")).join(" ")
 }
 
-test "the standings sort by the numbers in each new column" with test_tabs {
+test "the standings sort by expected points, judgment and luck as numbers" with test_tabs {
   play(() => {
     tab = reveal_four_lists()
     expect sorted_by(tab, "Expected") == "cy ann bo di"

@@ -113,8 +113,7 @@ pub const store_options: saved_state.Options = saved_state.Options {
   members: members.Options {
     token_transport: :cookie,
     names: :confirmed_emails,
-    // So that an admin who leaves can be removed by another. Any admin can then demote or disable
-    // the rest, so say that in your README.
+    // Any admin can demote or disable the rest, so that one who leaves can be removed.
     top_role: Role.admin.rank(),
   },
 }
@@ -131,8 +130,8 @@ pub State is saved_state.Stored {
     if adds_night or promotes { after.bar_staff(tx.members) }
   }
 
-  // This runs after every change, whichever mutation, job or sign-up made it. If a rule is broken,
-  // nothing is saved. Each `keeps_rule` is also proved of every mutation.
+  // This runs after every change, whether a mutation, the mailer or the start-up made it. If a rule
+  // is broken, nothing is saved. Each `keeps_rule` is also proved of every mutation.
   fn rules(before: State, after: State, edit tx: saved_state.Tx) {
     // A new table won't compile until it's listed here.
     State { names, nights, skies, lists, barred } = after
