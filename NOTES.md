@@ -16,7 +16,7 @@ Who may see and do what:
 | Correct a name | no | no | their own, and that of anyone whom they may disable |
 
 1. **Playing.** Each hour goes to the highest-ranked unfinished job whose window and sky needs are met, and otherwise stays idle. No job is done twice, outside its window or under a worse sky than it needs.
-2. **Secrets.** Nobody can learn anything about what the table hides from them, though reply times may hint at how many drafts there are.
+2. **Secrets.** No trainee can learn anything about the actual sky, or about anyone else's list, until the reveal, nor anything about a draft, though reply times may hint at how many there are. No instructor can learn what's in someone else's list until then.
 3. **Lists.** A list has each of its night's jobs exactly once. Only its own trainee hands it in or changes it, so no change of role or name adds, changes or removes one.
 4. **The reveal.** After it no list is added, changed or removed, and it can't be undone.
 5. **Drafts.** The jobs, the forecast, the outlooks with their chances, and the actual sky can only change in a draft, and a night that has a list is never a draft again. So nobody can rewrite the weather to suit the lists. A night opens only when it has a job, and its forecast, each outlook and its actual sky have every hour.
@@ -61,7 +61,6 @@ Who may see and do what:
 
 ### People and names
 - The sign-in screen says to ask an instructor for an invitation.
-- Two jobs' names, two outlooks' or two people's are the same if they differ only in case, or in the spaces around them.
 - A corrected name shows everywhere, in revealed nights too.
 - An admin who is added at start-up is named "Admin", or if that's taken, the first of "Admin 2", "Admin 3" and so on that's free.
 
